@@ -1,8 +1,11 @@
 // The valley is a honeycomb of patches, a meter apart. Every step is then the same length, and the
 // rules can measure distances and angles exactly, in whole numbers.
 
+// This is far more than the valley needs. With a limit, no distance can overflow.
+pub type Coordinate = Int where -1000 <= it <= 1000
+
 // A patch's place, or the offset from one patch to another. `q` counts east, and `r` southeast.
-pub data Spot { q: Int, r: Int }
+pub data Spot { q: Coordinate, r: Coordinate }
 
 // These go clockwise, a sixth of a turn at a time.
 pub table Facing | q: Int | r: Int {
@@ -29,6 +32,11 @@ pub fn Spot.next(self, facing: Facing) -> Spot { @plus(facing.offset()) }
 
 // The square of an offset's length in meters.
 pub fn Spot.length_squared(self) -> Int { @q * @q + @q * @r + @r * @r }
+
+pub fn Spot.distance_squared(self, other: Spot) -> Int {
+  (q, r) = (other.q - @q, other.r - @r)
+  q * q + q * r + r * r
+}
 
 // Doubling the dot product keeps it whole.
 pub fn twice_dot(a: Spot, b: Spot) -> Int { 2 * a.q * b.q + a.q * b.r + a.r * b.q + 2 * a.r * b.r }

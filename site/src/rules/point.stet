@@ -11,7 +11,9 @@ pub fn center_of(spot: Spot) -> Point {
 }
 
 pub fn Point.nearest_spot(self) -> Spot {
-  guess = spot_at(@x.round().to_int_clamped(), (@y / row_spacing).round().to_int_clamped())
+  // A pointer can be dragged any distance, but a coordinate has its limits.
+  column = @x.round().to_int_clamped(-300, 300)
+  guess = spot_at(column, (@y / row_spacing).round().to_int_clamped(-300, 300))
   nearby = offsets_within(1).map(offset => guess.plus(offset))
   nearby.min_by(spot => @distance_to(center_of(spot))) else guess
 }

@@ -1,0 +1,46 @@
+// Valleys for the other tests to use.
+import random
+import ./hex { Spot, spot_at }
+import ./valley { Cover, Ground, Patch, Plant, Valley, rows, whole }
+
+pub const middle = spot_at(20, 18)
+
+pub fn east_of_middle(meters: Int) -> Spot { spot_at(20 + meters, 18) }
+
+pub fn valley_with(things: [(Spot, Cover)]) -> Valley {
+  var valley = Valley()
+  for (spot, cover) in things { valley.set_cover(spot, cover) }
+
+  valley
+}
+
+// A straight wall of boulders crosses the valley, with `missing` of them left out from the middle.
+pub fn walled_valley(missing: Int) -> Valley {
+  var valley = Valley()
+  for r in 0..rows {
+    if not middle.r <= r < middle.r + missing {
+      valley.set_cover(Spot { q: middle.q, r }, :boulder)
+    }
+  }
+
+  valley
+}
+
+// Every kind of ground and cover, scattered thinly enough for the widest body to get about.
+pub fn cluttered_valley(seed: Int) -> Valley {
+  var rng = random.new(seed), valley = Valley()
+  for edit patch in valley.patches {
+    plant = Plant.all[rng.below(3)]
+    cover: Cover = match rng.below(60) {
+      0 => :boulder
+      1..=3 => whole(plant)
+      4..=12 => :seedling(plant)
+      13..=27 => whole(:fern)
+      else => :nothing
+    }
+
+    patch = Patch { ground: Ground.all[rng.below(4)], cover }
+  }
+
+  valley
+}
