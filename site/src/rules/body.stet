@@ -3,7 +3,7 @@ import ./hex { Spot }
 import ./species { Species }
 import ./valley { Valley, index_of }
 
-const obstacle_decimeters = 7
+pub const obstacle_decimeters = 7
 
 // No body touches a patch that's further than this from its own, along either axis.
 const widest_footprint = 2
