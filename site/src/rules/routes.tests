@@ -1,0 +1,49 @@
+import ./scenes { cluttered_valley, east_of_middle, middle, walled_valley }
+import ./species { Species }
+
+fn steps_to(routes: Routes, goal: Spot) -> Int {
+  routes.steps[index_of(goal) else panic("the goal is outside the valley")]
+}
+
+fn who_gets_through(valley: Valley, others: [Body]) -> List<Species> {
+  Species.all.filter(species => {
+    routes = routes_from(valley, Body { species, at: east_of_middle(-5) }, others, 200)
+    steps_to(routes, east_of_middle(5)) < out_of_range
+  })
+}
+
+test "a gap in a wall lets through only those who fit" {
+  expect who_gets_through(walled_valley(0), []) == []
+  expect who_gets_through(walled_valley(1), []) == [:europasaurus]
+  expect who_gets_through(walled_valley(3), []) == [:europasaurus, :diplodocus]
+  expect who_gets_through(walled_valley(4), []) == Species.all
+}
+
+test "another animal can stop up a gap" {
+  expect who_gets_through(walled_valley(1), [Body { species: :europasaurus, at: middle }]) == []
+}
+
+test "a meter is one step on firm ground, two on soil and four in marsh" {
+  var valley = Valley()
+  valley.set_ground(east_of_middle(1), :firm)
+  valley.set_ground(east_of_middle(3), :marsh)
+  routes = routes_from(valley, Body { species: :diplodocus, at: middle }, [], 50)
+  expect [0, 1, 2, 3].map(meters => steps_to(routes, east_of_middle(meters))) == [0, 1, 3, 7]
+}
+
+test "a way is unbroken, has room all along, and takes the steps that were counted" {
+  valley = cluttered_valley(each(0..4))
+  body = Body { species: each(Species.all), at: middle }
+  routes = routes_from(valley, body, [], 30)
+  for index, expected in routes.steps {
+    if expected > 30 { continue }
+    var at = middle, steps = 0
+    for spot in routes.way_to(spot_of(index)).reversed() {
+      expect at.distance_squared(spot) == 1 and Body { ..body, at: spot }.fits(valley)
+      steps += valley.ground(spot).steps
+      at = spot
+    }
+
+    expect at == spot_of(index) and steps == expected
+  }
+}
