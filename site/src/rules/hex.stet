@@ -44,6 +44,11 @@ pub fn twice_dot(a: Spot, b: Spot) -> Int { 2 * a.q * b.q + a.q * b.r + a.r * b.
 // This is positive if `b` is clockwise of `a`. It's the cross product, divided by √3 / 2.
 pub fn cross(a: Spot, b: Spot) -> Int { a.q * b.r - a.r * b.q }
 
+// The facing that's nearest to an offset's direction.
+pub fn facing_along(offset: Spot) -> Facing {
+  Facing.all.max_by(facing => twice_dot(facing.offset(), offset)) else :east
+}
+
 // Whether an offset's length, to the nearest meter, is from `near` to `far`.
 pub fn Spot.is_in_band(self, near: Int, far: Int) -> Bool {
   near * near - near < @length_squared() <= far * far + far

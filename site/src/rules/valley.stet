@@ -92,6 +92,19 @@ pub fn Valley.bite(edit self, spot: Spot) {
   }
 }
 
+// Crushes the seedling on a patch. Returns false if there isn't one.
+pub fn Valley.trample(edit self, spot: Spot) -> Bool {
+  claim result == (old @cover(spot) is :seedling(_)) and @cover(spot) is not :seedling(_)
+  claim @food() == old @food()
+  claim every other: Spot {
+    @cover(other).is_solid() == (old self).cover(other).is_solid()
+  }
+
+  if @cover(spot) is not :seedling(_) { return false }
+  @set_cover(spot, :nothing)
+  true
+}
+
 // Between seasons, seedlings grow up and leaves come back.
 pub fn Valley.regrow(edit self) {
   for edit patch in @patches {

@@ -1,0 +1,34 @@
+import ./scenes { east_of_middle, middle, valley_with }
+import ./valley { whole }
+
+const diplodocus = Body { species: :diplodocus, at: middle }
+
+test "two necks that reach one fern get one mouthful between them" {
+  var browsing = Browsing(valley_with([(east_of_middle(4), whole(:fern))]))
+  expect browsing.admit(diplodocus)
+  expect browsing.admit(Body { species: :europasaurus, at: east_of_middle(8) })
+  (first, facings) = (each(0, 1), [Facing.east, Facing.west])
+  expect browsing.bite(first, facings[first]) == east_of_middle(4)
+  expect browsing.bite(1 - first, facings[1 - first]) is none
+  expect browsing.eaten[first] == 1 and browsing.eaten[1 - first] == 0
+}
+
+test "a step tramples the seedlings under the body, and spares grown ferns" {
+  var browsing = Browsing(valley_with([
+    (east_of_middle(1), whole(:fern)),
+    (east_of_middle(2), :seedling(:conifer)),
+    (east_of_middle(3), :seedling(:conifer)),
+  ]))
+  expect browsing.admit(diplodocus)
+  expect browsing.step(0, :east) is some(trampled) and trampled == [east_of_middle(2)]
+  covers = [1, 2, 3].map(meters => browsing.valley.cover(east_of_middle(meters)))
+  expect covers == [whole(:fern), :nothing, :seedling(:conifer)]
+}
+
+test "nobody walks into a boulder, or is let in on top of another" {
+  var browsing = Browsing(valley_with([(east_of_middle(2), :boulder)]))
+  expect browsing.admit(diplodocus)
+  expect not browsing.admit(diplodocus)
+  expect browsing.step(0, :east) is none
+  expect browsing.step(0, :west) is not none
+}
