@@ -1,0 +1,117 @@
+// One season's feeding, a beat at a time. In a beat, each animal takes a step or a mouthful.
+import ./body { Body }
+import ./browsing { Browsing }
+import ./hex { Facing, Spot, facing_along }
+import ./stands { Trip, plan_trip, settling_steps }
+import ./sweep { Stand, reachable_food }
+import ./valley { Valley }
+
+// An animal that found no stand looks again after this many beats, as others may have moved away.
+const patience = 8
+
+pub type Activity = choosing | walking(Trip) | feeding(last_bite: Spot?) | stuck | full
+
+pub data Animal {
+  came_from: Spot,
+  facing: Facing = :east,
+  activity: Activity = :choosing,
+  steps: Int = 0,
+  // A move takes as many beats as it has steps, and this many of those are still to come.
+  busy: Int = 0,
+  trail: List<Stand> = [],
+  stands: List<Stand> = [],
+}
+
+pub type Season {
+  pub readonly browsing: Browsing,
+  pub readonly animals: List<Animal> = [],
+  pub readonly trampled: List<Spot> = [],
+  pub readonly beat: Int = 0,
+  pub readonly is_over: Bool = false,
+}
+
+pub fn Season.new(valley: Valley, herd: [Body]) -> Season {
+  var season = Season { browsing: Browsing(valley) }
+  for body in herd {
+    if not season.browsing.admit(body) { panic("an animal has no room to start") }
+    season.animals.push(Animal { came_from: body.at })
+  }
+
+  season
+}
+
+pub fn Season.advance(edit self) {
+  if @is_over { return }
+  is_second_look = @beat % patience == 0
+  was_at_rest = @is_at_rest()
+  for who in 0..@animals.size {
+    if is_second_look and @animals[who].activity is :stuck { @animals[who].activity = :choosing }
+    @act(who)
+  }
+
+  @is_over = is_second_look and was_at_rest and @is_at_rest()
+  @beat += 1
+}
+
+pub fn Season.finish(edit self) {
+  while not @is_over { @advance() }
+}
+
+fn Season.is_at_rest(self) -> Bool { @animals.all(animal => animal.activity is :stuck | :full) }
+
+fn Season.act(edit self, who: Int) {
+  if @animals[who].busy > 0 {
+    @animals[who].busy -= 1
+    return
+  }
+
+  @animals[who].came_from = @browsing.bodies[who].at
+  next = match copy @animals[who].activity {
+    :choosing => @choose(who)
+    :walking(trip) => @walk(who, trip)
+    :feeding(_) => @feed(who)
+    :stuck | :full => return
+  }
+
+  @animals[who].activity = next
+}
+
+fn Season.choose(self, who: Int) -> Activity {
+  body = @browsing.bodies[who]
+  stamina = body.species.stamina - @animals[who].steps
+  trip = plan_trip(@browsing.valley, body, @browsing.others(who), stamina) else return :stuck
+  :walking(trip)
+}
+
+// An animal picks again if another gets in its way, or eats over half of what it was going for.
+fn Season.walk(edit self, who: Int, take trip: Trip) -> Activity {
+  Body { species, at } = @browsing.bodies[who]
+  food_left = reachable_food(@browsing.valley, species, trip.choice.stand)
+  if 2 * food_left < trip.choice.food { return :choosing }
+
+  next = trip.way.pop() else return @settle(who, trip.choice.stand)
+  facing = facing_along(next.minus(at))
+  trampled = @browsing.step(who, facing) else return :choosing
+  @trampled.append(trampled)
+  @animals[who].trail.push(Stand { at: next, facing })
+  @animals[who].take_steps(@browsing.valley.ground(next).steps, facing)
+  :walking(trip)
+}
+
+fn Season.settle(edit self, who: Int, stand: Stand) -> Activity {
+  @animals[who].stands.push(stand)
+  @animals[who].take_steps(settling_steps, stand.facing)
+  :feeding(none)
+}
+
+fn Season.feed(edit self, who: Int) -> Activity {
+  bitten = @browsing.bite(who, @animals[who].facing) else return :choosing
+  is_full = @browsing.eaten[who] >= @browsing.bodies[who].species.appetite
+  if is_full { :full } else { :feeding(bitten) }
+}
+
+fn Animal.take_steps(edit self, steps: Int, facing: Facing) {
+  @facing = facing
+  @steps += steps
+  @busy = steps - 1
+}

@@ -1,0 +1,84 @@
+import ./hex { spot_at }
+import ./scenes { cluttered_valley, east_of_middle, middle, valley_with, walled_valley }
+import ./species { Species }
+import ./sweep { arc }
+import ./valley { Plant, whole }
+
+fn played(valley: Valley, herd: [Body]) -> Season {
+  var season = Season(valley, herd)
+  season.finish()
+  season
+}
+
+fn grove(tiers: [(Int, Plant)]) -> Valley {
+  valley_with(tiers.flat_map(((meters, plant)) => {
+    arc(:east, meters, meters).map(offset => (middle.plus(offset), whole(plant)))
+  }))
+}
+
+test "in a bare valley nobody takes a step" {
+  season = played(Valley(), [Body { species: :diplodocus, at: middle }])
+  expect season.animals[0].steps == 0 and season.animals[0].activity is :stuck
+}
+
+test "one stand is enough for a whole tiered grove" {
+  valley = grove([(3, :fern), (4, :fern), (5, :fern), (6, :tree_fern), (7, :conifer)])
+  (species, mouthfuls) =
+    each((Species.diplodocus, 37 + 17 * 2), (Species.brachiosaurus, 17 * 2 + 21 * 3))
+  season = played(valley, [Body { species, at: middle }])
+  expect season.browsing.eaten == [mouthfuls] and season.animals[0].steps == 4
+}
+
+test "an animal stops when it's full" {
+  var meadow = Valley()
+  for edit patch in meadow.patches { patch.cover = whole(:fern) }
+  season = played(meadow, [Body { species: :europasaurus, at: middle }])
+  expect season.browsing.eaten == [40] and season.animals[0].activity is :full
+}
+
+test "an animal that walks on through its own crescent tramples the ferns that it cropped" {
+  valley = valley_with([(east_of_middle(2), whole(:fern)), (east_of_middle(9), whole(:fern))])
+  season = played(valley, [Body { species: :europasaurus, at: middle }])
+  expect season.browsing.eaten == [2] and season.animals[0].steps == 4 + 5 * 2 + 4
+  expect season.trampled == [east_of_middle(2)]
+}
+
+test "an animal that finds a gap stopped up goes through once it's clear" {
+  var valley = walled_valley(1)
+  for row in 0..36 {
+    valley.set_cover(Spot { q: middle.q + 9, r: row }, whole(:fern))
+  }
+
+  herd = [east_of_middle(-3), middle].map(at => Body { species: :europasaurus, at })
+  var season = Season(valley, herd)
+  season.advance()
+  expect season.animals[0].activity is :stuck
+  season.finish()
+  expect season.browsing.eaten[0] > 0
+}
+
+test "a crowd that feeds at once keeps every rule on every beat" {
+  valley = cluttered_valley(each(0..3))
+  crowd = List.filled_by(9, i => Body {
+    species: Species.all[i % 3],
+    at: spot_at(16 + i / 3 * 3, 12 + i % 3 * 4),
+  })
+
+  var season = Season(valley, crowd.filter(body => body.fits(valley)))
+  while not season.is_over {
+    before = copy season.browsing.bodies
+    season.advance()
+    expect season.browsing.eaten.sum() + season.browsing.valley.food() == valley.food()
+    for who, body in season.browsing.bodies {
+      expect body.at.distance_squared(before[who].at) <= 1
+      expect body.has_room(valley, season.browsing.others(who))
+    }
+  }
+
+  for who, animal in season.animals {
+    species = season.browsing.bodies[who].species
+    walked = animal.trail.sum(print => valley.ground(print.at).steps)
+    expect animal.steps == walked + 4 * animal.stands.size and animal.steps <= species.stamina
+    expect 0 < season.browsing.eaten[who] <= species.appetite
+  }
+}
