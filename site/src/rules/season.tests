@@ -23,8 +23,9 @@ test "in a bare valley nobody takes a step" {
 
 test "one stand is enough for a whole tiered grove" {
   valley = grove([(3, :fern), (4, :fern), (5, :fern), (6, :tree_fern), (7, :conifer)])
-  (species, mouthfuls) =
-    each((Species.diplodocus, 37 + 17 * 2), (Species.brachiosaurus, 17 * 2 + 21 * 3))
+
+  // The diplodocus eats 37 ferns and 17 tree ferns. The giant is full before it gets to the end.
+  (species, mouthfuls) = each((Species.diplodocus, 71), (Species.brachiosaurus, 90))
   season = played(valley, [Body { species, at: middle }])
   expect season.browsing.eaten == [mouthfuls] and season.animals[0].steps == 4
 }

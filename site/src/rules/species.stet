@@ -6,7 +6,7 @@ import ./valley { Plant }
 pub table Species | width: Int | near: Int | far: Int | appetite: Int | stamina: Int {
   europasaurus    | 1          | 2         | 4        | 40            | 60
   diplodocus      | 2          | 3         | 6        | 80            | 70
-  brachiosaurus   | 3          | 4         | 7        | 100           | 80
+  brachiosaurus   | 3          | 4         | 7        | 90            | 80
 }
 
 pub table eats(species: Species, plant: Plant) -> Bool {

@@ -1,0 +1,26 @@
+// The animals, in the order that they join the herd.
+import ./body { Body }
+import ./hex { spot_at }
+import ./species { Species }
+
+// Each animal starts every season at its own place on the lake shore, in row `bed`.
+pub table Member | label: Str | species: Species | bed: Int {
+  pip            | "Pip"      | :europasaurus    | 10
+  sedge          | "Sedge"    | :diplodocus      | 22
+  juniper        | "Juniper"  | :brachiosaurus   | 18
+  willow         | "Willow"   | :diplodocus      | 14
+  moss           | "Moss"     | :europasaurus    | 34
+  atlas          | "Atlas"    | :brachiosaurus   | 6
+  bracken        | "Bracken"  | :diplodocus      | 26
+  pebble         | "Pebble"   | :europasaurus    | 2
+  sequoia        | "Sequoia"  | :brachiosaurus   | 30
+}
+
+pub const first_herd = 3
+pub const whole_herd = 9
+
+pub type HerdSize = Int where first_herd <= it <= whole_herd
+
+pub fn Member.body(self) -> Body { Body { species: @species, at: spot_at(2, @bed) } }
+
+pub fn bodies(size: HerdSize) -> List<Body> { Member.all[..size].map(member => member.body()) }
