@@ -1,4 +1,3 @@
-import ./herd { Member }
 import ./hex { spot_at }
 import ./scenes { east_of_middle, middle }
 import ./sweep { arc }
