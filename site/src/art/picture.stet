@@ -1,26 +1,46 @@
 // Puts the whole picture together.
 import browser
+import ../rules/point { center_of }
+import ../rules/season { Season }
 import ../rules/valley { Ground, Valley, spot_of }
 import ./flora { Stamps }
 import ./land { draw_land }
 import ./paint { Pen, meters_across, meters_down, pen_for, spare_canvas, top_left }
+import ./pose { Pose, position, wanted_neck }
+import ./sauropod { draw_sauropod }
 
 // The land is slow to draw, so it's kept on a canvas of its own until the ground changes.
-pub type Picture { pen: Pen, land: HTMLCanvasElement, grounds: List<Ground> = [], stamps: Stamps }
+pub type Picture {
+  pub readonly pen: Pen,
+  pub readonly poses: List<Pose> = [],
+  land: HTMLCanvasElement,
+  grounds: List<Ground> = [],
+  stamps: Stamps,
+  clock: F64 = 0.0,
+}
 
 pub fn picture_on(canvas: HTMLCanvasElement) -> Picture? {
   pen = try pen_for(canvas, top_left)
   Picture { pen, land: spare_canvas(meters_across, meters_down), stamps: Stamps() }
 }
 
-pub fn Picture.draw(edit self, valley: Valley) {
-  @draw_floor(valley)
-  for index, patch in valley.patches {
-    if patch.cover.is_solid() { @stamps.stamp(@pen, spot_of(index), patch.cover) }
+// Keeps tails and idle necks swaying.
+pub fn Picture.sway(edit self, seconds: F64) { @clock += seconds }
+
+// `beat_share` is how far the season is through its beat, and `beats` is the time since last frame.
+pub fn Picture.follow(edit self, season: Season, beat_share: F64, beats: F64) {
+  valley = season.browsing.valley
+  @poses.truncate(season.animals.size)
+  for who, animal in season.animals {
+    body = season.browsing.bodies[who]
+    if who == @poses.size { @poses.push(Pose(body)) }
+    neck = wanted_neck(valley, body, animal, @clock + 2.0 * F64(who))
+    @poses[who].follow(position(valley, body, animal, beat_share), animal.facing, neck, beats)
   }
 }
 
-fn Picture.draw_floor(edit self, valley: Valley) {
+// Draws the ground, and whatever is low enough to walk over.
+pub fn Picture.draw_floor(edit self, valley: Valley) {
   grounds = valley.patches.map(patch => patch.ground)
   if grounds != @grounds and pen_for(@land, top_left) is some(pen) {
     draw_land(pen, valley)
@@ -30,5 +50,18 @@ fn Picture.draw_floor(edit self, valley: Valley) {
   @pen.draw_image(@land, top_left.x, top_left.y, meters_across, meters_down)
   for index, patch in valley.patches {
     if not patch.cover.is_solid() { @stamps.stamp(@pen, spot_of(index), patch.cover) }
+  }
+}
+
+// Draws trees, boulders and animals from north to south, so that the nearer hide the further.
+pub fn Picture.draw_standing(edit self, valley: Valley, season: Season) {
+  var waiting = List.filled_by(@poses.size, who => who).sorted_by(who => -@poses[who].at.y)
+  for index, patch in valley.patches {
+    while waiting.last() is some(who) and @poses[who].at.y <= center_of(spot_of(index)).y + 0.01 {
+      draw_sauropod(@pen, season.browsing.bodies[who].species, @poses[who], @clock + F64(who))
+      _ = waiting.pop()
+    }
+
+    if patch.cover.is_solid() { @stamps.stamp(@pen, spot_of(index), patch.cover) }
   }
 }

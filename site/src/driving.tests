@@ -1,0 +1,25 @@
+// Steps and questions that the page's tests share.
+import test_tabs { BrowserTab, TestColor, css, open_tab, wait }
+import ./rules/hex { Spot }
+import ./rules/point { center_of }
+
+pub fn open_page() -> BrowserTab {
+  tab = open_tab("/")
+  tab.set_frame_rate(4)
+  wait(300ms)
+  tab
+}
+
+// The picture is 53 meters wide, and the first patch is 3.5 from its left and 3 from its top.
+pub fn pixel_of(tab: BrowserTab, spot: Spot, height: F64 = 0.0) -> (F64, F64) {
+  scale = tab.bounding_box(css("canvas")).width / 53.0
+  ((center_of(spot).x + 3.5) * scale, (center_of(spot).y + 3.0 - height) * scale)
+}
+
+pub fn color_over(tab: BrowserTab, spot: Spot, height: F64 = 0.0) -> TestColor {
+  wait(300ms)
+  (x, y) = pixel_of(tab, spot, height: height)
+  tab.color_at(css("canvas"), x, y)
+}
+
+pub fn is_plum(color: TestColor) -> Bool { color.r > color.b > color.g + 10 }

@@ -1,0 +1,60 @@
+// The game that's being played, and the season that's being watched.
+import ./rules/game { Game }
+import ./rules/season { Season }
+
+pub const first_valley = 2
+
+const beats_per_second = 8.0
+
+pub var game = Game(first_valley)
+
+// This is none while the player is planting. The game doesn't change until a season is accepted.
+pub var season: Season? = none
+pub var beat_share = 0.0
+pub var is_paused = false
+pub var is_fast = false
+
+pub live at_dawn = @game.start_season()
+pub live is_planting = @season is none
+pub live is_feeding = @season is some(season) and not season.is_over
+pub live tempo = if @is_fast { 3.0 * beats_per_second } else { beats_per_second }
+
+task keep_time {
+  run while @is_feeding and not @is_paused
+
+  var last_frame = await Window.next_frame()
+  loop {
+    now = await Window.next_frame()
+
+    // A hidden tab gets no frames, and the season waits for it.
+    @beat_share += min(now - last_frame, 250.0) / 1000.0 * @tempo
+    last_frame = now
+    while @beat_share >= 1.0 {
+      @beat_share -= 1.0
+      if edit @season is some(season) { season.advance() }
+    }
+  }
+}
+
+pub fn call_herd() {
+  if not @is_planting { return }
+  @season = @at_dawn
+  @is_paused = false
+}
+
+pub fn toggle_pause() { @is_paused = not @is_paused }
+
+pub fn toggle_speed() { @is_fast = not @is_fast }
+
+pub fn skip_to_end() {
+  if edit @season is some(season) { season.finish() }
+}
+
+pub fn replan() { @season = none }
+
+pub fn next_season() {
+  if @season is some(season) and season.is_over {
+    @game.end_season(season)
+    @season = none
+  }
+}
