@@ -1,5 +1,7 @@
 // Steps and questions that the page's tests share.
+import json
 import test_tabs { BrowserTab, TestColor, css, open_tab, wait }
+import ./rules/game { Game }
 import ./rules/hex { Spot }
 import ./rules/point { center_of }
 
@@ -8,6 +10,16 @@ pub fn open_page() -> BrowserTab {
   tab.set_frame_rate(4)
   wait(300ms)
   tab
+}
+
+pub fn open_game(game: Game) -> BrowserTab {
+  tab = open_page()
+  tab.store(:local, "valley", json.encode(game))
+  tab
+}
+
+pub fn saved_game(tab: BrowserTab) -> Game {
+  json.try_decode<Game>(tab.stored(:local, "valley") else "") else panic("no game has been saved")
 }
 
 // The picture is 53 meters wide, and the first patch is 3.5 from its left and 3 from its top.

@@ -1,4 +1,5 @@
 // The game that's being played, and the season that's being watched.
+import storage
 import ./rules/game { Game }
 import ./rules/season { Season }
 
@@ -6,7 +7,8 @@ pub const first_valley = 2
 
 const beats_per_second = 8.0
 
-pub var game = Game(first_valley)
+live saved = storage.slot("valley", Game(first_valley), on.outside_change: start_afresh())
+pub live game = @saved.value
 
 // This is none while the player is planting. The game doesn't change until a season is accepted.
 pub var season: Season? = none
@@ -54,7 +56,12 @@ pub fn replan() { @season = none }
 
 pub fn next_season() {
   if @season is some(season) and season.is_over {
-    @game.end_season(season)
-    @season = none
+    var next = copy @game
+    next.end_season(season)
+    @saved.set(next)
+    start_afresh()
   }
 }
+
+// Drops whatever belonged to the game as it was, so that it can't be saved over a newer one.
+fn start_afresh() { @season = none }
