@@ -1,5 +1,48 @@
 @import "stet/look";
 
-/* The build works out the page's colors from this one. `stet doc PAGE-PARTS.look` has the other settings, and the classes. */
-@palette { color: #2a5bd7 }
-canvas { width: 1060px; }
+@palette { color: #e8b04a; gray: warm }
+
+:root {
+  --radius: 10px;
+  --font-heading: "Iowan Old Style", "Palatino Linotype", Palatino, Georgia, serif;
+  --night: #131d19;
+  --panel: #1d2b25;
+  --groove: #33473d;
+  --amber: #f0c060;
+}
+
+body, .page { background: var(--night); }
+body { min-height: 100dvh; }
+
+h1, h2, h3, p { margin: 0; }
+h1 { font-size: 1.6rem; color: #f6ecd0; white-space: nowrap; }
+h2 { font-size: 1.2rem; }
+
+.page {
+  /* The valley is as wide as it can be while it and its toolbar still fit the window's height. */
+  --valley-width: max(44rem, (100dvh - 11rem) * 53 / 35);
+  max-width: calc(var(--valley-width) + 22rem);
+  margin: 0 auto;
+  padding: 0 1rem;
+}
+
+.page > header { display: flex; align-items: center; gap: 0 1rem; min-height: 3.5rem; }
+
+main { display: grid; grid-template-columns: minmax(0, 1fr) 19rem; gap: 1rem; }
+
+.table-top, aside { display: flex; flex-direction: column; gap: 0.6rem; }
+
+/* The side takes its height from the valley, so a long herd scrolls and the page doesn't. */
+aside { contain: size; }
+
+aside > section { padding: 0.8rem 0.9rem; border-radius: 14px; background: var(--panel); }
+
+canvas { display: block; width: 100%; height: auto; border-radius: 14px; }
+
+@media (max-width: 60rem) {
+  .page { padding: 0 0.5rem 1rem; }
+  .page > header > p { display: none; }
+  h1 { font-size: 1.15rem; }
+  main { grid-template-columns: minmax(0, 1fr); }
+  aside { contain: none; }
+}

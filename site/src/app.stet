@@ -1,9 +1,21 @@
-import ./play
+import ./herd_list { HerdList }
+import ./season_panel { SeasonPanel }
 import ./valley_view { ValleyView }
 
 view Page() {
-  <main>
-    <ValleyView/>
-    <button on.click={play.call_herd()}>"Call the herd"</button>
-  </main>
+  <div class="page dark">
+    <header>
+      <h1>"Groves for Long Necks"</h1>
+      <p class="muted">"A sauropod would much rather move its neck than its feet."</p>
+    </header>
+    <main>
+      <div class="table-top">
+        <ValleyView/>
+      </div>
+      <aside>
+        <SeasonPanel/>
+        <HerdList/>
+      </aside>
+    </main>
+  </div>
 }

@@ -2,8 +2,24 @@
 import json
 import test_tabs { BrowserTab, TestColor, css, open_tab, wait }
 import ./rules/game { Game }
-import ./rules/hex { Spot }
+import ./rules/hex { Spot, offsets_within, spot_at }
 import ./rules/point { center_of }
+import ./rules/valley { Valley, whole }
+
+// Pip eats one fern from where it starts, in 4 steps, and walks 5 meters over its stubble to reach
+// another, in 14. Sedge is penned in by boulders. Juniper needs to be 3 meters further east to
+// reach a conifer, which is 4 meters round the pen, and so takes 12.
+pub fn sparse_game() -> Game {
+  var valley = Valley()
+  valley.set_cover(spot_at(4, 10), whole(:fern))
+  valley.set_cover(spot_at(11, 10), whole(:fern))
+  valley.set_cover(spot_at(12, 18), whole(:conifer))
+  for offset in offsets_within(2).filter(offset => offset.length_squared() == 4) {
+    valley.set_cover(spot_at(2, 22).plus(offset), :boulder)
+  }
+
+  Game { valley }
+}
 
 pub fn open_page() -> BrowserTab {
   tab = open_tab("/")

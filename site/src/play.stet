@@ -3,26 +3,34 @@ import storage
 import ./rules/game { Game }
 import ./rules/season { Season }
 
-pub const first_valley = 2
+pub const first_valley = 4
 
 const beats_per_second = 8.0
+
+pub type Phase = planting | feeding | paused | over
 
 live saved = storage.slot("valley", Game(first_valley), on.outside_change: start_afresh())
 pub live game = @saved.value
 
 // This is none while the player is planting. The game doesn't change until a season is accepted.
-pub var season: Season? = none
+var season: Season? = none
 pub var beat_share = 0.0
-pub var is_paused = false
+var is_paused = false
 pub var is_fast = false
 
-pub live at_dawn = @game.start_season()
-pub live is_planting = @season is none
-pub live is_feeding = @season is some(season) and not season.is_over
+live at_dawn = @game.start_season()
+pub live shown = @season else @at_dawn
+
+pub live phase: Phase = match @season {
+  none => :planting
+  some(season) if season.is_over => :over
+  some(_) => if @is_paused { :paused } else { :feeding }
+}
+
 pub live tempo = if @is_fast { 3.0 * beats_per_second } else { beats_per_second }
 
 task keep_time {
-  run while @is_feeding and not @is_paused
+  run while @phase is :feeding
 
   var last_frame = await Window.next_frame()
   loop {
@@ -39,7 +47,7 @@ task keep_time {
 }
 
 pub fn call_herd() {
-  if not @is_planting { return }
+  if @phase is not :planting { return }
   @season = @at_dawn
   @is_paused = false
 }

@@ -21,11 +21,7 @@ fn animate(canvas: HTMLCanvasElement) {
   var last_frame = await Window.next_frame(), seconds = 0.0
   loop {
     if not is_calm { picture.sway(seconds) }
-    match play.season {
-      some(season) => draw_season(edit picture, season, seconds)
-      none => draw_season(edit picture, play.at_dawn, seconds)
-    }
-
+    draw_season(edit picture, play.shown, seconds)
     now = await Window.next_frame()
     seconds = (now - last_frame) / 1000.0
     last_frame = now

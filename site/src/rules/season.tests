@@ -21,11 +21,10 @@ test "in a bare valley nobody takes a step" {
   expect season.animals[0].steps == 0 and season.animals[0].activity is :stuck
 }
 
-test "one stand is enough for a whole tiered grove" {
+test "one stand in a tiered grove is enough to fill a large animal" {
   valley = grove([(3, :fern), (4, :fern), (5, :fern), (6, :tree_fern), (7, :conifer)])
 
-  // The diplodocus eats 37 ferns and 17 tree ferns. The giant is full before it gets to the end.
-  (species, mouthfuls) = each((Species.diplodocus, 71), (Species.brachiosaurus, 90))
+  (species, mouthfuls) = each((Species.diplodocus, 60), (Species.brachiosaurus, 70))
   season = played(valley, [Body { species, at: middle }])
   expect season.browsing.eaten == [mouthfuls] and season.animals[0].steps == 4
 }
@@ -34,7 +33,7 @@ test "an animal stops when it's full" {
   var meadow = Valley()
   for edit patch in meadow.patches { patch.cover = whole(:fern) }
   season = played(meadow, [Body { species: :europasaurus, at: middle }])
-  expect season.browsing.eaten == [40] and season.animals[0].activity is :full
+  expect season.browsing.eaten == [30] and season.animals[0].activity is :full
 }
 
 test "an animal that walks on through its own crescent tramples the ferns that it cropped" {

@@ -1,0 +1,57 @@
+// How each animal is getting on, and who's next to join.
+import ./art/sauropod { hue_of }
+import ./play
+import ./rules/herd { Member, whole_herd }
+import ./rules/season { Activity }
+import ./words { diet, species_name }
+
+pub view HerdList() {
+  <section aria-label="The herd" tabindex="0">
+    <h2>"The herd " <small class="muted">"{play.game.herd} of {whole_herd}"</small></h2>
+    <p class="goal">
+      if Member.all.get(play.game.herd) is some(next) {
+        "Feed them all, and {next.label} will join, wanting {diet(next.species)}."
+      } else {
+        "The herd is complete. Feed all nine, in as few steps as you can."
+      }
+    </p>
+    <ul>
+      for who, animal in play.shown.animals key who {
+        <Row
+          member={Member.all[who]}
+          eaten={play.shown.browsing.eaten[who]}
+          steps={animal.steps}
+          doing={describe(animal.activity)}
+        />
+      }
+    </ul>
+  </section>
+}
+
+table describe(activity: Activity) -> Str {
+  :choosing   => "Looking"
+  :walking(_) => "Walking"
+  :feeding(_) => "Feeding"
+  :stuck      => "Hungry"
+  :full       => "Full"
+}
+
+view Row(member: Member, eaten: Int, steps: Int, doing: Str) {
+  species = member.species
+
+  <li style.--hue="{hue_of(species)}">
+    <div class="ends">
+      <span><b>{member.label}</b> " " <small>{species_name(species)}</small></span>
+      if play.phase is not :planting { <small class="doing">{doing}</small> }
+    </div>
+    <div class="belly"><div style.width="{100 * eaten / species.appetite}%"></div></div>
+    <div class="ends figures">
+      if play.phase is :planting {
+        <small>"Wants {species.appetite} mouthfuls of {diet(species)}"</small>
+      } else {
+        <small>"{eaten} of {species.appetite} mouthfuls"</small>
+        <small>"{steps} of {species.stamina} steps"</small>
+      }
+    </div>
+  </li>
+}

@@ -1,0 +1,70 @@
+// The season's figures, its verdict, and the buttons that move it along.
+import icons { Icon }
+import ./play
+import ./rules/game { Report, report_on }
+import ./rules/herd { Member }
+import ./rules/season { Season }
+import ./words { listed, species_name }
+
+pub view SeasonPanel() {
+  live report = report_on(play.shown)
+
+  <section aria-label="This season">
+    <h2>"Season {play.game.journal.size + 1}"</h2>
+    <dl class="tally">
+      <div><dt>"mouthfuls"</dt><dd>{@report.mouthfuls}</dd></div>
+      <div><dt>"steps"</dt><dd>{@report.steps}</dd></div>
+      <div>
+        <dt>"per step"</dt><dd class="score">{@report.mouthfuls_per_step().to_fixed(2)}</dd>
+      </div>
+    </dl>
+    <div class="verdict" role="status">
+      if play.phase is :over { <Verdict report={@report}/> }
+    </div>
+    <Controls/>
+  </section>
+}
+
+view Verdict(report: Report) {
+  if report.is_triumph() {
+    <strong class="success">"All nine are fed. The valley is a triumph!"</strong>
+  } else if report.is_all_fed() {
+    newcomer = Member.all[report.herd]
+    <strong class="success">
+      "All fed! {newcomer.label} the {species_name(newcomer.species)} joins."
+    </strong>
+  } else {
+    <strong class="warning">"{listed(hungry_names(play.shown))} went hungry."</strong>
+  }
+  <p>
+    "You earn {report.seeds_earned()} seeds. "
+    "The herd trampled {Int(report.trampled).with_noun("seedling", "seedlings")}."
+  </p>
+}
+
+fn hungry_names(season: Season) -> List<Text> {
+  Member.all[..season.animals.size]
+    .filter(member => season.animals[Int(member)].activity is not :full)
+    .map(member => "{member.label}")
+}
+
+view Controls() {
+  <div class="controls" tabindex="-1">
+    match play.phase {
+      :planting => <button class="primary" on.click={play.call_herd()}>
+        <Icon name={icons.footprints}/>"Call the herd"
+      </button>
+      :feeding | :paused => {
+        <button on.click={play.toggle_pause()}>
+          if play.phase is :paused { "Resume" } else { "Pause" }
+        </button>
+        <button aria-pressed={play.is_fast} on.click={play.toggle_speed()}>"Fast"</button>
+        <button on.click={play.skip_to_end()}>"Skip"</button>
+      }
+      :over => {
+        <button on.click={play.replan()}><Icon name={icons.rotate_ccw}/>"Replan"</button>
+        <button class="primary" on.click={play.next_season()}>"Next season"</button>
+      }
+    }
+  </div>
+}

@@ -1,0 +1,93 @@
+import json
+import test_tabs { css, wait }
+import ./driving { open_game, saved_game, sparse_game }
+import ./rules/game { Game }
+import ./rules/hex { spot_at }
+import ./rules/sweep { arc }
+import ./rules/valley { Valley, whole }
+
+with test_tabs
+
+test "a season's figures add up, for the herd and for each animal" {
+  tab = open_game(sparse_game())
+  tab.click("Call the herd")
+  wait(6s)
+  expect tab.texts(css(".tally dd")) == ["5", "30", "0.17"]
+  expect tab.texts(css(".figures small")) == [
+    "2 of 30 mouthfuls", "18 of 80 steps",
+    "0 of 60 mouthfuls", "0 of 100 steps",
+    "3 of 70 mouthfuls", "12 of 110 steps",
+  ]
+  expect tab.texts(css(".verdict > *"))
+    == ["Pip, Sedge and Juniper went hungry.", "You earn 66 seeds. The herd trampled 1 seedling."]
+
+  tab.click("Next season")
+  expect tab.texts(css("h2")) == ["Season 2", "The herd 3 of 9"]
+  expect saved_game(tab).seeds == 166
+}
+
+// There are ferns everywhere, and for each giant a grove that's too far off to tempt the others.
+fn land_of_plenty() -> Valley {
+  var valley = Valley()
+  for edit patch in valley.patches { patch.cover = whole(:fern) }
+  for member in Member.all.filter(member => member.species == :brachiosaurus) {
+    center = spot_at(30, member.bed)
+    for offset in arc(:east, 6, 6) { valley.set_cover(center.plus(offset), whole(:tree_fern)) }
+    for offset in arc(:east, 7, 7) { valley.set_cover(center.plus(offset), whole(:conifer)) }
+  }
+
+  // Those groves overlap, so a row of conifers along each wall makes up what they lose.
+  for column in 8..28 {
+    for row in [0, 35] { valley.set_cover(spot_at(column, row), whole(:conifer)) }
+  }
+
+  valley
+}
+
+test "when all are fed, the animal that was promised joins, and is still there after a reload" {
+  tab = open_game(Game { valley: land_of_plenty() })
+  expect tab.is_visible("Feed them all, and Willow will join, wanting ferns and tree ferns.")
+  tab.click("Call the herd")
+  tab.click("Skip")
+  expect tab.texts(css(".doing")) == ["Full", "Full", "Full"]
+  expect tab.is_visible("All fed! Willow the Diplodocus joins.")
+  tab.click("Next season")
+  tab.reload()
+  expect tab.texts(css("li b")) == ["Pip", "Sedge", "Juniper", "Willow"]
+}
+
+test "feeding all nine is a triumph, and the game goes on" {
+  tab = open_game(Game { valley: land_of_plenty(), herd: 9 })
+  tab.click("Call the herd")
+  tab.click("Skip")
+  expect tab.is_visible("All nine are fed. The valley is a triumph!")
+  tab.click("Next season")
+  expect tab.texts(css("h2")) == ["Season 2", "The herd 9 of 9"]
+}
+
+test "Pause holds the season, and Fast gets through it in a third of the time" {
+  tab = open_game(sparse_game())
+  tab.click("Call the herd")
+  tab.click("Pause")
+  wait(2s)
+  expect tab.texts(css(".tally dd")) == ["0", "0", "0.00"]
+  tab.click("Fast")
+  tab.click("Resume")
+  wait(2s)
+  expect tab.is_visible("Next season")
+}
+
+test "Replan takes back the whole season" {
+  tab = open_game(sparse_game())
+  for button in ["Call the herd", "Skip", "Replan"] { tab.click(button) }
+  expect tab.is_visible("Season 1") and tab.is_visible("Call the herd")
+  expect saved_game(tab) == sparse_game()
+}
+
+test "a season is dropped when another tab changes the game" {
+  tab = open_game(sparse_game())
+  tab.click("Call the herd")
+  tab.click("Skip")
+  tab.store(:local, "valley", json.encode(Game { valley: Valley(), herd: 4 }))
+  expect tab.is_visible("Call the herd") and tab.count(css("li b")) == 4
+}
