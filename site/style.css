@@ -37,7 +37,8 @@ aside { contain: size; }
 
 aside > section { padding: 0.8rem 0.9rem; border-radius: 14px; background: var(--panel); }
 
-canvas { display: block; width: 100%; height: auto; border-radius: 14px; }
+#valley { display: block; width: 100%; height: auto; border-radius: 14px; user-select: none; }
+#valley.planting { cursor: crosshair; touch-action: none; }
 
 @media (max-width: 60rem) {
   .page { padding: 0 0.5rem 1rem; }

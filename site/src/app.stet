@@ -1,5 +1,7 @@
+import widgets/toasts
 import ./herd_list { HerdList }
 import ./season_panel { SeasonPanel }
+import ./toolbar { Toolbar }
 import ./valley_view { ValleyView }
 
 view Page() {
@@ -11,11 +13,13 @@ view Page() {
     <main>
       <div class="table-top">
         <ValleyView/>
+        <Toolbar/>
       </div>
       <aside>
         <SeasonPanel/>
         <HerdList/>
       </aside>
     </main>
+    <toasts.ToastList/>
   </div>
 }

@@ -40,14 +40,28 @@ pub fn saved_game(tab: BrowserTab) -> Game {
 
 // The picture is 53 meters wide, and the first patch is 3.5 from its left and 3 from its top.
 pub fn pixel_of(tab: BrowserTab, spot: Spot, height: F64 = 0.0) -> (F64, F64) {
-  scale = tab.bounding_box(css("canvas")).width / 53.0
+  scale = tab.bounding_box(css("#valley")).width / 53.0
   ((center_of(spot).x + 3.5) * scale, (center_of(spot).y + 3.0 - height) * scale)
 }
 
 pub fn color_over(tab: BrowserTab, spot: Spot, height: F64 = 0.0) -> TestColor {
   wait(300ms)
   (x, y) = pixel_of(tab, spot, height: height)
-  tab.color_at(css("canvas"), x, y)
+  tab.color_at(css("#valley"), x, y)
 }
 
 pub fn is_plum(color: TestColor) -> Bool { color.r > color.b > color.g + 10 }
+
+pub fn point_to(tab: BrowserTab, spot: Spot) {
+  (x, y) = pixel_of(tab, spot)
+  tab.point_at(css("#valley"), x, y)
+}
+
+pub fn drag(tab: BrowserTab, from: Spot, to: Spot) {
+  point_to(tab, from)
+  tab.pointer_down()
+  point_to(tab, to)
+  tab.pointer_up()
+}
+
+pub fn seeds_shown(tab: BrowserTab) -> Int? { tab.texts(css(".seeds b"))[0].to_int() }

@@ -1,6 +1,9 @@
 // The game that's being played, and the season that's being watched.
 import storage
+import extra/undo
 import ./rules/game { Game }
+import ./rules/hex { Spot }
+import ./rules/planting { Tool }
 import ./rules/season { Season }
 
 pub const first_valley = 4
@@ -11,6 +14,10 @@ pub type Phase = planting | feeding | paused | over
 
 live saved = storage.slot("valley", Game(first_valley), on.outside_change: start_afresh())
 pub live game = @saved.value
+
+var history = undo.History<Game>.new(max_steps: 200)
+pub live can_undo = @history.can_undo()
+pub live can_redo = @history.can_redo()
 
 // This is none while the player is planting. The game doesn't change until a season is accepted.
 var season: Season? = none
@@ -46,6 +53,25 @@ task keep_time {
   }
 }
 
+// Returns false if nothing changed.
+pub fn place(tool: Tool, spots: [Spot]) -> Bool {
+  var next = copy @game
+  if @phase is not :planting or next.place(tool, spots).is_empty() { return false }
+  @history.record(@game)
+  @saved.set(next)
+  true
+}
+
+pub fn undo_stroke() {
+  var earlier = copy @game
+  if @phase is :planting and @history.undo(edit earlier) { @saved.set(earlier) }
+}
+
+pub fn redo_stroke() {
+  var later = copy @game
+  if @phase is :planting and @history.redo(edit later) { @saved.set(later) }
+}
+
 pub fn call_herd() {
   if @phase is not :planting { return }
   @season = @at_dawn
@@ -72,4 +98,7 @@ pub fn next_season() {
 }
 
 // Drops whatever belonged to the game as it was, so that it can't be saved over a newer one.
-fn start_afresh() { @season = none }
+fn start_afresh() {
+  @season = none
+  @history.clear()
+}

@@ -1,18 +1,47 @@
-// The canvas that shows the valley.
+// The canvas that shows the valley, and takes the player's drags.
 import browser
-import ./art/paint { meters_across, meters_down, pixels_per_meter }
+import ./art/guides { draw_cursor, draw_peg, draw_stroke }
+import ./art/paint { Pen, meters_across, meters_down, pixels_per_meter, top_left }
 import ./art/picture { Picture, picture_on }
+import ./hand
 import ./play
+import ./rules/hex { Spot }
+import ./rules/point { Point }
 import ./rules/season { Season }
 
 pub view ValleyView() {
+  // Only the pointer that began a drag can steer it or end it.
+  var dragger: Int? = none
+
   <canvas
+    id="valley"
     width={meters_across * pixels_per_meter}
     height={meters_down * pixels_per_meter}
     role="img"
     aria-label="The valley"
+    class.planting={play.phase is :planting}
     on.mount={await animate(element)}
+    on.pointerdown={
+      if event.button != 0 or hand.stroke is not none { return }
+      @dragger = event.id
+      hand.press(spot_under(event))
+    }
+    on.pointermove={
+      if hand.stroke is none or @dragger == event.id { hand.point_at(spot_under(event)) }
+    }
+    on.pointerup={
+      if @dragger != event.id { return }
+      @dragger = none
+      hand.release()
+    }
+    on.pointercancel={hand.withdraw()}
+    on.pointerleave={if hand.stroke is none { hand.withdraw() }}
   ></canvas>
+}
+
+fn spot_under(event: PointerEvent) -> Spot {
+  scale = meters_across / event.width
+  Point { x: top_left.x + event.x * scale, y: top_left.y + event.y * scale }.nearest_spot()
 }
 
 fn animate(canvas: HTMLCanvasElement) {
@@ -32,4 +61,17 @@ fn draw_season(edit picture: Picture, season: Season, seconds: F64) {
   picture.follow(season, play.beat_share, seconds * play.tempo)
   picture.draw_floor(season.browsing.valley)
   picture.draw_standing(season.browsing.valley, season)
+  if play.phase is :planting { draw_hand(picture.pen) }
+}
+
+fn draw_hand(pen: Pen) {
+  if hand.stroke is some(stroke) {
+    draw_stroke(pen, stroke, hand.pending)
+  } else if hand.shape is :arc and hand.peg is some(peg) {
+    draw_peg(pen, peg)
+  }
+
+  if hand.cursor is some(spot) {
+    draw_cursor(pen, spot, if hand.shape is :brush { 1.5 } else { 0.5 })
+  }
 }

@@ -1,4 +1,5 @@
 // What the page calls things.
+import ./rules/planting { Shape, Tool }
 import ./rules/species { Species }
 
 pub table species_name(species: Species) -> Str {
@@ -11,6 +12,36 @@ pub table diet(species: Species) -> Str {
   :europasaurus  => "ferns"
   :diplodocus    => "ferns and tree ferns"
   :brachiosaurus => "tree ferns and conifers"
+}
+
+pub table tool_name(tool: Tool) -> Str {
+  :fern        => "Fern"
+  :tree_fern   => "Tree fern"
+  :conifer     => "Conifer"
+  :boulder     => "Boulder"
+  :firm_ground => "Firm ground"
+  :clear       => "Clear"
+}
+
+pub table tool_hint(tool: Tool) -> Str {
+  :fern        => "A fern is 1 mouthful, ready at once. Once cropped it's a seedling, so keep it off the paths."
+  :tree_fern   => "A tree fern is 2 mouthfuls, after a season as a seedling. Plant it behind the ferns."
+  :conifer     => "A conifer is 3 mouthfuls, after a season as a seedling. No neck gets past it, so plant it at the back."
+  :boulder     => "Boulders stop bodies but not necks. Fence in seedlings, or leave a gap that only the small fit through."
+  :firm_ground => "A meter is 1 step on firm ground, 2 on soil and 4 in marsh. Lay a trail, and the herd will follow it."
+  :clear       => "Clear away plants, boulders and firm ground, to open a path or a view."
+}
+
+pub table shape_name(shape: Shape) -> Str {
+  :arc   => "Arc"
+  :line  => "Line"
+  :brush => "Brush"
+}
+
+pub table shape_hint(shape: Shape) -> Str {
+  :arc   => "To draw an arc, press where an animal should stand and drag outward."
+  :line  => "Drag for a line, or click for one patch."
+  :brush => "Drag to paint a wide band."
 }
 
 pub fn listed(names: [Text]) -> Text {

@@ -2,8 +2,10 @@
 import browser
 import math { tau }
 import ../rules/hex { Spot }
+import ../rules/planting { Tool }
 import ../rules/point { Point, center_of }
-import ../rules/valley { Cover, Plant }
+import ../rules/valley { Cover, Plant, whole }
+import ./land { draw_slab }
 import ./paint { Pen, disc, grain, line, oval, pen_for, polygon, raised, spare_canvas }
 
 const root = Point { x: 0.0, y: 0.0 }
@@ -36,6 +38,28 @@ fn make_stamp(cover: Cover) -> HTMLCanvasElement {
   corner = Point { x: -stamp_width / 2.0, y: stamp_width / 2.0 - stamp_height(cover) }
   if pen_for(canvas, corner) is some(pen) { draw_cover(pen, cover) }
   canvas
+}
+
+// Draws what a tool places, for its button. The canvas is 2 meters by 3.
+pub fn draw_sample(canvas: HTMLCanvasElement, tool: Tool) {
+  (scale, depth) = match tool {
+    :conifer => (0.85, 2.7)
+    :tree_fern => (1.05, 2.45)
+    else => (1.5, 1.65)
+  }
+
+  pen = pen_for(canvas, Point { x: -1.0, y: -depth }) else return
+  pen.scale(scale, scale)
+  match tool {
+    :fern => draw_fern(pen)
+    :tree_fern => draw_cover(pen, whole(:tree_fern))
+    :conifer => draw_cover(pen, whole(:conifer))
+    :boulder => draw_boulder(pen)
+    :firm_ground => for along in [-0.6, 0.0, 0.6] { draw_slab(pen, root.moved(2.0, along)) }
+    :clear => for angle in [0.8, -0.8] {
+      line(pen, root.moved(angle, -0.5), root.moved(angle, 0.5), 0.18, "#6b4a2e")
+    }
+  }
 }
 
 fn draw_cover(pen: Pen, cover: Cover) {

@@ -57,16 +57,18 @@ fn draw_texture(pen: Pen, spot: Spot, ground: Ground) {
   at = center_of(spot).moved(7.0 * grain(spot, 1), 0.25)
   luck = grain(spot, 2)
   match ground {
-    :firm => {
-      oval(pen, center_of(spot), 0.38, 0.28, "#bda27a", tilt: luck - 0.5)
-      oval(pen, raised(center_of(spot), 0.05), 0.36, 0.25, "#e6d3ae", tilt: luck - 0.5)
-    }
+    :firm => draw_slab(pen, center_of(spot), tilt: luck - 0.5)
     :shore if luck < 0.4 => oval(pen, at, 0.09, 0.05, "#d6c28c")
     :marsh if luck < 0.2 => draw_tuft(pen, at, 0.55, "#3d6f55")
     :marsh if luck < 0.6 => line(pen, at, at.moved(0.0, 0.35), 0.05, "#8dbdae")
     :soil if luck < 0.2 => oval(pen, at, 0.12, 0.05, "rgb(80 80 30 / 0.16)")
     else => {}
   }
+}
+
+pub fn draw_slab(pen: Pen, at: Point, tilt: F64 = 0.0) {
+  oval(pen, at, 0.38, 0.28, "#a88d66", tilt: tilt)
+  oval(pen, raised(at, 0.05), 0.36, 0.25, "#e6d3ae", tilt: tilt)
 }
 
 fn draw_tuft(pen: Pen, at: Point, height: F64, color: Str) {

@@ -1,5 +1,5 @@
 // What the player can place, and the shapes that a drag makes.
-import ./hex { Spot, facing_along, offsets_within }
+import ./hex { Facing, Spot, facing_along, offsets_within }
 import ./point { center_of }
 import ./sweep { arc }
 import ./valley { Cover, Patch, whole }
@@ -50,10 +50,11 @@ fn cleared(patch: Patch) -> Patch {
 
 pub type Shape = arc | line | brush
 
-// No neck reaches further than this.
+// No neck reaches nearer or further than these.
+const tightest_arc = 2
 const widest_arc = 7
 
-// A drag that's under way. `spots` has each patch that it would change, once.
+// A drag that's under way. `spots` has each patch that it covers, once.
 pub type Stroke {
   pub readonly shape: Shape,
   pub readonly from: Spot,
@@ -70,12 +71,14 @@ pub fn Stroke.new(shape: Shape, at: Spot) -> Stroke {
 pub fn Stroke.drag_to(edit self, to: Spot) {
   previous = replace(edit @to, to)
   match @shape {
-    :arc if @radius() > 0 => @spots =
-      arc(facing_along(to.minus(@from)), @radius(), @radius()).map(offset => @from.plus(offset))
-    :arc | :line => @spots = line(@from, to)
+    :arc if @radius() < tightest_arc => @spots = []
+    :arc => @spots = arc(@facing(), @radius(), @radius()).map(offset => @from.plus(offset))
+    :line => @spots = line(@from, to)
     :brush => for center in line(previous, to) { @dab(center) }
   }
 }
+
+pub fn Stroke.facing(self) -> Facing { facing_along(@to.minus(@from)) }
 
 pub fn Stroke.radius(self) -> Int {
   center_of(@from).distance_to(center_of(@to)).round().to_int_clamped(0, widest_arc)

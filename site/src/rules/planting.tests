@@ -25,7 +25,7 @@ test "ferns are ready at once, and trees begin as seedlings" {
 }
 
 test "an arc curves round the press, faces the drag, and stays within a neck's reach" {
-  expect dragged(:arc, []) == [middle]
+  expect dragged(:arc, []) == [] and dragged(:arc, [east_of_middle(1)]) == []
   spots = dragged(:arc, [east_of_middle(6), east_of_middle(-4)])
   expect spots.size == 13 and spots.has(east_of_middle(-4))
   expect dragged(:arc, [east_of_middle(15)]) == dragged(:arc, [east_of_middle(7)])

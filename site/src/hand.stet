@@ -1,0 +1,87 @@
+// The player's hand: the tool that's in it, where it's pointing, and the drag that's under way.
+import widgets/toasts
+import ./play
+import ./rules/game { Game }
+import ./rules/hex { Spot }
+import ./rules/planting { Shape, Stroke, Tool }
+
+pub var tool = Tool.fern
+pub var cursor: Spot? = none
+pub var stroke: Stroke? = none
+
+// The center of the last arc. A press near it snaps to it, so that tiers are easy to line up.
+pub var peg: Spot? = none
+
+// Each tool remembers its own shape.
+var shapes = Tool.all.map(usual_shape)
+pub live shape = @shapes[Int(@tool)]
+
+// The patches that would change if the drag ended now.
+pub live pending = would_change(play.game, @tool, @stroke)
+
+table usual_shape(chosen: Tool) -> Shape {
+  :fern or :tree_fern or :conifer => :arc
+  :boulder or :firm_ground        => :line
+  :clear                          => :brush
+}
+
+fn would_change(take game: Game, chosen: Tool, drag: Stroke?) -> List<Spot> {
+  if drag is some(it) { game.place(chosen, it.spots) } else { [] }
+}
+
+task drop_interrupted_stroke {
+  restart on play.phase, play.game, @tool, @shape
+
+  cancel()
+}
+
+pub fn pick_tool(chosen: Tool) { @tool = chosen }
+
+pub fn pick_shape(chosen: Shape) { @shapes[Int(@tool)] = chosen }
+
+pub fn point_at(spot: Spot) {
+  if @cursor == spot { return }
+  @cursor = spot
+  if edit @stroke is some(stroke) { stroke.drag_to(spot) }
+}
+
+pub fn press(spot: Spot) {
+  if play.phase is not :planting { return }
+  @cursor = spot
+  if @shape is not :arc {
+    @stroke = Stroke(@shape, spot)
+    return
+  }
+
+  center = if @peg is some(peg) and peg.distance_squared(spot) <= 1 { peg } else { spot }
+  @stroke = Stroke(:arc, center)
+}
+
+pub fn release() {
+  finished = @stroke.take() else return
+  if play.place(@tool, finished.spots) {
+    if finished.shape is :arc { @peg = finished.from }
+  } else {
+    toasts.show(why_nothing_changed(finished), duration: 3s)
+  }
+}
+
+pub fn cancel() { @stroke = none }
+
+pub fn withdraw() {
+  cancel()
+  @cursor = none
+}
+
+fn why_nothing_changed(finished: Stroke) -> Str {
+  if finished.spots.is_empty() {
+    return "Press where an animal should stand, and drag outward."
+  }
+
+  if play.game.seeds < @tool.cost { return "You need more seeds. Call the herd to earn some." }
+  match @tool {
+    :clear => "There's nothing there to clear."
+    :boulder | :firm_ground => "That needs open ground, off the shore."
+    :fern | :tree_fern | :conifer => "Plants need open soil."
+  }
+}

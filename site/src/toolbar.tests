@@ -1,0 +1,90 @@
+import test_tabs { BrowserTab, css }
+import ./driving { color_over, drag, open_game, pixel_of, point_to, saved_game, seeds_shown }
+import ./rules/game { Game }
+import ./rules/hex { spot_at }
+import ./rules/scenes { east_of_middle, middle }
+import ./rules/valley { Valley, whole }
+
+with test_tabs
+
+fn open_bare_valley(seeds: Size = 100) -> BrowserTab { open_game(Game { valley: Valley(), seeds }) }
+
+test "an arc is shown and priced while it's dragged, and planted when it's let go" {
+  tab = open_bare_valley()
+  point_to(tab, middle)
+  tab.pointer_down()
+  point_to(tab, east_of_middle(4))
+  expect tab.texts(css(".hint")) == ["13 patches for 13 seeds, 4 m out."]
+  expect color_over(tab, east_of_middle(4)).r == 255 and seeds_shown(tab) == 100
+
+  tab.pointer_up()
+  leaf = color_over(tab, east_of_middle(4))
+  expect leaf.g > leaf.r + 40 and seeds_shown(tab) == 87
+  expect saved_game(tab).valley.cover(east_of_middle(4)) == whole(:fern)
+}
+
+test "a second arc snaps to the center of the first" {
+  tab = open_bare_valley()
+  drag(tab, middle, east_of_middle(4))
+  tab.click("Conifer")
+  drag(tab, east_of_middle(1), east_of_middle(7))
+  expect seeds_shown(tab) == 100 - 13 - 21 * 3
+}
+
+test "walls and trails are lines, and the brush clears them" {
+  tab = open_bare_valley()
+  tab.click("Boulder")
+  drag(tab, middle, east_of_middle(2))
+  tab.click("Firm ground")
+  drag(tab, middle, east_of_middle(6))
+  expect seeds_shown(tab) == 93 and saved_game(tab).valley.cover(middle) == :boulder
+  expect color_over(tab, east_of_middle(4)).r > 220
+
+  tab.click("Clear")
+  drag(tab, middle, east_of_middle(6))
+  expect saved_game(tab) == Game { valley: Valley(), seeds: 93 }
+}
+
+test "Undo gives the seeds back, but can't reach into a season that's gone" {
+  tab = open_bare_valley()
+  tab.click("Brush")
+  drag(tab, middle, middle)
+  tab.click("Undo")
+  expect seeds_shown(tab) == 100 and saved_game(tab).valley == Valley() and tab.is_disabled("Undo")
+  tab.click("Redo")
+  expect seeds_shown(tab) == 93
+  for button in ["Call the herd", "Skip", "Next season"] { tab.click(button) }
+  expect tab.is_disabled("Undo")
+}
+
+test "a stroke that does nothing says why" {
+  tab = open_bare_valley(seeds: 5)
+  drag(tab, middle, middle)
+  expect tab.is_visible("Press where an animal should stand, and drag outward.")
+  drag(tab, spot_at(-1, 10), spot_at(-3, 10))
+  expect tab.is_visible("Plants need open soil.") and tab.is_disabled("Undo")
+  for _ in 0..2 { drag(tab, middle, east_of_middle(4)) }
+  expect tab.is_visible("You need more seeds. Call the herd to earn some.")
+  expect saved_game(tab).valley.food() == 5
+}
+
+test "nothing can be planted while the herd is out" {
+  tab = open_bare_valley()
+  tab.click("Call the herd")
+  drag(tab, middle, east_of_middle(4))
+  expect seeds_shown(tab) == 100 and tab.is_disabled("Fern")
+}
+
+test "a second finger neither steers nor ends the first one's drag" {
+  tab = open_bare_valley()
+  (start, end, stray) =
+    (pixel_of(tab, middle), pixel_of(tab, east_of_middle(4)), pixel_of(tab, east_of_middle(-9)))
+  tab.finger_down(css("#valley"), start.0, start.1)
+  tab.finger_move(css("#valley"), end.0, end.1)
+  tab.finger_down(css("#valley"), stray.0, stray.1, finger: 2)
+  tab.finger_move(css("#valley"), stray.0, stray.1 + 50.0, finger: 2)
+  tab.finger_up(finger: 2)
+  expect seeds_shown(tab) == 100
+  tab.finger_up()
+  expect seeds_shown(tab) == 87
+}
