@@ -35,6 +35,16 @@ test "a save that can't be read gives way to the first valley" {
   tab = open_page()
   tab.store(:local, "valley", `{"valley": {"patches": []}}`)
   tab.reload()
-  trail = color_over(tab, old_grove)
-  expect trail.r > 220 and trail.g > 200
+
+  // The old grove has 17 tree ferns and 21 conifers, at the end of 11 meters of shore and trail.
+  expect tab.is_visible("Sees 97 in 15 steps")
+}
+
+test "the whole herd gets through a season in a wild valley" {
+  set_time_limit(120s)
+  tab = open_game(Game { ..Game(4), herd: 9 })
+  tab.click("Call the herd")
+  tab.click("Fast")
+  wait(15s)
+  expect tab.is_visible("Next season")
 }

@@ -21,7 +21,7 @@ pub view HerdList() {
           member={Member.all[who]}
           eaten={play.shown.browsing.eaten[who]}
           steps={animal.steps}
-          doing={describe(animal.activity)}
+          activity={animal.activity}
         />
       }
     </ul>
@@ -36,13 +36,20 @@ table describe(activity: Activity) -> Str {
   :full       => "Full"
 }
 
-view Row(member: Member, eaten: Int, steps: Int, doing: Str) {
+fn forecast(activity: Activity) -> Text {
+  :walking(trip) = activity else return "Nothing in range"
+  "Sees {trip.choice.food} in {trip.choice.steps} steps"
+}
+
+view Row(member: Member, eaten: Int, steps: Int, activity: Activity) {
   species = member.species
 
   <li style.--hue="{hue_of(species)}">
     <div class="ends">
       <span><b>{member.label}</b> " " <small>{species_name(species)}</small></span>
-      if play.phase is not :planting { <small class="doing">{doing}</small> }
+      <small class="doing">
+        if play.phase is :planting { {forecast(activity)} } else { {describe(activity)} }
+      </small>
     </div>
     <div class="belly"><div style.width="{100 * eaten / species.appetite}%"></div></div>
     <div class="ends figures">

@@ -25,7 +25,7 @@ pub var beat_share = 0.0
 var is_paused = false
 pub var is_fast = false
 
-live at_dawn = @game.start_season()
+live at_dawn = first_beat(@game)
 pub live shown = @season else @at_dawn
 
 pub live phase: Phase = match @season {
@@ -35,6 +35,14 @@ pub live phase: Phase = match @season {
 }
 
 pub live tempo = if @is_fast { 3.0 * beats_per_second } else { beats_per_second }
+
+// After one beat every animal has picked a stand and none has moved. That's what the player sees
+// while planting, so the forecast is the very season that will be played.
+fn first_beat(planned: Game) -> Season {
+  var begun = planned.start_season()
+  begun.advance()
+  begun
+}
 
 task keep_time {
   run while @phase is :feeding

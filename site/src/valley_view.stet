@@ -3,8 +3,10 @@ import browser
 import ./art/guides { draw_cursor, draw_peg, draw_stroke }
 import ./art/paint { Pen, meters_across, meters_down, pixels_per_meter, top_left }
 import ./art/picture { Picture, picture_on }
+import ./art/traces { draw_name_tag, draw_traces }
 import ./hand
 import ./play
+import ./rules/herd { Member }
 import ./rules/hex { Spot }
 import ./rules/point { Point }
 import ./rules/season { Season }
@@ -60,7 +62,12 @@ fn animate(canvas: HTMLCanvasElement) {
 fn draw_season(edit picture: Picture, season: Season, seconds: F64) {
   picture.follow(season, play.beat_share, seconds * play.tempo)
   picture.draw_floor(season.browsing.valley)
-  picture.draw_standing(season.browsing.valley, season)
+  draw_traces(picture.pen, season)
+  picture.draw_standing(season)
+  for who, pose in picture.poses {
+    draw_name_tag(picture.pen, Member.all[who].species, pose, Member.all[who].label)
+  }
+
   if play.phase is :planting { draw_hand(picture.pen) }
 }
 

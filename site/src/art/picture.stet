@@ -54,9 +54,9 @@ pub fn Picture.draw_floor(edit self, valley: Valley) {
 }
 
 // Draws trees, boulders and animals from north to south, so that the nearer hide the further.
-pub fn Picture.draw_standing(edit self, valley: Valley, season: Season) {
+pub fn Picture.draw_standing(edit self, season: Season) {
   var waiting = List.filled_by(@poses.size, who => who).sorted_by(who => -@poses[who].at.y)
-  for index, patch in valley.patches {
+  for index, patch in season.browsing.valley.patches {
     while waiting.last() is some(who) and @poses[who].at.y <= center_of(spot_of(index)).y + 0.01 {
       draw_sauropod(@pen, season.browsing.bodies[who].species, @poses[who], @clock + F64(who))
       _ = waiting.pop()
