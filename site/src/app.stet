@@ -1,11 +1,12 @@
 import widgets/toasts
 import ./herd_list { HerdList }
+import ./keys
 import ./season_panel { SeasonPanel }
 import ./toolbar { Toolbar }
 import ./valley_view { ValleyView }
 
 view Page() {
-  <div class="page dark">
+  <div class="page dark" on.keydown={keys.press_on_page(event)}>
     <header>
       <h1>"Groves for Long Necks"</h1>
       <p class="muted">"A sauropod would much rather move its neck than its feet."</p>

@@ -5,6 +5,7 @@ import ./art/paint { Pen, meters_across, meters_down, pixels_per_meter, top_left
 import ./art/picture { Picture, picture_on }
 import ./art/traces { draw_name_tag, draw_traces }
 import ./hand
+import ./keys
 import ./play
 import ./rules/herd { Member }
 import ./rules/hex { Spot }
@@ -15,28 +16,37 @@ pub view ValleyView() {
   // Only the pointer that began a drag can steer it or end it.
   var dragger: Int? = none
 
+  fn is_in_charge(pointer: PointerEvent) -> Bool { @dragger is none or @dragger == pointer.id }
+
   <canvas
     id="valley"
     width={meters_across * pixels_per_meter}
     height={meters_down * pixels_per_meter}
-    role="img"
-    aria-label="The valley"
+    role="application"
+    aria-label="The valley. The arrow keys move the cursor, and Enter begins and ends a drag."
+    tabindex="0"
     class.planting={play.phase is :planting}
     on.mount={await animate(element)}
     on.pointerdown={
-      if event.button != 0 or hand.stroke is not none { return }
+      if event.button != 0 or not is_in_charge(event) { return }
       @dragger = event.id
       hand.press(spot_under(event))
     }
-    on.pointermove={
-      if hand.stroke is none or @dragger == event.id { hand.point_at(spot_under(event)) }
-    }
+    on.pointermove={if is_in_charge(event) { hand.point_at(spot_under(event)) }}
     on.pointerup={
       if @dragger != event.id { return }
       @dragger = none
       hand.release()
     }
-    on.pointercancel={hand.withdraw()}
+    on.pointercancel={
+      @dragger = none
+      hand.withdraw()
+    }
+    on.keydown={keys.press_on_valley(event)}
+    on.blur={
+      @dragger = none
+      hand.cancel()
+    }
     on.pointerleave={if hand.stroke is none { hand.withdraw() }}
   ></canvas>
 }

@@ -1,0 +1,45 @@
+import test_tabs { css }
+import ./driving { drag, open_game, point_to, saved_game, seeds_shown }
+import ./rules/game { Game }
+import ./rules/scenes { east_of_middle, middle }
+import ./rules/valley { Valley }
+
+with test_tabs
+
+test "an arc can be planted and undone with the keyboard alone" {
+  tab = open_game(Game { valley: Valley() })
+  tab.focus(css("#valley"))
+  for key in ["2", "up", "enter", "right", "right", "right", "enter"] { tab.press(key) }
+  expect seeds_shown(tab) == 100 - 9 * 2
+  expect saved_game(tab).valley.cover(spot_at(16, 17)) == :seedling(:tree_fern)
+  tab.press("ctrl+z")
+  expect seeds_shown(tab) == 100
+}
+
+test "Escape, another tool, another shape or calling the herd drops a drag" {
+  tab = open_game(Game { valley: Valley() })
+  for key in ["escape", "3", "b", "h"] {
+    point_to(tab, middle)
+    tab.pointer_down()
+    point_to(tab, east_of_middle(4))
+    expect tab.has_text(css(".hint"), "patches for")
+    tab.press(key)
+    tab.pointer_up()
+    expect seeds_shown(tab) == 100 and tab.count(css(".toast")) == 0
+  }
+}
+
+test "the pointer takes over from a drag that the keyboard began" {
+  tab = open_game(Game { valley: Valley() })
+  tab.press_in(css("#valley"), "enter")
+  drag(tab, middle, east_of_middle(4))
+  expect seeds_shown(tab) == 87
+}
+
+test "Undo's shortcut does nothing while the herd is out" {
+  tab = open_game(Game { valley: Valley() })
+  drag(tab, middle, east_of_middle(4))
+  tab.press("h")
+  tab.press("ctrl+z")
+  expect seeds_shown(tab) == 87
+}
