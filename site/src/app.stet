@@ -1,6 +1,7 @@
 import widgets/toasts
 import ./herd_list { HerdList }
 import ./keys
+import ./menu { Menu }
 import ./season_panel { SeasonPanel }
 import ./toolbar { Toolbar }
 import ./valley_view { ValleyView }
@@ -10,6 +11,7 @@ view Page() {
     <header>
       <h1>"Groves for Long Necks"</h1>
       <p class="muted">"A sauropod would much rather move its neck than its feet."</p>
+      <Menu/>
     </header>
     <main>
       <div class="table-top">

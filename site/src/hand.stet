@@ -68,6 +68,8 @@ pub fn release() {
 
 pub fn cancel() { @stroke = none }
 
+pub fn pull_up_peg() { @peg = none }
+
 pub fn withdraw() {
   cancel()
   @cursor = none

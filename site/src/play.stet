@@ -105,6 +105,11 @@ pub fn next_season() {
   }
 }
 
+pub fn start_over(seed: Int) {
+  @saved.set(Game(seed))
+  start_afresh()
+}
+
 // Drops whatever belonged to the game as it was, so that it can't be saved over a newer one.
 fn start_afresh() {
   @season = none

@@ -1,3 +1,5 @@
+header { display: flex; align-items: baseline; justify-content: space-between; }
+
 .tally { display: grid; grid-template-columns: repeat(3, 1fr); gap: 0; margin: 0.4rem 0 0.6rem; }
 .tally div { display: flex; flex-direction: column-reverse; }
 dt { font-size: 0.8rem; font-weight: 400; color: var(--muted-foreground); }

@@ -10,7 +10,12 @@ pub view SeasonPanel() {
   live report = report_on(play.shown)
 
   <section aria-label="This season">
-    <h2>"Season {play.game.journal.size + 1}"</h2>
+    <header>
+      <h2>"Season {play.game.journal.size + 1}"</h2>
+      if play.game.journal.last() is some(last) {
+        <small class="muted">"Last season: {last.mouthfuls_per_step().to_fixed(2)}"</small>
+      }
+    </header>
     <dl class="tally">
       <div><dt>"mouthfuls"</dt><dd>{@report.mouthfuls}</dd></div>
       <div><dt>"steps"</dt><dd>{@report.steps}</dd></div>
