@@ -1,12 +1,10 @@
 // The game that's being played, and the season that's being watched.
 import storage
 import extra/undo
-import ./rules/game { Game }
+import ./rules/game { Game, first_valley }
 import ./rules/hex { Spot }
 import ./rules/planting { Tool }
 import ./rules/season { Season }
-
-pub const first_valley = 4
 
 const beats_per_second = 8.0
 

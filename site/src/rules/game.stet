@@ -7,6 +7,9 @@ import ./season { Season }
 import ./valley { Valley, index_of }
 import ./wilds { wild_valley }
 
+// Everyone begins in the same valley, which is known to be winnable.
+pub const first_valley = 4
+
 const first_seeds = 100
 pub const seeds_each_season = 60
 pub const seeds_for_thrift = 40

@@ -1,7 +1,8 @@
-import ./hex { spot_at }
+import ./hex { offsets_within, spot_at }
 import ./scenes { east_of_middle, middle }
 import ./sweep { arc }
 import ./valley { whole }
+import ./wilds { old_grove }
 
 fn Game.play_season(edit self) {
   var season = @start_season()
@@ -32,31 +33,49 @@ test "a hungry season brings no newcomer, but earns seeds and grows the seedling
   expect game.herd == 3 and game.seeds == 97 + 60 and game.valley.cover(middle) == whole(:conifer)
 }
 
-// Spends the seeds in hand on a tiered grove like the old one, with a firm trail to it.
-fn Game.tend_grove(edit self, column: Int, row: Int) {
-  center = spot_at(column, row)
-  for (tool, near, far) in [(Tool.fern, 3, 5), (Tool.tree_fern, 6, 6), (Tool.conifer, 7, 7)] {
-    _ = @place(tool, arc(:east, near, far).map(offset => center.plus(offset)))
-  }
-
-  _ = @place(:firm_ground, List.filled_by(column + 1, along => spot_at(along, row)))
+fn Game.plant_arcs(edit self, tool: Tool, center: Spot, near: Int, far: Int) {
+  _ = @place(tool, arc(:east, near, far).map(offset => center.plus(offset)))
 }
 
-fn played_to_plan(seed: Int, seasons: Int) -> Game {
-  var game = Game(seed)
-  for _ in 0..seasons {
-    for row in [12, 24] {
-      _ = game.place(:fern, arc(:east, 3, 6).map(offset => spot_at(4, row).plus(offset)))
+// Plants a tiered grove like the old one, with a firm trail to it, as far as the seeds go.
+fn Game.tend_grove(edit self, center: Spot) {
+  @plant_arcs(:conifer, center, 7, 7)
+  @plant_arcs(:tree_fern, center, 6, 6)
+  _ = @place(:firm_ground, List.filled_by(center.column() + 1, column => spot_at(column, center.r)))
+  @plant_arcs(:fern, center, 4, 5)
+}
+
+// Fells the wild trees where a grove will go, but spares the old grove's.
+fn Game.open_glade(edit self, center: Spot) {
+  glade = offsets_within(6).map(offset => center.plus(offset))
+  wild = glade.filter(
+    spot => @valley.cover(spot).is_solid() and not spot.minus(old_grove).is_in_band(1, 7)
+  )
+  _ = @place(:clear, wild)
+}
+
+test "three tiered groves and some arcs of ferns win the first valley in eight seasons" {
+  set_time_limit(120s)
+  groves = [spot_at(19, 6), spot_at(19, 30)]
+  var game = Game(first_valley)
+  for center in groves { game.open_glade(center) }
+  for _ in 0..8 {
+    for row in [12, 24] { game.plant_arcs(:fern, spot_at(7, row), 3, 5) }
+    for center in groves { game.tend_grove(center) }
+    game.plant_arcs(:fern, old_grove, 4, 5)
+    if game.herd > 6 {
+      for row in [3, 33] { game.plant_arcs(:fern, spot_at(7, row), 3, 6) }
     }
 
-    game.tend_grove(10, 5)
-    game.tend_grove(10, 31)
     game.play_season()
   }
 
-  game
+  expect game.journal.map(report => report.herd) == [3, 4, 5, 6, 7, 8, 9, 9]
+  expect game.journal[7].is_triumph() and game.herd == 9
 }
 
-test "a well-fed season brings one more animal" {
-  expect played_to_plan(2, 3).journal.map(report => report.herd) == [3, 4, 5]
+test "left to itself, the first valley supports only one newcomer" {
+  var game = Game(first_valley)
+  for _ in 0..6 { game.play_season() }
+  expect game.herd == 4
 }
