@@ -11,6 +11,13 @@
   --amber: #f0c060;
 }
 
+.page.dark {
+  --secondary: #33473d;
+  --popover: #1d2b25;
+  --card: #1d2b25;
+  --background: #1d2b25;
+}
+
 body, .page { background: var(--night); }
 body { min-height: 100dvh; }
 
@@ -31,6 +38,8 @@ h2 { font-size: 1.2rem; }
 main { display: grid; grid-template-columns: minmax(0, 1fr) 19rem; gap: 1rem; }
 
 .table-top, aside { display: flex; flex-direction: column; gap: 0.6rem; }
+
+.table-top { container-type: inline-size; }
 
 /* The side takes its height from the valley, so a long herd scrolls and the page doesn't. */
 aside { contain: size; }

@@ -1,7 +1,10 @@
 import widgets/toasts
+import widgets/tooltips
+import ./guide { FirstSteps }
 import ./herd_list { HerdList }
 import ./keys
 import ./menu { Menu }
+import ./play
 import ./season_panel { SeasonPanel }
 import ./toolbar { Toolbar }
 import ./valley_view { ValleyView }
@@ -21,8 +24,10 @@ view Page() {
       <aside>
         <SeasonPanel/>
         <HerdList/>
+        if play.game.journal.is_empty() and play.phase is :planting { <FirstSteps/> }
       </aside>
     </main>
     <toasts.ToastList/>
+    <tooltips.Tooltips/>
   </div>
 }

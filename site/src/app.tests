@@ -1,5 +1,5 @@
-import test_tabs { wait }
-import ./driving { color_over, is_plum, open_game, open_page }
+import test_tabs { css, wait }
+import ./driving { color_over, drag, is_plum, open_game, open_page, saved_game }
 import ./rules/game { Game }
 import ./rules/hex { spot_at }
 import ./rules/valley { Valley }
@@ -47,4 +47,18 @@ test "the whole herd gets through a season in a wild valley" {
   tab.click("Fast")
   wait(15s)
   expect tab.is_visible("Next season")
+}
+
+test "the page fits a phone, and a drag still lands where it's aimed" {
+  tab = open_game(Game { valley: Valley() })
+  tab.resize(390, 800)
+  expect not tab.overflows_horizontally(css("html"))
+  tab.click("Boulder")
+  drag(tab, spot_at(40, 30), spot_at(40, 30))
+  expect saved_game(tab).valley.cover(spot_at(40, 30)) == :boulder
+}
+
+test "clicking about at random breaks nothing" {
+  set_time_limit(180s)
+  open_page().run_random_steps(30)
 }

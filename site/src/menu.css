@@ -1,3 +1,3 @@
 .menu { display: flex; margin-inline-start: auto; }
-.leaflet { width: 46rem; max-width: calc(100vw - 1rem); }
+.leaflet { width: 52rem; max-width: calc(100vw - 1rem); }
 header { display: flex; align-items: center; justify-content: space-between; }

@@ -1,12 +1,14 @@
 // The buttons at the top of the page, and the dialogs that they open.
 import icons { Drawing, Icon }
 import widgets/dialog
+import ./guide { Guide }
 import ./hand
 import ./journal { Journal }
 import ./play
 
 pub view Menu() {
   <div class="menu">
+    <Opener title="How to play" icon={icons.book_open}><Guide/></Opener>
     <Opener title="Journal" icon={icons.notebook_text}><Journal/></Opener>
     <MenuButton title="New valley" icon={icons.mountain} on.press={await offer_new_valley()}/>
   </div>

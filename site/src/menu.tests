@@ -20,6 +20,7 @@ test "the last season's score and the first triumph are remembered" {
   tab = open_game(Game { ..sparse_game(), journal })
   expect tab.is_visible("Last season: 1.60")
   tab.click("Journal")
+  expect not tab.overflows_horizontally(css("div:has(> table)"))
   expect tab.is_visible("You first fed all nine in season 2.")
 }
 
@@ -30,5 +31,15 @@ test "a new valley replaces the game only once that's confirmed, even in mid-sea
   expect saved_game(tab) == old_game
   for button in ["New valley", "Start over"] { tab.click(button) }
   expect saved_game(tab).seeds == 100 and saved_game(tab).valley.food() > 100
-  expect tab.is_visible("Call the herd") and tab.count(css("li b")) == 3
+  expect tab.is_visible("Call the herd") and tab.count(css(".ends b")) == 3
+}
+
+test "the guide describes each species, and shortcuts don't reach past it" {
+  tab = open_game(sparse_game())
+  tab.click("How to play")
+  expect tab.texts(css("figcaption"))[0]
+    == "Europasaurus eats 30 mouthfuls of ferns. It's 1 m wide, reaches 2 to 4 m, and takes up to 80 steps."
+  tab.press("h")
+  tab.press("escape")
+  expect tab.count(css("figcaption")) == 0 and tab.is_visible("Call the herd")
 }

@@ -53,7 +53,7 @@ test "when all are fed, the animal that was promised joins, and is still there a
   expect tab.is_visible("All fed! Willow the Diplodocus joins.")
   tab.click("Next season")
   tab.reload()
-  expect tab.texts(css("li b")) == ["Pip", "Sedge", "Juniper", "Willow"]
+  expect tab.texts(css(".ends b")) == ["Pip", "Sedge", "Juniper", "Willow"]
 }
 
 test "feeding all nine is a triumph, and the game goes on" {
@@ -89,5 +89,5 @@ test "a season is dropped when another tab changes the game" {
   tab.click("Call the herd")
   tab.click("Skip")
   tab.store(:local, "valley", json.encode(Game { valley: Valley(), herd: 4 }))
-  expect tab.is_visible("Call the herd") and tab.count(css("li b")) == 4
+  expect tab.is_visible("Call the herd") and tab.count(css(".ends b")) == 4
 }

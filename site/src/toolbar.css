@@ -37,7 +37,12 @@ button[aria-pressed="true"], button[aria-pressed="true"]:hover { background: #e9
 
 .hint { min-height: 2.6em; padding: 0 0.5rem; font-size: 0.875rem; line-height: 1.3; color: #d9d6bf; }
 
-@media (max-width: 40rem) {
+/* Where all the names won't fit in one row, only the chosen tool shows its own. */
+@container (39rem < width < 57.5rem) {
+  .tools button[aria-pressed="false"] span { display: none; }
+}
+
+@container (width <= 39rem) {
   fieldset { justify-content: space-between; }
   .tools { display: grid; grid-template-columns: repeat(3, 1fr); flex-basis: 100%; order: -1; }
   .tools button { justify-content: start; font-size: 0.78rem; }

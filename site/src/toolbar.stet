@@ -35,6 +35,8 @@ pub view Toolbar() {
 view ToolButton(tool: Tool) {
   <button
     aria-label={tool_name(tool)}
+    data-tip={tool_name(tool)}
+    data-tip-keys="{Int(tool) + 1}"
     aria-pressed={hand.tool == tool}
     on.click={hand.pick_tool(tool)}
   >

@@ -1,3 +1,4 @@
+import ./hex { spot_at }
 import ./scenes { cluttered_valley, east_of_middle, middle, walled_valley }
 import ./species { Species }
 
@@ -17,6 +18,16 @@ test "a gap in a wall lets through only those who fit" {
   expect who_gets_through(walled_valley(1), []) == [:europasaurus]
   expect who_gets_through(walled_valley(3), []) == [:europasaurus, :diplodocus]
   expect who_gets_through(walled_valley(4), []) == Species.all
+}
+
+test "a giant needs a wider gap in a wall that runs due north, and so zigzags" {
+  (missing, passing) = each((0, 0), (1, 1), (2, 1), (3, 2), (4, 2), (5, 3))
+  var valley = Valley()
+  for row in 0..36 {
+    if not 18 <= row < 18 + missing { valley.set_cover(spot_at(20, row), :boulder) }
+  }
+
+  expect who_gets_through(valley, []) == Species.all[..passing]
 }
 
 test "another animal can stop up a gap" {

@@ -1,0 +1,94 @@
+// How to play.
+import browser
+import widgets/shortcuts
+import ./art/paint { pen_for }
+import ./art/pose { Pose }
+import ./art/sauropod { draw_sauropod }
+import ./keys
+import ./rules/body { Body }
+import ./rules/game { seeds_each_season, seeds_for_thrift }
+import ./rules/hex { spot_at }
+import ./rules/point { Point }
+import ./rules/species { Species }
+import ./rules/stands { settling_steps }
+import ./rules/valley { Ground }
+import ./words { diet, species_name }
+
+pub view FirstSteps() {
+  <section class="first-steps" aria-label="First steps">
+    <ol>
+      <li>
+        <b>"Plant an arc."</b> " Press on the soil where an animal could stand, and drag outward."
+      </li>
+      <li><b>"Add tiers,"</b> " as in the old grove: ferns, then tree ferns, then conifers."</li>
+      <li><b>"Call the herd."</b> " The more they eat for each step, the more seeds you earn."</li>
+    </ol>
+  </section>
+}
+
+pub view Guide() {
+  <p>
+    "Feed the whole herd for a season, and another animal joins it. Grow it to nine, and feed them "
+    "all. Each season earns {seeds_each_season} seeds, and {seeds_for_thrift} more for each "
+    "mouthful per step."
+  </p>
+  <div class="species">
+    for species in Species.all { <Portrait species={species}/> }
+  </div>
+  <ul>
+    <li>
+      <b>"Necks before feet. "</b>
+      "An animal always goes to the stand with the most food in reach for each step. The dashed "
+      "lines show its pick, and “Sees 20 in 9 steps” means that 20 mouthfuls are in reach there."
+    </li>
+    <li>
+      <b>"Steps add up. "</b>
+      "A meter is {Ground.firm.steps} step on firm ground or the shore, {Ground.soil.steps} on soil "
+      "and {Ground.marsh.steps} in marsh. Settling into a stand takes {settling_steps} more."
+    </li>
+    <li>
+      <b>"Trunks block the sweep, "</b>
+      "even when they're bare. A neck goes over a tree fern only to reach a conifer."
+    </li>
+    <li>
+      <b>"Bodies need room. "</b>
+      "To get through a wall, a Europasaurus needs a gap of one patch, a Diplodocus three and a "
+      "Brachiosaurus four or five."
+    </li>
+    <li>
+      <b>"Walking tramples seedlings, "</b>
+      "both young trees and freshly cropped ferns. A red cross marks each loss. Everything else "
+      "grows back between seasons."
+    </li>
+    <li>
+      <b>"A mouthful is eaten once. "</b>
+      "One fine grove draws everybody, and the latecomers walk for nothing. So plant several."
+    </li>
+  </ul>
+  <details>
+    <summary>"Keys"</summary>
+    <p>"On the valley, the arrow keys move a cursor, and Enter begins and ends a drag."</p>
+    <shortcuts.Sheet commands={keys.commands}/>
+  </details>
+}
+
+view Portrait(species: Species) {
+  <figure>
+    <canvas
+      width="368"
+      height="184"
+      aria-hidden="true"
+      on.mount={draw_portrait(element, species)}
+    ></canvas>
+    <figcaption>
+      <b>{species_name(species)}</b>
+      " eats {species.appetite} mouthfuls of {diet(species)}. It's {species.width} m wide, reaches "
+      "{species.near} to {species.far} m, and takes up to {species.stamina} steps."
+    </figcaption>
+  </figure>
+}
+
+fn draw_portrait(canvas: HTMLCanvasElement, species: Species) {
+  pen = pen_for(canvas, Point { x: -5.4, y: -4.75 }) else return
+  draw_sauropod(pen, species, Pose(Body { species, at: spot_at(0, 0) }), 0.0)
+}
