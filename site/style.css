@@ -12,10 +12,10 @@
 }
 
 .page.dark {
-  --secondary: #33473d;
-  --popover: #1d2b25;
-  --card: #1d2b25;
-  --background: #1d2b25;
+  --secondary: var(--groove);
+  --popover: var(--panel);
+  --card: var(--panel);
+  --background: var(--panel);
 }
 
 body, .page { background: var(--night); }
@@ -27,7 +27,7 @@ h2 { font-size: 1.2rem; }
 
 .page {
   /* The valley is as wide as it can be while it and its toolbar still fit the window's height. */
-  --valley-width: max(44rem, (100dvh - 11rem) * 53 / 35);
+  --valley-width: max(44rem, (100dvh - 11.5rem) * 53 / 35);
   max-width: calc(var(--valley-width) + 22rem);
   margin: 0 auto;
   padding: 0 1rem;

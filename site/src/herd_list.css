@@ -1,4 +1,4 @@
-section { flex: 1; min-height: 0; overflow-y: auto; }
+section { min-height: 0; overflow-y: auto; }
 h2 small { font: 0.85rem var(--font-sans); }
 .goal { margin-top: 0.2rem; font-size: 0.85rem; color: var(--muted-foreground); }
 

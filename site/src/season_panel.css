@@ -10,3 +10,5 @@ dd { margin: 0; font-size: 1.55rem; line-height: 1.15; font-variant-numeric: tab
 
 .controls { display: flex; gap: 0.4rem; outline: none; }
 .controls button { flex: 1 1 0; min-height: 2.5rem; }
+.controls [aria-pressed="false"] { background: var(--groove); }
+.controls [aria-pressed="true"] { background: #e9dfb8; color: var(--panel); }

@@ -76,9 +76,10 @@ fn draw_crushed(pen: Pen, at: Point) {
   }
 }
 
-// An animal's name, in a pill below its tail.
+// An animal's name, in a pill beside its hind feet.
 pub fn draw_name_tag(pen: Pen, species: Species, pose: Pose, name: Str) {
-  at = pose.at.moved(pose.heading, -1.5 - 0.4 * F64(species.width))
+  eastward = (2.0 * pose.heading.cos()).clamp(-1.0, 1.0)
+  at = pose.at.moved(0.0, -eastward * (1.5 + 0.4 * F64(species.width)))
 
   // Browsers won't set very small type, so this is drawn in twentieths of a meter.
   pen.save()
