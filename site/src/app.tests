@@ -1,3 +1,4 @@
+import json
 import test_tabs { css, wait }
 import ./driving { color_over, drag, is_plum, open_game, open_page, saved_game }
 import ./rules/game { Game }
@@ -31,9 +32,12 @@ test "a saved valley is drawn after a reload" {
   expect marsh.b > marsh.r
 }
 
-test "a save that can't be read gives way to the first valley" {
+test "a save that can't be read or played gives way to the first valley" {
+  var blocked = Game { valley: Valley() }
+  blocked.valley.set_cover(spot_at(2, 10), :boulder)
+  saves: List<Text> = [`{"valley": {"patches": []}}`, json.encode(blocked)]
   tab = open_page()
-  tab.store(:local, "valley", `{"valley": {"patches": []}}`)
+  tab.store(:local, "valley", saves[each(0, 1)])
   tab.reload()
 
   // The old grove has 17 tree ferns and 21 conifers, at the end of 11 meters of shore and trail.

@@ -1,7 +1,7 @@
 // The game that's being played, and the season that's being watched.
 import storage
 import extra/undo
-import ./rules/game { Game, first_valley }
+import ./rules/game { Game, first_valley, read_game }
 import ./rules/hex { Spot }
 import ./rules/planting { Tool }
 import ./rules/season { Season }
@@ -10,7 +10,13 @@ const beats_per_second = 8.0
 
 pub type Phase = planting | feeding | paused | over
 
-live saved = storage.slot("valley", Game(first_valley), on.outside_change: start_afresh())
+live saved = storage.slot(
+  "valley",
+  Game(first_valley),
+  from_text: read_game,
+  on.outside_change: start_afresh(),
+)
+
 pub live game = @saved.value
 
 var history = undo.History<Game>.new(max_steps: 200)

@@ -48,6 +48,12 @@ pub Game is Json
 
 pub fn Game.new(seed: Int) -> Game { Game { valley: wild_valley(seed) } }
 
+// This is none for text that isn't a game, or is one in which the herd has no room to start.
+pub fn read_game(text: Str) -> Game? {
+  game = try json.try_decode<Game>(text)
+  if bodies(game.herd).all(body => body.fits(game.valley)) { game } else { none }
+}
+
 // Uses a tool on each patch that it suits, until the seeds run out. Returns those that it changed.
 pub fn Game.place(edit self, tool: Tool, spots: [Spot]) -> List<Spot> {
   claim @seeds == old @seeds - result.size * tool.cost
