@@ -22,6 +22,13 @@ fn appraise(
   index: PatchIndex,
   facing: Facing,
 ) -> Choice? {
+  spec here = Stand { at: spot_of(index), facing }
+  claim (result is none)
+    == (routes.steps[index] > routes.limit or reachable_food(valley, species, here) <= 0)
+  claim if result is some(choice) {
+    choice.stand == here and is_honest(valley, species, routes, choice)
+  }
+
   if routes.steps[index] > routes.limit { return none }
   stand = Stand { at: spot_of(index), facing }
   food = reachable_food(valley, species, stand)
