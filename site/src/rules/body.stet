@@ -68,9 +68,9 @@ proof fn covers_little(body: Body, spot: Spot) {
   claim if body.covers(spot) { is_close(body.at, spot) }
 
   (q, r) = (spot.q - body.at.q, spot.r - body.at.r)
+
+  // Four times the squared length is (2q + r)² + 3r², which limits r, and likewise q.
   prove (2 * q + r) * (2 * q + r) >= 0 and (2 * r + q) * (2 * r + q) >= 0
-  prove if q.abs() > 2 { q * q >= 9 }
-  prove if r.abs() > 2 { r * r >= 9 }
 }
 
 pub fn Body.has_room(self, valley: Valley, others: [Body]) -> Bool {

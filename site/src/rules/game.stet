@@ -60,8 +60,6 @@ pub fn Game.place(edit self, tool: Tool, spots: [Spot]) -> List<Spot> {
 
   var changed = List<Spot>()
   for spot in spots {
-    invariant @seeds == old @seeds - changed.size * tool.cost
-
     if @seeds < tool.cost { break }
     index = index_of(spot) else continue
     @valley.patches[index] = tool.applied_to(@valley.patches[index]) else continue

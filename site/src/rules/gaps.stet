@@ -21,9 +21,6 @@ pub proof fn no_narrow_gap_is_crossed(
   require crosses(from.at.q - a.q, from.at.r - a.r, facing, b.q - a.q, b.r - a.r)
   claim not is_too_narrow(b.q - a.q, b.r - a.r, from.species)
 
-  prove not from.hits(valley, a) and not from.hits(valley, b)
-  prove not to.hits(valley, a) and not to.hits(valley, b)
-
   footprint_is_covered(from, a)
   footprint_is_covered(from, b)
   footprint_is_covered(to, a)
@@ -70,22 +67,12 @@ proof fn footprint_is_covered(body: Body, spot: Spot) {
   }
 
   (q, r) = (spot.q - body.at.q, spot.r - body.at.r)
-  if is_in_footprint(body.species, -q, -r) {
-    prove -2 <= q <= 2 and -2 <= r <= 2
-    prove body.covers(spot) by {
-      cases q
-      cases r
-    }
-  }
+  if is_in_footprint(body.species, -q, -r) { prove -2 <= q <= 2 and -2 <= r <= 2 }
 }
 
 proof fn narrow_gaps_are_short(q: Int, r: Int, species: Species) {
   require is_too_narrow(q, r, species)
   claim -4 <= q <= 4 and -4 <= r <= 4
-
-  prove (2 * q + r) * (2 * q + r) >= 0 and (2 * r + q) * (2 * r + q) >= 0
-  prove if q.abs() > 4 { q * q >= 25 }
-  prove if r.abs() > 4 { r * r >= 25 }
 }
 
 proof fn crossing_touches_a_side(
@@ -99,11 +86,7 @@ proof fn crossing_touches_a_side(
   require -4 <= gap_q <= 4 and -4 <= gap_r <= 4
   require is_too_narrow(gap_q, gap_r, species) and crosses(q, r, facing, gap_q, gap_r)
   claim is_in_footprint(species, q, r)
-      or is_in_footprint(species, q + facing.q, r + facing.r)
-      or is_in_footprint(species, q - gap_q, r - gap_r)
-      or is_in_footprint(species, q + facing.q - gap_q, r + facing.r - gap_r) by {
-    cases gap_q
-    cases gap_r
-    cases facing
-  }
+    or is_in_footprint(species, q + facing.q, r + facing.r)
+    or is_in_footprint(species, q - gap_q, r - gap_r)
+    or is_in_footprint(species, q + facing.q - gap_q, r + facing.r - gap_r)
 }

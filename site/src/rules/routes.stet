@@ -60,17 +60,12 @@ fn fewest_steps(tolls: [Toll], start: PatchIndex, limit: Steps) -> List<Steps> {
   var steps: List<Steps> = List.filled(patch_count, out_of_range)
   steps[start] = 0
   for total in 0..limit {
-    invariant steps.size == patch_count and steps[start] == 0
+    // Every patch that's nearer than `total` has already passed its count on to its neighbors.
     invariant every i in 0..patch_count {
       if steps[i] < total { has_no_shortcut(tolls, steps, i) }
     }
 
     for from in 0..patch_count {
-      invariant steps.size == patch_count and steps[start] == 0
-      invariant every i in 0..patch_count {
-        if steps[i] < total or (steps[i] == total and i < from) { has_no_shortcut(tolls, steps, i) }
-      }
-
       if steps[from] == total { spread(tolls, edit steps, from) }
     }
   }

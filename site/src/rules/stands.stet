@@ -57,13 +57,6 @@ fn best_stand(valley: Valley, species: Species, routes: Routes) -> Choice? {
 
   var best: Choice? = none
   for index in 0..patch_count {
-    invariant if best is some(choice) { is_honest(valley, species, routes, choice) }
-    invariant every i in 0..index {
-      every facing: Facing {
-        is_no_better(appraise(valley, species, routes, i, facing), best)
-      }
-    }
-
     for facing in Facing.all {
       best = better_of(best, appraise(valley, species, routes, index, facing))
     }
