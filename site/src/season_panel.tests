@@ -20,6 +20,8 @@ test "a season's figures add up, for the herd and for each animal" {
   ]
   expect tab.texts(css(".verdict > *"))
     == ["Pip, Sedge and Juniper went hungry.", "You earn 66 seeds. The herd trampled 1 seedling."]
+  (bar, filled) = (css("li:first-child .belly"), css("li:first-child .belly div"))
+  expect (tab.bounding_box(filled).width / tab.bounding_box(bar).width).is_near(2.0 / 30.0, 0.01)
 
   tab.click("Next season")
   expect tab.texts(css("h2")) == ["Season 2", "The herd 3 of 9"]

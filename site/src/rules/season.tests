@@ -57,6 +57,14 @@ test "an animal that finds a gap stopped up goes through once it's clear" {
   expect season.browsing.eaten[0] > 0
 }
 
+test "an animal stops walking to food that another has eaten" {
+  valley = valley_with([(east_of_middle(3), whole(:fern))])
+  season =
+    played(valley, [middle, east_of_middle(20)].map(at => Body { species: :europasaurus, at }))
+  expect season.browsing.eaten == [1, 0]
+  expect season.animals[1].steps == 4 and season.animals[1].stands.is_empty()
+}
+
 test "a crowd that feeds at once keeps every rule on every beat" {
   valley = cluttered_valley(each(0..3))
   crowd = List.filled_by(9, i => Body {
