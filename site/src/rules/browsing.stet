@@ -2,6 +2,7 @@
 // whatever they decide to do.
 import ./body { Body }
 import ./hex { Facing, Spot, offsets_within }
+import ./stride { Walker }
 import ./sweep { crescent, food_at }
 import ./valley { Valley }
 
@@ -48,8 +49,9 @@ pub fn Browsing.step(edit self, who: Int, facing: Facing) -> List<Spot>? {
   claim every i in 0..@bodies.size { i == who or @bodies[i] == (old @bodies)[i] }
   claim @eaten == old @eaten and @valley.food() == old @valley.food()
 
-  moved = Body { ..@bodies[who], at: @bodies[who].at.next(facing) }
-  if not moved.has_room(@valley, @others(who)) { return none }
+  (body, others) = (@bodies[who], @others(who))
+  moved = Body { ..body, at: body.at.next(facing) }
+  if not Walker { valley: @valley, body, others }.can_step(body.at, moved.at) { return none }
   @bodies[who] = moved
   trample_under(edit @valley, moved)
 }

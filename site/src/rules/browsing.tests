@@ -32,3 +32,12 @@ test "nobody walks into a boulder, or is let in on top of another" {
   expect browsing.step(0, :east) is none
   expect browsing.step(0, :west) is not none
 }
+
+test "a body a meter wide can't step through 0.88 m between a boulder and an animal" {
+  small = Body { species: :europasaurus, at: middle }
+  var browsing = Browsing(valley_with([(middle.next(:northeast), :boulder)]))
+  expect browsing.admit(small)
+  expect browsing.admit(Body { ..small, at: middle.next(:southeast) })
+  expect browsing.step(0, :east) is none
+  expect browsing.step(0, :west) is not none
+}

@@ -64,7 +64,7 @@ test "three tiered groves and some arcs of ferns win the first valley in eight s
     for center in groves { game.tend_grove(center) }
     game.plant_arcs(:fern, old_grove, 4, 5)
     if game.herd > 6 {
-      for row in [3, 33] { game.plant_arcs(:fern, spot_at(7, row), 3, 6) }
+      for row in [3, 12, 24, 33] { game.plant_arcs(:fern, spot_at(7, row), 3, 6) }
     }
 
     game.play_season()

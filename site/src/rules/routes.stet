@@ -1,60 +1,60 @@
 // Where a body can walk to, and in how few steps.
-import ./body { Body }
 import ./hex { Facing, Spot }
-import ./valley { PatchIndex, Valley, index_of, patch_count, spot_of }
+import ./stride { Walker }
+import ./valley { PatchIndex, index_of, patch_count, spot_of }
 
 // No animal has the stamina for as many steps as this.
 pub const out_of_range = 1000
 
 pub type Steps = Int where 0 <= it <= out_of_range
-pub type Toll = Int where 1 <= it <= out_of_range
 
-// For each patch, `tolls` has the steps that it takes to walk onto it from a neighbor, and `steps`
-// has the fewest that reach it from `start`. Either is out of range if the body can't get there.
+// For each patch, `steps` has the fewest that reach it from `start`. That's out of range if the
+// body can't get there.
 pub type Routes {
+  pub readonly walker: Walker,
   pub readonly start: PatchIndex,
   pub readonly limit: Steps,
-  pub readonly tolls: List<Toll>,
   pub readonly steps: List<Steps>,
-} where tolls.size == patch_count and steps.size == patch_count
+} where steps.size == patch_count
   claim @steps[@start] == 0
   claim every from in 0..patch_count {
-    if @steps[from] < @limit { has_no_shortcut(@tolls, @steps, from) }
+    if @steps[from] < @limit { has_no_shortcut(@walker, @steps, from) }
   }
 
 pub fn neighbor(index: PatchIndex, facing: Facing) -> PatchIndex? {
   index_of(spot_of(index).next(facing))
 }
 
-spec fn has_no_shortcut(tolls: [Toll], steps: [Steps], from: PatchIndex) -> Bool {
-  every facing: Facing {
-    if neighbor(from, facing) is some(to) { steps[to] <= steps[from] + tolls[to] }
-  }
+fn is_open(walker: Walker, from: PatchIndex, to: PatchIndex) -> Bool {
+  walker.can_step(spot_of(from), spot_of(to))
 }
 
-pub fn toll(valley: Valley, body: Body, others: [Body]) -> Toll {
-  if body.has_room(valley, others) { valley.ground(body.at).steps } else { out_of_range }
+// The steps that it takes to walk onto a patch from a neighbor.
+fn toll(walker: Walker, to: PatchIndex) -> Int { walker.valley.patches[to].ground.steps }
+
+spec fn has_no_shortcut(walker: Walker, steps: [Steps], from: PatchIndex) -> Bool {
+  every facing: Facing {
+    if neighbor(from, facing) is some(to) and is_open(walker, from, to) {
+      steps[to] <= steps[from] + toll(walker, to)
+    }
+  }
 }
 
 // Finds every walk of up to `limit` steps that keeps clear of obstacles and the other bodies.
-pub fn routes_from(valley: Valley, body: Body, others: [Body], limit: Steps) -> Routes {
-  claim spot_of(result.start) == body.at and result.limit == limit
-  claim every index in 0..patch_count {
-    result.tolls[index] == toll(valley, Body { ..body, at: spot_of(index) }, others)
-  }
+pub fn routes_from(walker: Walker, limit: Steps) -> Routes {
+  claim result.walker == walker
+    and spot_of(result.start) == walker.body.at
+    and result.limit == limit
 
-  start = index_of(body.at) else panic("a body is always in the valley")
-  tolls =
-    List.filled_by(patch_count, index => toll(valley, Body { ..body, at: spot_of(index) }, others))
-  Routes { start, limit, steps: fewest_steps(tolls, start, limit), tolls }
+  start = index_of(walker.body.at) else panic("a body is always in the valley")
+  Routes { walker, start, limit, steps: fewest_steps(walker, start, limit) }
 }
 
 // This is Dijkstra's search. The totals are small, so it takes them in turn and needs no heap.
-fn fewest_steps(tolls: [Toll], start: PatchIndex, limit: Steps) -> List<Steps> {
-  require tolls.size == patch_count
+fn fewest_steps(walker: Walker, start: PatchIndex, limit: Steps) -> List<Steps> {
   claim result.size == patch_count and result[start] == 0
   claim every from in 0..patch_count {
-    if result[from] < limit { has_no_shortcut(tolls, result, from) }
+    if result[from] < limit { has_no_shortcut(walker, result, from) }
   }
 
   var steps: List<Steps> = List.filled(patch_count, out_of_range)
@@ -62,27 +62,28 @@ fn fewest_steps(tolls: [Toll], start: PatchIndex, limit: Steps) -> List<Steps> {
   for total in 0..limit {
     // Every patch that's nearer than `total` has already passed its count on to its neighbors.
     invariant every i in 0..patch_count {
-      if steps[i] < total { has_no_shortcut(tolls, steps, i) }
+      if steps[i] < total { has_no_shortcut(walker, steps, i) }
     }
 
     for from in 0..patch_count {
-      if steps[from] == total { spread(tolls, edit steps, from) }
+      if steps[from] == total { spread(walker, edit steps, from) }
     }
   }
 
   steps
 }
 
-fn spread(tolls: [Toll], edit steps: List<Steps>, from: PatchIndex) {
-  require tolls.size == patch_count and steps.size == patch_count
-  claim steps.size == patch_count and has_no_shortcut(tolls, steps, from)
+fn spread(walker: Walker, edit steps: List<Steps>, from: PatchIndex) {
+  require steps.size == patch_count
+  claim steps.size == patch_count and has_no_shortcut(walker, steps, from)
   claim every i in 0..patch_count {
     steps[i] == (old steps)[i] or (old steps)[from] < steps[i] < (old steps)[i]
   }
 
   for facing in Facing.all {
     to = neighbor(from, facing) else continue
-    steps[to] = min(steps[to], steps[from] + tolls[to])
+    total = steps[from] + toll(walker, to)
+    if total < steps[to] and is_open(walker, from, to) { steps[to] = total }
   }
 }
 
@@ -93,19 +94,24 @@ pub fn Routes.way_to(self, goal: Spot) -> List<Spot> {
   while at != @start {
     way.push(spot_of(at))
     neighbors = Facing.all.filter_map(facing => neighbor(at, facing))
-    at = neighbors.first_where(from => @steps[from] + @tolls[at] == @steps[at])
+    at = neighbors.first_where(from => leads_to(@walker, @steps, from, at))
       else panic("the goal is out of range")
   }
 
   way
 }
 
-// Where a walk from the start ends, and how many steps it takes. It's none if it leaves the valley.
+// Whether a step from one patch accounts for the count at another.
+fn leads_to(walker: Walker, steps: [Steps], from: PatchIndex, to: PatchIndex) -> Bool {
+  steps[from] + toll(walker, to) == steps[to] and is_open(walker, from, to)
+}
+
+// Where a walk from the start ends, and how many steps it takes. It's none if it's blocked.
 spec fn walked(routes: Routes, moves: [Facing]) -> (PatchIndex, Int)? {
   last = moves.last() else return (routes.start, 0)
   (from, steps) = try walked(routes, moves[..moves.size - 1])
   to = try neighbor(from, last)
-  (to, steps + routes.tolls[to])
+  if is_open(routes.walker, from, to) { (to, steps + toll(routes.walker, to)) } else { none }
 }
 
 // No walk within the limit, however it winds, gets anywhere in fewer steps than the search found.

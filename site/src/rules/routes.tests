@@ -1,6 +1,8 @@
+import ./body { Body }
 import ./hex { spot_at }
-import ./scenes { cluttered_valley, east_of_middle, middle, walled_valley }
+import ./scenes { cluttered_valley, east_of_middle, middle, valley_with, walled_valley }
 import ./species { Species }
+import ./valley { Valley }
 
 fn steps_to(routes: Routes, goal: Spot) -> Int {
   routes.steps[index_of(goal) else panic("the goal is outside the valley")]
@@ -8,7 +10,8 @@ fn steps_to(routes: Routes, goal: Spot) -> Int {
 
 fn who_gets_through(valley: Valley, others: [Body]) -> List<Species> {
   Species.all.filter(species => {
-    routes = routes_from(valley, Body { species, at: east_of_middle(-5) }, others, 200)
+    body = Body { species, at: east_of_middle(-5) }
+    routes = routes_from(Walker { valley, body, others }, 200)
     steps_to(routes, east_of_middle(5)) < out_of_range
   })
 }
@@ -34,18 +37,28 @@ test "another animal can stop up a gap" {
   expect who_gets_through(walled_valley(1), [Body { species: :europasaurus, at: middle }]) == []
 }
 
+test "a route goes round a narrow gap between a boulder and an animal" {
+  valley = valley_with([(middle.next(:northeast), :boulder)])
+  body = Body { species: :europasaurus, at: middle }
+  others = [Body { ..body, at: middle.next(:southeast) }]
+  routes = routes_from(Walker { valley, body, others }, 50)
+  expect steps_to(routes, east_of_middle(1)) == 5 * 2
+  expect routes.way_to(east_of_middle(1)).last() == middle.next(:northwest)
+}
+
 test "a meter is one step on firm ground, two on soil and four in marsh" {
   var valley = Valley()
   valley.set_ground(east_of_middle(1), :firm)
   valley.set_ground(east_of_middle(3), :marsh)
-  routes = routes_from(valley, Body { species: :diplodocus, at: middle }, [], 50)
+  body = Body { species: :diplodocus, at: middle }
+  routes = routes_from(Walker { valley, body, others: [] }, 50)
   expect [0, 1, 2, 3].map(meters => steps_to(routes, east_of_middle(meters))) == [0, 1, 3, 7]
 }
 
 test "a way is unbroken, has room all along, and takes the steps that were counted" {
   valley = cluttered_valley(each(0..4))
   body = Body { species: each(Species.all), at: middle }
-  routes = routes_from(valley, body, [], 30)
+  routes = routes_from(Walker { valley, body, others: [] }, 30)
   for index, expected in routes.steps {
     if expected > 30 { continue }
     var at = middle, steps = 0

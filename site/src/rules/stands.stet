@@ -3,6 +3,7 @@ import ./body { Body }
 import ./hex { Facing, Spot }
 import ./routes { Routes, Steps, routes_from }
 import ./species { Species }
+import ./stride { Walker }
 import ./sweep { Stand, reachable_food }
 import ./valley { PatchIndex, Valley, index_of, patch_count, spot_of }
 
@@ -87,7 +88,7 @@ fn better_of(best: Choice?, other: Choice?) -> Choice? {
 pub data Trip { choice: Choice, way: List<Spot> }
 
 pub fn plan_trip(valley: Valley, body: Body, others: [Body], stamina: Int) -> Trip? {
-  routes = routes_from(valley, body, others, try Steps.of(stamina - settling_steps))
+  routes = routes_from(Walker { valley, body, others }, try Steps.of(stamina - settling_steps))
   choice = try best_stand(valley, body.species, routes)
   Trip { choice, way: routes.way_to(choice.stand.at) }
 }

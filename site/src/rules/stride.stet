@@ -1,0 +1,34 @@
+// A body on its way from one patch to the next, and what it would touch.
+import ./body { Body }
+import ./hex { Spot }
+import ./species { Species }
+import ./valley { Valley }
+
+// For a body that's standing still, `from` and `to` are the same.
+pub data Stride { species: Species, from: Spot, to: Spot } where from.distance_squared(to) <= 1
+
+pub fn Stride.start(self) -> Body { Body { species: @species, at: @from } }
+
+pub fn Stride.end(self) -> Body { Body { species: @species, at: @to } }
+
+// On a honeycomb, a step comes closest to any patch at one of its ends, or else halfway.
+pub fn Stride.bumps(self, other: Body) -> Bool {
+  @start().overlaps(other) or @end().overlaps(other) or @overlaps_halfway(other)
+}
+
+// By the parallelogram law, the left side is the square of twice the distance from halfway.
+fn Stride.overlaps_halfway(self, other: Body) -> Bool {
+  ends = @from.distance_squared(other.at) + @to.distance_squared(other.at)
+  widths = @species.width + other.species.width
+  2 * ends - @from.distance_squared(@to) < widths * widths
+}
+
+// A body, and all that can be in its way.
+pub data Walker { valley: read Valley, body: Body, others: [Body] }
+
+// The search for routes and the step itself both ask this, so they can't disagree.
+pub fn Walker.can_step(self, from: Spot, to: Spot) -> Bool {
+  if from.distance_squared(to) != 1 { return false }
+  stride = Stride { species: @body.species, from, to }
+  stride.end().fits(@valley) and @others.all(other => not stride.bumps(other))
+}
