@@ -35,7 +35,7 @@ pub fn Picture.follow(edit self, season: Season, beat_share: F64, beats: F64) {
     body = season.browsing.bodies[who]
     if who == @poses.size { @poses.push(Pose(body)) }
     neck = wanted_neck(valley, body, animal, @clock + 2.0 * F64(who))
-    @poses[who].follow(position(valley, body, animal, beat_share), animal.facing, neck, beats)
+    @poses[who].follow(position(season, who, beat_share), animal.facing, neck, beats)
   }
 }
 

@@ -3,7 +3,7 @@ import math { tau }
 import ../rules/body { Body }
 import ../rules/hex { Facing }
 import ../rules/point { Point, center_of }
-import ../rules/season { Animal }
+import ../rules/season { Animal, Season }
 import ../rules/valley { Plant, Valley }
 
 // `swing` is the neck's angle from straight ahead. `reach` and `lift` put the head that many meters
@@ -18,10 +18,11 @@ pub fn heading_of(facing: Facing) -> F64 { F64(Int(facing)) * tau / 6.0 }
 pub fn Pose.new(body: Body) -> Pose { Pose { at: center_of(body.at), neck: idle_neck(body, 0.0) } }
 
 // The body is exactly on its step, and isn't eased, so that it never cuts a corner through a trunk.
-pub fn position(valley: Valley, body: Body, animal: Animal, beat_share: F64) -> Point {
-  beats = F64(valley.ground(body.at).steps)
-  share = (beats - 1.0 - F64(animal.busy) + beat_share) / beats
-  center_of(animal.came_from).toward(center_of(body.at), share.clamp(0.0, 1.0))
+pub fn position(season: Season, who: Int, beat_share: F64) -> Point {
+  stride = season.browsing.stride(who)
+  beats = F64(season.browsing.valley.ground(stride.to).steps)
+  share = (beats - 1.0 - F64(season.animals[who].busy) + beat_share) / beats
+  center_of(stride.from).toward(center_of(stride.to), share.clamp(0.0, 1.0))
 }
 
 pub fn wanted_neck(valley: Valley, body: Body, animal: Animal, clock: F64) -> Neck {

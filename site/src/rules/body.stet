@@ -72,7 +72,3 @@ proof fn covers_little(body: Body, spot: Spot) {
   // Four times the squared length is (2q + r)² + 3r², which limits r, and likewise q.
   prove (2 * q + r) * (2 * q + r) >= 0 and (2 * r + q) * (2 * r + q) >= 0
 }
-
-pub fn Body.has_room(self, valley: Valley, others: [Body]) -> Bool {
-  @fits(valley) and others.all(other => not @overlaps(other))
-}

@@ -28,8 +28,8 @@ test "only the smallest body fits against the valley's wall" {
 
 test "two giants can stand three meters apart, and no closer" {
   giant = body_in_middle(:brachiosaurus)
-  expect giant.has_room(Valley(), [Body { ..giant, at: east_of_middle(3) }])
-  expect not giant.has_room(Valley(), [Body { ..giant, at: east_of_middle(2) }])
+  expect not giant.overlaps(Body { ..giant, at: east_of_middle(3) })
+  expect giant.overlaps(Body { ..giant, at: east_of_middle(2) })
 }
 
 test "a body that clears an obstacle at both ends of a step clears it all the way" {

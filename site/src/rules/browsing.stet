@@ -2,16 +2,18 @@
 // whatever they decide to do.
 import ./body { Body }
 import ./hex { Facing, Spot, offsets_within }
-import ./stride { Walker }
+import ./stride { Stride, Walker }
 import ./sweep { crescent, food_at }
 import ./valley { Valley }
 
 pub type Browsing {
   pub readonly valley: Valley,
+  // A step takes time. Until it's finished, a body is on its way here from `came_from`.
   pub readonly bodies: List<Body>,
+  came_from: List<Spot>,
   pub readonly eaten: List<Int>,
   food_at_start: Int,
-} where eaten.size == bodies.size
+} where eaten.size == bodies.size and came_from.size == bodies.size
   // No body ever touches a trunk, a boulder, the valley's wall or another body.
   claim every body in @bodies { body.is_clear(@valley) }
   claim every i in 0..@bodies.size {
@@ -23,13 +25,15 @@ pub type Browsing {
 pub fn Browsing.new(valley: Valley) -> Browsing {
   claim result.food_at_start == valley.food()
 
-  Browsing { valley, bodies: [], eaten: [], food_at_start: valley.food() }
+  Browsing { valley, bodies: [], came_from: [], eaten: [], food_at_start: valley.food() }
 }
 
 // Returns false if there's no room for the body.
 pub fn Browsing.admit(edit self, body: Body) -> Bool {
-  if not body.has_room(@valley, @bodies) { return false }
+  standing = Stride { species: body.species, from: body.at, to: body.at }
+  if not body.fits(@valley) or @is_crowded(@bodies.size, standing) { return false }
   @bodies.push(body)
+  @came_from.push(body.at)
   @eaten.push(0)
   true
 }
@@ -40,7 +44,17 @@ pub fn Browsing.others(self, who: Int) -> List<Body> {
   others
 }
 
-// Walks one meter, and returns where it trampled seedlings. It's none if there was no room to move.
+pub fn Browsing.stride(self, who: Int) -> Stride {
+  Stride { species: @bodies[who].species, from: @came_from[who], to: @bodies[who].at }
+}
+
+// Whether a stride of `who`'s could touch another animal, wherever that has got to.
+fn Browsing.is_crowded(self, who: Int, stride: Stride) -> Bool {
+  any other in 0..@bodies.size { other != who and stride.meets(@stride(other)) }
+}
+
+// Starts to walk one meter, and returns where it trampled seedlings. It's none if there's no room
+// to move, or won't be until another animal has finished its step.
 pub fn Browsing.step(edit self, who: Int, facing: Facing) -> List<Spot>? {
   require 0 <= who < @bodies.size
   spec before = old @bodies[who]
@@ -50,11 +64,16 @@ pub fn Browsing.step(edit self, who: Int, facing: Facing) -> List<Spot>? {
   claim @eaten == old @eaten and @valley.food() == old @valley.food()
 
   (body, others) = (@bodies[who], @others(who))
-  moved = Body { ..body, at: body.at.next(facing) }
-  if not Walker { valley: @valley, body, others }.can_step(body.at, moved.at) { return none }
-  @bodies[who] = moved
-  trample_under(edit @valley, moved)
+  stride = Stride { species: body.species, from: body.at, to: body.at.next(facing) }
+  if not Walker { valley: @valley, body, others }.can_step(stride.from, stride.to) { return none }
+  if @is_crowded(who, stride) { return none }
+  @came_from[who] = stride.from
+  @bodies[who] = stride.end()
+  trample_under(edit @valley, stride.end())
 }
+
+// Gives up the patch that the animal was leaving.
+pub fn Browsing.finish_step(edit self, who: Int) { @came_from[who] = @bodies[who].at }
 
 fn trample_under(edit valley: Valley, body: Body) -> List<Spot> {
   claim valley.food() == old valley.food()

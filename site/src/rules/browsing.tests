@@ -41,3 +41,13 @@ test "a body a meter wide can't step through 0.88 m between a boulder and an ani
   expect browsing.step(0, :east) is none
   expect browsing.step(0, :west) is not none
 }
+
+test "a patch isn't free until the animal that's leaving it has finished its step" {
+  var browsing = Browsing(Valley())
+  expect browsing.admit(diplodocus) and browsing.admit(Body { ..diplodocus, at: east_of_middle(2) })
+  expect browsing.step(1, :east) is not none
+  expect browsing.step(0, :east) is none
+  browsing.finish_step(1)
+  expect browsing.step(0, :east) is not none
+  expect not browsing.admit(Body { ..diplodocus, at: east_of_middle(-1) })
+}

@@ -3,6 +3,7 @@ import ./body { Body }
 import ./browsing { Browsing }
 import ./hex { Facing, Spot, facing_along }
 import ./stands { Trip, plan_trip, settling_steps }
+import ./stride { Walker }
 import ./sweep { Stand, reachable_food }
 import ./valley { Valley }
 
@@ -12,7 +13,6 @@ const patience = 8
 pub type Activity = choosing | walking(Trip) | feeding(last_bite: Spot?) | stuck | full
 
 pub data Animal {
-  came_from: Spot,
   facing: Facing = :east,
   activity: Activity = :choosing,
   steps: Int = 0,
@@ -34,7 +34,7 @@ pub fn Season.new(valley: Valley, herd: [Body]) -> Season {
   var season = Season { browsing: Browsing(valley) }
   for body in herd {
     if not season.browsing.admit(body) { panic("an animal has no room to start") }
-    season.animals.push(Animal { came_from: body.at })
+    season.animals.push(Animal {})
   }
 
   season
@@ -65,7 +65,7 @@ fn Season.act(edit self, who: Int) {
     return
   }
 
-  @animals[who].came_from = @browsing.bodies[who].at
+  @browsing.finish_step(who)
   next = match copy @animals[who].activity {
     :choosing => @choose(who)
     :walking(trip) => @walk(who, trip)
@@ -83,15 +83,20 @@ fn Season.choose(self, who: Int) -> Activity {
   :walking(trip)
 }
 
-// An animal picks again if another gets in its way, or eats over half of what it was going for.
+// An animal picks again if another gets in its way, or eats over half of what it was going for. It
+// waits for one that's already stepping out of its way.
 fn Season.walk(edit self, who: Int, take trip: Trip) -> Activity {
-  Body { species, at } = @browsing.bodies[who]
-  food_left = reachable_food(@browsing.valley, species, trip.choice.stand)
+  (body, others) = (@browsing.bodies[who], @browsing.others(who))
+  food_left = reachable_food(@browsing.valley, body.species, trip.choice.stand)
   if 2 * food_left < trip.choice.food { return :choosing }
 
-  next = trip.way.pop() else return @settle(who, trip.choice.stand)
-  facing = facing_along(next.minus(at))
-  trampled = @browsing.step(who, facing) else return :choosing
+  next = trip.way.last() else return @settle(who, trip.choice.stand)
+  walker = Walker { valley: @browsing.valley, body, others }
+  if not walker.can_step(body.at, next) { return :choosing }
+
+  facing = facing_along(next.minus(body.at))
+  trampled = @browsing.step(who, facing) else return :walking(trip)
+  _ = trip.way.pop()
   @trampled.append(trampled)
   @animals[who].trail.push(Stand { at: next, facing })
   @animals[who].take_steps(@browsing.valley.ground(next).steps, facing)

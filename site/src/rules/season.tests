@@ -65,6 +65,26 @@ test "an animal stops walking to food that another has eaten" {
   expect season.animals[1].steps == 4 and season.animals[1].stands.is_empty()
 }
 
+test "an animal waits behind one that's wading out of its way, and keeps its pick" {
+  var valley =
+    valley_with([(east_of_middle(7), whole(:fern)), (east_of_middle(8), whole(:conifer))])
+  for edit patch in valley.patches { patch.ground = :marsh }
+  leader = Body { species: :europasaurus, at: east_of_middle(2) }
+  var season = Season(valley, [leader, Body { species: :brachiosaurus, at: middle }])
+
+  // The follower picks a beat late, once the leader has set off.
+  season.animals[1].busy = 1
+  for _ in 0..2 { season.advance() }
+  picked = copy season.animals[1].activity
+  for _ in 0..3 {
+    season.advance()
+    expect season.browsing.bodies[1].at == middle and season.animals[1].activity == picked
+  }
+
+  season.advance()
+  expect season.browsing.bodies[1].at == east_of_middle(1) and season.animals[1].steps == 4
+}
+
 test "a crowd that feeds at once keeps every rule on every beat" {
   valley = cluttered_valley(each(0..3))
   crowd = List.filled_by(9, i => Body {
@@ -79,7 +99,7 @@ test "a crowd that feeds at once keeps every rule on every beat" {
     expect season.browsing.eaten.sum() + season.browsing.valley.food() == valley.food()
     for who, body in season.browsing.bodies {
       expect body.at.distance_squared(before[who].at) <= 1
-      expect body.has_room(valley, season.browsing.others(who))
+      expect body.fits(valley) and season.browsing.others(who).all(it => not body.overlaps(it))
     }
   }
 

@@ -23,6 +23,11 @@ fn Stride.overlaps_halfway(self, other: Body) -> Bool {
   2 * ends - @from.distance_squared(@to) < widths * widths
 }
 
+// Whether two bodies could touch, however far each has got along its stride.
+pub fn Stride.meets(self, other: Stride) -> Bool {
+  @bumps(other.start()) or @bumps(other.end()) or other.bumps(@start()) or other.bumps(@end())
+}
+
 // A body, and all that can be in its way.
 pub data Walker { valley: read Valley, body: Body, others: [Body] }
 

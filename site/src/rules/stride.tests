@@ -21,3 +21,14 @@ test "a step bumps a body just when a ruler says so" {
     }
   }
 }
+
+test "two steps meet just when a ruler says so" {
+  stride = Stride { species: each(Species.all), from: middle, to: middle.next(:east) }
+  species = each(Species.all)
+  for from in offsets_within(5).map(offset => middle.plus(offset)) {
+    for facing in Facing.all {
+      other = Stride { species, from, to: from.next(facing) }
+      expect stride.meets(other) == overlap_by_ruler(stride, other)
+    }
+  }
+}
