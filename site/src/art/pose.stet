@@ -19,7 +19,7 @@ pub fn Pose.new(body: Body) -> Pose { Pose { at: center_of(body.at), neck: idle_
 
 // The body is exactly on its step, and isn't eased, so that it never cuts a corner through a trunk.
 pub fn position(season: Season, who: Int, beat_share: F64) -> Point {
-  stride = season.browsing.stride(who)
+  stride = season.browsing.strides[who]
   beats = F64(season.browsing.valley.ground(stride.to).steps)
   share = (beats - 1.0 - F64(season.animals[who].busy) + beat_share) / beats
   center_of(stride.from).toward(center_of(stride.to), share.clamp(0.0, 1.0))

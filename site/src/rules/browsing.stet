@@ -2,22 +2,27 @@
 // whatever they decide to do.
 import ./body { Body }
 import ./hex { Facing, Spot, offsets_within }
-import ./stride { Stride, Walker }
+import ./stride { Stride, Walker, are_apart, standing }
 import ./sweep { crescent, food_at }
 import ./valley { Valley }
 
 pub type Browsing {
   pub readonly valley: Valley,
-  // A step takes time. Until it's finished, a body is on its way here from `came_from`.
   pub readonly bodies: List<Body>,
-  came_from: List<Spot>,
+  // A step takes time. `bodies` has where each one ends, and this has all of it until it's
+  // finished.
+  pub readonly strides: List<Stride>,
   pub readonly eaten: List<Int>,
   food_at_start: Int,
-} where eaten.size == bodies.size and came_from.size == bodies.size
-  // No body ever touches a trunk, a boulder, the valley's wall or another body.
-  claim every body in @bodies { body.is_clear(@valley) }
-  claim every i in 0..@bodies.size {
-    every j in 0..@bodies.size { i == j or not @bodies[i].overlaps(@bodies[j]) }
+} where eaten.size == bodies.size and strides.size == bodies.size
+  claim every i in 0..@bodies.size { @bodies[i] == @strides[i].end() }
+  // No body ever touches a trunk, a boulder, the valley's wall or another body. gaps.stet shows
+  // that these two claims cover every point of a step.
+  claim every stride in @strides {
+    stride.start().is_clear(@valley) and stride.end().is_clear(@valley)
+  }
+  claim every i in 0..@strides.size {
+    every j in 0..@strides.size { i == j or are_apart(@strides[i], @strides[j]) }
   }
   // Each mouthful is either still on its plant or in one stomach.
   claim @valley.food() + @eaten.sum() == @food_at_start
@@ -25,15 +30,14 @@ pub type Browsing {
 pub fn Browsing.new(valley: Valley) -> Browsing {
   claim result.food_at_start == valley.food()
 
-  Browsing { valley, bodies: [], came_from: [], eaten: [], food_at_start: valley.food() }
+  Browsing { valley, bodies: [], strides: [], eaten: [], food_at_start: valley.food() }
 }
 
 // Returns false if there's no room for the body.
 pub fn Browsing.admit(edit self, body: Body) -> Bool {
-  standing = Stride { species: body.species, from: body.at, to: body.at }
-  if not body.fits(@valley) or @is_crowded(@bodies.size, standing) { return false }
+  if not body.fits(@valley) or not @has_room(@bodies.size, standing(body)) { return false }
   @bodies.push(body)
-  @came_from.push(body.at)
+  @strides.push(standing(body))
   @eaten.push(0)
   true
 }
@@ -44,13 +48,17 @@ pub fn Browsing.others(self, who: Int) -> List<Body> {
   others
 }
 
-pub fn Browsing.stride(self, who: Int) -> Stride {
-  Stride { species: @bodies[who].species, from: @came_from[who], to: @bodies[who].at }
-}
+// Whether a stride of `who`'s keeps clear of every other animal, wherever that has got to.
+fn Browsing.has_room(self, who: Int, stride: Stride) -> Bool {
+  claim result == every other in 0..@strides.size {
+    other == who or (are_apart(stride, @strides[other]) and are_apart(@strides[other], stride))
+  }
 
-// Whether a stride of `who`'s could touch another animal, wherever that has got to.
-fn Browsing.is_crowded(self, who: Int, stride: Stride) -> Bool {
-  any other in 0..@bodies.size { other != who and stride.meets(@stride(other)) }
+  for other, under_way in @strides {
+    if other != who and stride.meets(under_way) { return false }
+  }
+
+  true
 }
 
 // Starts to walk one meter, and returns where it trampled seedlings. It's none if there's no room
@@ -66,14 +74,14 @@ pub fn Browsing.step(edit self, who: Int, facing: Facing) -> List<Spot>? {
   (body, others) = (@bodies[who], @others(who))
   stride = Stride { species: body.species, from: body.at, to: body.at.next(facing) }
   if not Walker { valley: @valley, body, others }.can_step(stride.from, stride.to) { return none }
-  if @is_crowded(who, stride) { return none }
-  @came_from[who] = stride.from
+  if not @has_room(who, stride) { return none }
+  @strides[who] = stride
   @bodies[who] = stride.end()
   trample_under(edit @valley, stride.end())
 }
 
 // Gives up the patch that the animal was leaving.
-pub fn Browsing.finish_step(edit self, who: Int) { @came_from[who] = @bodies[who].at }
+pub fn Browsing.finish_step(edit self, who: Int) { @strides[who] = standing(@bodies[who]) }
 
 fn trample_under(edit valley: Valley, body: Body) -> List<Spot> {
   claim valley.food() == old valley.food()

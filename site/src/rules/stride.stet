@@ -7,6 +7,10 @@ import ./valley { Valley }
 // For a body that's standing still, `from` and `to` are the same.
 pub data Stride { species: Species, from: Spot, to: Spot } where from.distance_squared(to) <= 1
 
+pub fn standing(body: Body) -> Stride {
+  Stride { species: body.species, from: body.at, to: body.at }
+}
+
 pub fn Stride.start(self) -> Body { Body { species: @species, at: @from } }
 
 pub fn Stride.end(self) -> Body { Body { species: @species, at: @to } }
@@ -25,7 +29,14 @@ fn Stride.overlaps_halfway(self, other: Body) -> Bool {
 
 // Whether two bodies could touch, however far each has got along its stride.
 pub fn Stride.meets(self, other: Stride) -> Bool {
+  claim result != are_apart(self, other) and result != are_apart(other, self)
+
   @bumps(other.start()) or @bumps(other.end()) or other.bumps(@start()) or other.bumps(@end())
+}
+
+pub spec fn are_apart(a: Stride, b: Stride) -> Bool {
+  opaque
+  not (a.bumps(b.start()) or a.bumps(b.end()) or b.bumps(a.start()) or b.bumps(a.end()))
 }
 
 // A body, and all that can be in its way.
