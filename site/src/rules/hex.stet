@@ -49,6 +49,23 @@ pub fn facing_along(offset: Spot) -> Facing {
   Facing.all.max_by(facing => twice_dot(facing.offset(), offset)) else :east
 }
 
+// The way to face a patch that's beside this one.
+pub fn Spot.facing_to(self, beside: Spot) -> Facing {
+  require @distance_squared(beside) == 1
+  claim never panics
+  claim @q + result.q == beside.q and @r + result.r == beside.r
+
+  prove -1 <= beside.q - @q <= 1 and -1 <= beside.r - @r <= 1
+  match (beside.q - @q, beside.r - @r) {
+    (1, 0) => :east
+    (0, 1) => :southeast
+    (-1, 1) => :southwest
+    (-1, 0) => :west
+    (0, -1) => :northwest
+    else => :northeast
+  }
+}
+
 // Whether an offset's length, to the nearest meter, is from `near` to `far`.
 pub fn Spot.is_in_band(self, near: Int, far: Int) -> Bool {
   near * near - near < @length_squared() <= far * far + far

@@ -1,7 +1,7 @@
 // One season's feeding, a beat at a time. In a beat, each animal takes a step or a mouthful.
 import ./body { Body }
 import ./browsing { Browsing }
-import ./hex { Facing, Spot, facing_along }
+import ./hex { Facing, Spot }
 import ./stands { Trip, plan_trip, settling_steps }
 import ./stride { Walker }
 import ./sweep { Stand, reachable_food }
@@ -94,7 +94,7 @@ fn Season.walk(edit self, who: Int, take trip: Trip) -> Activity {
   walker = Walker { valley: @browsing.valley, body, others }
   if not walker.can_step(body.at, next) { return :choosing }
 
-  facing = facing_along(next.minus(body.at))
+  facing = body.at.facing_to(next)
   trampled = @browsing.step(who, facing) else return :walking(trip)
   _ = trip.way.pop()
   @trampled.append(trampled)

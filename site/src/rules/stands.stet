@@ -1,7 +1,7 @@
 // How an animal picks its next stand: by the most reachable food per step walked.
 import ./body { Body }
 import ./hex { Facing, Spot }
-import ./routes { Routes, Steps, routes_from }
+import ./routes { Limit, Routes, routes_from }
 import ./species { Species }
 import ./stride { Walker }
 import ./sweep { Stand, reachable_food }
@@ -88,7 +88,7 @@ fn better_of(best: Choice?, other: Choice?) -> Choice? {
 pub data Trip { choice: Choice, way: List<Spot> }
 
 pub fn plan_trip(valley: Valley, body: Body, others: [Body], stamina: Int) -> Trip? {
-  routes = routes_from(Walker { valley, body, others }, try Steps.of(stamina - settling_steps))
+  routes = routes_from(Walker { valley, body, others }, try Limit.of(stamina - settling_steps))
   choice = try best_stand(valley, body.species, routes)
   Trip { choice, way: routes.way_to(choice.stand.at) }
 }

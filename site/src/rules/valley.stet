@@ -50,6 +50,9 @@ pub type PatchIndex = Int where 0 <= it < patch_count
 // This is none for a spot outside the valley.
 pub fn index_of(spot: Spot) -> PatchIndex? {
   claim if result is some(index) { spot_of(index) == spot }
+  claim every index in 0..patch_count {
+    if spot_of(index) == spot { result == index }
+  }
 
   if not 0 <= spot.r < rows { return none }
   first_q = -(spot.r / 2)
