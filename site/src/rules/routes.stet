@@ -38,6 +38,8 @@ spec fn is_passable(walker: Walker, way: [Spot]) -> Bool {
 pub spec fn end_of(start: Spot, way: [Spot]) -> Spot { way.first() else start }
 
 pub spec fn steps_along(valley: Valley, way: [Spot]) -> Int {
+  claim result >= 0
+
   way.sum(spot => valley.ground(spot).steps)
 }
 

@@ -77,9 +77,9 @@ fn Season.act(edit self, who: Int) {
 }
 
 fn Season.choose(self, who: Int) -> Activity {
-  body = @browsing.bodies[who]
+  (body, others) = (@browsing.bodies[who], @browsing.others(who))
   stamina = body.species.stamina - @animals[who].steps
-  trip = plan_trip(@browsing.valley, body, @browsing.others(who), stamina) else return :stuck
+  trip = plan_trip(Walker { valley: @browsing.valley, body, others }, stamina) else return :stuck
   :walking(trip)
 }
 

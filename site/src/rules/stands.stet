@@ -1,7 +1,8 @@
 // How an animal picks its next stand: by the most reachable food per step walked.
-import ./body { Body }
 import ./hex { Facing, Spot }
-import ./routes { Limit, Routes, routes_from }
+import ./routes {
+  Limit, Routes, can_walk, end_of, no_walk_is_shorter, out_of_range, routes_from, steps_along,
+}
 import ./species { Species }
 import ./stride { Walker }
 import ./sweep { Stand, reachable_food }
@@ -87,8 +88,73 @@ fn better_of(best: Choice?, other: Choice?) -> Choice? {
 // A stand that an animal has picked, and what's left of its way there.
 pub data Trip { choice: Choice, way: List<Spot> }
 
-pub fn plan_trip(valley: Valley, body: Body, others: [Body], stamina: Int) -> Trip? {
-  routes = routes_from(Walker { valley, body, others }, try Limit.of(stamina - settling_steps))
-  choice = try best_stand(valley, body.species, routes)
+// The rule for picking a stand. It speaks only of walks and food, and not of how they're searched.
+pub spec fn is_best_pick(walker: Walker, stamina: Int, pick: Trip?) -> Bool {
+  opaque
+  (if pick is some(trip) { is_real(walker, stamina, trip) }) and every way: List<Spot> {
+    every facing: Facing { not is_better(walker, stamina, way, facing, pick?.choice) }
+  }
+}
+
+// The way can be walked within the stamina and ends at the stand, and both figures are right.
+pub spec fn is_real(walker: Walker, stamina: Int, trip: Trip) -> Bool {
+  can_walk(walker, trip.way)
+    and end_of(walker.body.at, trip.way) == trip.choice.stand.at
+    and trip.choice.steps == steps_along(walker.valley, trip.way) + settling_steps
+    and trip.choice.steps <= stamina
+    and trip.choice.food == reachable_food(walker.valley, walker.body.species, trip.choice.stand)
+}
+
+// Whether this walk would give more food per step than the pick. Any food is better than no pick.
+spec fn is_better(
+  walker: Walker,
+  stamina: Int,
+  way: [Spot],
+  facing: Facing,
+  pick: Choice?,
+) -> Bool {
+  steps = steps_along(walker.valley, way) + settling_steps
+  if steps > stamina or not can_walk(walker, way) { return false }
+  stand = Stand { at: end_of(walker.body.at, way), facing }
+  food = reachable_food(walker.valley, walker.body.species, stand)
+  if pick is some(choice) { food * choice.steps > choice.food * steps } else { food > 0 }
+}
+
+pub fn plan_trip(walker: Walker, stamina: Int) -> Trip? {
+  require stamina < out_of_range
+  claim is_best_pick(walker, stamina, result)
+  claim if result is some(trip) { is_real(walker, stamina, trip) }
+
+  routes = routes_from(walker, try Limit.of(stamina - settling_steps))
+  best = best_stand(walker.valley, walker.body.species, routes)
+  prove every way: List<Spot> {
+    every facing: Facing { not is_better(walker, stamina, way, facing, best) }
+  } by {
+    no_walk_is_better(routes, way, facing, best)
+  }
+
+  choice = try best
   Trip { choice, way: routes.way_to(choice.stand.at) }
+}
+
+// A walk's stand was appraised with as few steps as the walk takes, or fewer.
+proof fn no_walk_is_better(routes: Routes, way: [Spot], facing: Facing, best: Choice?) {
+  spec walker = routes.walker
+
+  require every index in 0..patch_count {
+    is_no_better(appraise(walker.valley, walker.body.species, routes, index, facing), best)
+  }
+
+  claim not is_better(walker, routes.limit + settling_steps, way, facing, best)
+
+  steps = steps_along(walker.valley, way)
+  if can_walk(walker, way) and steps <= routes.limit {
+    no_walk_is_shorter(routes, way)
+    if index_of(end_of(walker.body.at, way)) is some(end) {
+      prove is_no_better(appraise(walker.valley, walker.body.species, routes, end, facing), best)
+      if best is some(choice) {
+        mul_monotonic(routes.steps[end] + settling_steps, steps + settling_steps, choice.food)
+      }
+    }
+  }
 }

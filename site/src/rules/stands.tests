@@ -1,3 +1,4 @@
+import ./body { Body }
 import ./scenes { cluttered_valley, east_of_middle, middle, valley_with, walled_valley }
 import ./sweep { arc }
 import ./valley { whole }
@@ -10,7 +11,7 @@ fn plant_arc(edit valley: Valley, stand: Stand) {
 }
 
 fn pick(valley: Valley, stamina: Int = 60) -> Choice? {
-  plan_trip(valley, small, [], stamina)?.choice
+  plan_trip(Walker { valley, body: small, others: [] }, stamina)?.choice
 }
 
 test "with nothing to eat, there's no stand to pick" {
@@ -52,7 +53,8 @@ test "food beyond a narrow gap is only for the narrow" {
   var valley = walled_valley(1)
   valley.set_cover(east_of_middle(12), whole(:fern))
   fed = Species.all.filter(species => {
-    plan_trip(valley, Body { species, at: east_of_middle(-4) }, [], 60) is not none
+    body = Body { species, at: east_of_middle(-4) }
+    plan_trip(Walker { valley, body, others: [] }, 60) is not none
   })
 
   expect fed == [:europasaurus]
