@@ -71,15 +71,55 @@ pub fn Spot.is_in_band(self, near: Int, far: Int) -> Bool {
   near * near - near < @length_squared() <= far * far + far
 }
 
+pub spec fn has_no_repeats(spots: [Spot]) -> Bool {
+  every spot: Spot { spots.count_of(spot) <= 1 }
+}
+
 // Every offset whose length, to the nearest meter, is at most `radius`.
 pub fn offsets_within(radius: Int) -> List<Spot> {
+  require 0 <= radius <= 500
+  claim has_no_repeats(result)
+  claim every offset: Spot {
+    result.has(offset) == (offset.length_squared() <= radius * radius + radius)
+  }
+
+  prove every offset: Spot {
+    if offset.length_squared() <= radius * radius + radius {
+      offset.q.abs() <= 2 * radius and offset.r.abs() <= 2 * radius
+    }
+  } by {
+    short_offsets_are_near(offset, radius)
+  }
+
   var offsets = List<Spot>()
-  for r in -2 * radius..=2 * radius {
-    for q in -2 * radius..=2 * radius {
+  for r in -2 * radius..2 * radius + 1 {
+    invariant has_no_repeats(offsets)
+    invariant every it: Spot {
+      offsets.has(it) == (it.length_squared() <= radius * radius + radius and it.r < r)
+    }
+
+    for q in -2 * radius..2 * radius + 1 {
+      invariant has_no_repeats(offsets)
+      invariant every it: Spot {
+        offsets.has(it)
+          == (it.length_squared() <= radius * radius + radius
+            and (it.r < r or (it.r == r and it.q < q)))
+      }
+
       offset = Spot { q, r }
       if offset.length_squared() <= radius * radius + radius { offsets.push(offset) }
     }
   }
 
   offsets
+}
+
+proof fn short_offsets_are_near(offset: Spot, radius: Int) {
+  require radius >= 0 and offset.length_squared() <= radius * radius + radius
+  claim offset.q.abs() <= 2 * radius and offset.r.abs() <= 2 * radius
+
+  Spot { q, r } = offset
+  prove (2 * q + r) * (2 * q + r) >= 0 and (2 * r + q) * (2 * r + q) >= 0
+  product_grows(2 * radius + 1, 2 * radius + 1, q.abs(), q.abs())
+  product_grows(2 * radius + 1, 2 * radius + 1, r.abs(), r.abs())
 }

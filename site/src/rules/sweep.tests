@@ -33,6 +33,12 @@ test "a bare trunk blocks the sweep, and a boulder doesn't" {
   expect food_ahead([(3, :boulder), (4, whole(:fern))]) == [1, 1, 0]
 }
 
+// A proof can't see how a constant was worked out, so this tries every entry.
+test "the table of crescents holds each species' arc for each facing" {
+  (species, facing) = (each(Species.all), each(Facing.all))
+  expect crescent(species, facing) == arc(facing, species.near, species.far)
+}
+
 // This measures with angles and square roots, and looks at every patch in the valley.
 fn food_by_protractor(valley: Valley, species: Species, stand: Stand) -> Int {
   feet = center_of(stand.at)
