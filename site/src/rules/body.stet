@@ -1,5 +1,5 @@
 // Where a body fits. A body is a disc as wide as its species, and so is each trunk and boulder.
-import ./hex { Spot }
+import ./hex { Spot, offsets_within }
 import ./species { Species }
 import ./valley { Valley, index_of }
 
@@ -18,6 +18,21 @@ fn discs_overlap(a: Spot, b: Spot, decimeters: Int) -> Bool {
 // Whether the body would touch whatever stands on a patch.
 pub fn Body.covers(self, spot: Spot) -> Bool {
   discs_overlap(@at, spot, 10 * @species.width + obstacle_decimeters)
+}
+
+pub fn Body.footprint(self) -> List<Spot> {
+  claim every spot: Spot { result.has(spot) == @covers(spot) }
+
+  nearby = offsets_within(@species.width)
+  spots = nearby.map(offset => @at.plus(offset))
+  prove every spot: Spot {
+    if @covers(spot) { spots.has(spot) }
+  } by {
+    covers_little(self, spot)
+    prove nearby.has(spot.minus(@at)) by { cases @species }
+  }
+
+  spots.filter(spot => @covers(spot))
 }
 
 pub fn Body.overlaps(self, other: Body) -> Bool {

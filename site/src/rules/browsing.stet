@@ -1,10 +1,10 @@
 // The herd and the valley together. Animals move and eat only through this file, so its claims hold
 // whatever they decide to do.
 import ./body { Body }
-import ./hex { Facing, Spot, offsets_within }
-import ./stride { Stride, Walker, are_apart, standing }
-import ./sweep { crescent, food_at }
-import ./valley { Valley }
+import ./hex { Facing, Spot }
+import ./stride { Stride, are_apart, standing }
+import ./sweep { Stand, can_bite, crescent, is_on_offer }
+import ./valley { Cover, Valley }
 
 pub type Browsing {
   pub readonly valley: Valley,
@@ -43,6 +43,9 @@ pub fn Browsing.admit(edit self, body: Body) -> Bool {
 }
 
 pub fn Browsing.others(self, who: Int) -> List<Body> {
+  require 0 <= who < @bodies.size
+  claim result == @bodies.without(who)
+
   var others = copy @bodies
   _ = others.remove(who)
   others
@@ -66,15 +69,24 @@ fn Browsing.has_room(self, who: Int, stride: Stride) -> Bool {
 pub fn Browsing.step(edit self, who: Int, facing: Facing) -> List<Spot>? {
   require 0 <= who < @bodies.size
   spec before = old @bodies[who]
-  claim @bodies[who]
-    == if result is none { before } else { Body { ..before, at: before.at.next(facing) } }
-  claim every i in 0..@bodies.size { i == who or @bodies[i] == (old @bodies)[i] }
-  claim @eaten == old @eaten and @valley.food() == old @valley.food()
+  spec after = Body { ..before, at: before.at.next(facing) }
+  spec taken = Stride { species: before.species, from: before.at, to: after.at }
 
-  (body, others) = (@bodies[who], @others(who))
+  // A step that has room is never refused.
+  claim (result is not none) == (after.is_clear(old @valley) and (old self).has_room(who, taken))
+  claim if result is none { identical(self, old self) }
+  claim if result is some(trampled) {
+    @bodies == (old @bodies).with_item_at(who, after)
+      and @strides == (old @strides).with_item_at(who, taken)
+      and is_trampled(old @valley, @valley, after, trampled)
+  }
+
+  claim @eaten == old @eaten and @valley.food() == old @valley.food()
+  claim @valley.is_worn_from(old @valley)
+
+  body = @bodies[who]
   stride = Stride { species: body.species, from: body.at, to: body.at.next(facing) }
-  if not Walker { valley: @valley, body, others }.can_step(stride.from, stride.to) { return none }
-  if not @has_room(who, stride) { return none }
+  if not stride.end().fits(@valley) or not @has_room(who, stride) { return none }
   @strides[who] = stride
   @bodies[who] = stride.end()
   trample_under(edit @valley, stride.end())
@@ -83,16 +95,29 @@ pub fn Browsing.step(edit self, who: Int, facing: Facing) -> List<Spot>? {
 // Gives up the patch that the animal was leaving.
 pub fn Browsing.finish_step(edit self, who: Int) { @strides[who] = standing(@bodies[who]) }
 
-fn trample_under(edit valley: Valley, body: Body) -> List<Spot> {
-  claim valley.food() == old valley.food()
-  claim every spot: Spot {
-    valley.cover(spot).is_solid() == (old valley).cover(spot).is_solid()
+// The seedlings under the body are gone, and are listed. Every other patch is as it was.
+spec fn is_trampled(before: Valley, after: Valley, body: Body, trampled: [Spot]) -> Bool {
+  every spot: Spot {
+    trampled.has(spot) == (body.covers(spot) and before.cover(spot) is :seedling(_))
+      and after.cover(spot) == if trampled.has(spot) { Cover.nothing } else { before.cover(spot) }
   }
+}
+
+fn trample_under(edit valley: Valley, body: Body) -> List<Spot> {
+  claim valley.food() == old valley.food() and valley.is_worn_from(old valley)
+  claim is_trampled(old valley, valley, body, result)
 
   var trampled = List<Spot>()
-  for offset in offsets_within(body.species.width) {
-    spot = body.at.plus(offset)
-    if body.covers(spot) and valley.trample(spot) { trampled.push(spot) }
+  under = body.footprint()
+  for done, spot in under {
+    invariant valley.is_worn_from(old valley)
+    invariant every it: Spot {
+      trampled.has(it) == (under[..done].has(it) and (old valley).cover(it) is :seedling(_))
+        and valley.cover(it)
+          == if trampled.has(it) { Cover.nothing } else { (old valley).cover(it) }
+    }
+
+    if valley.trample(spot) { trampled.push(spot) }
   }
 
   trampled
@@ -101,17 +126,36 @@ fn trample_under(edit valley: Valley, body: Body) -> List<Spot> {
 // Takes a mouthful from the first plant in the sweep that still has one, and returns where that is.
 pub fn Browsing.bite(edit self, who: Int, facing: Facing) -> Spot? {
   require 0 <= who < @bodies.size
-  claim @bodies == old @bodies
-  claim every i in 0..@eaten.size { i == who or @eaten[i] == (old @eaten)[i] }
-  claim match result {
-    none => identical(self, old self)
-    some(spot) => @eaten[who] == old @eaten[who] + 1
+  spec body = old @bodies[who]
+  spec here = Stand { at: body.at, facing }
+  claim @bodies == old @bodies and @strides == old @strides and @valley.is_worn_from(old @valley)
+
+  // One mouthful goes from that plant to that animal, and no other plant or animal changes.
+  claim if result is some(spot) {
+    @eaten == (old @eaten).with_item_at(who, old @eaten[who] + 1)
       and @valley.cover(spot).food() == (old @valley).cover(spot).food() - 1
       and @valley.food() == old @valley.food() - 1
+      and every other: Spot {
+        other == spot or @valley.cover(other) == (old @valley).cover(other)
+      }
+  }
+
+  // Nothing is bitten that's out of reach, behind a trunk, or not the animal's food.
+  claim if result is some(spot) {
+    can_bite(old @valley, body.species, here, spot.minus(body.at))
+      and is_on_offer(old @valley, body.species, body.at, spot.minus(body.at))
+  }
+
+  // It only goes without if there's nothing in its crescent to bite.
+  claim if result is none {
+    identical(self, old self) and every offset in crescent(body.species, facing) {
+      not can_bite(@valley, body.species, here, offset)
+    }
   }
 
   Body { species, at } = @bodies[who]
-  offset = try crescent(species, facing).first_where(it => food_at(@valley, species, at, it) > 0)
+  stand = Stand { at, facing }
+  offset = try crescent(species, facing).first_where(it => can_bite(@valley, species, stand, it))
   @valley.bite(at.plus(offset))
   @eaten[who] += 1
   at.plus(offset)

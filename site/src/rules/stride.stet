@@ -42,7 +42,7 @@ pub spec fn are_apart(a: Stride, b: Stride) -> Bool {
 // A body, and all that can be in its way.
 pub data Walker { valley: read Valley, body: Body, others: [Body] }
 
-// The search for routes and the step itself both ask this, so they can't disagree.
+// An animal asks this when it searches for routes, and again before each step.
 pub fn Walker.can_step(self, from: Spot, to: Spot) -> Bool {
   if from.distance_squared(to) != 1 { return false }
   stride = Stride { species: @body.species, from, to }

@@ -133,6 +133,13 @@ pub fn food_at(valley: Valley, species: Species, from: Spot, offset: Spot) -> Mo
   if eats(species, plant) and not is_screened(valley, from, offset, plant) { left } else { 0 }
 }
 
+// The plant is in the sweep, has a mouthful for this species, and isn't behind a trunk.
+pub fn can_bite(valley: Valley, species: Species, stand: Stand, offset: Spot) -> Bool {
+  offset.is_in_band(species.near, species.far)
+    and is_within_swing(stand.facing, offset)
+    and food_at(valley, species, stand.at, offset) > 0
+}
+
 pub fn reachable_food(valley: Valley, species: Species, stand: Stand) -> Int {
   crescent(species, stand.facing).sum(offset => Int(food_at(valley, species, stand.at, offset)))
 }

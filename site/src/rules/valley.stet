@@ -80,14 +80,22 @@ pub fn Valley.set_ground(edit self, spot: Spot, ground: Ground) {
 
 pub fn Valley.food(self) -> Int { @patches.sum(patch => Int(patch.cover.food())) }
 
+// Feeding leaves the ground and the obstacles as they were, and adds no food to any patch.
+pub spec fn Valley.is_worn_from(self, earlier: Valley) -> Bool {
+  every spot: Spot {
+    @ground(spot) == earlier.ground(spot)
+      and @cover(spot).is_solid() == earlier.cover(spot).is_solid()
+      and @cover(spot).food() <= earlier.cover(spot).food()
+  }
+}
+
 // Takes one mouthful. A fern is cropped to the ground, where it starts again as a seedling.
 pub fn Valley.bite(edit self, spot: Spot) {
   require @cover(spot).food() > 0
   claim @food() == old @food() - 1
   claim @cover(spot).food() == old @cover(spot).food() - 1
-  claim every other: Spot {
-    @cover(other).is_solid() == (old self).cover(other).is_solid()
-  }
+  claim @is_worn_from(old self)
+  claim every other: Spot { other == spot or @cover(other) == (old self).cover(other) }
 
   if @cover(spot) is :grown(plant, left) {
     is_cropped = left == 1 and not plant.has_trunk
@@ -99,9 +107,8 @@ pub fn Valley.bite(edit self, spot: Spot) {
 pub fn Valley.trample(edit self, spot: Spot) -> Bool {
   claim result == (old @cover(spot) is :seedling(_)) and @cover(spot) is not :seedling(_)
   claim @food() == old @food()
-  claim every other: Spot {
-    @cover(other).is_solid() == (old self).cover(other).is_solid()
-  }
+  claim @is_worn_from(old self)
+  claim every other: Spot { other == spot or @cover(other) == (old self).cover(other) }
 
   if @cover(spot) is not :seedling(_) { return false }
   @set_cover(spot, :nothing)
