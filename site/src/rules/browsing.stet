@@ -27,14 +27,34 @@ pub type Browsing {
   // Each mouthful is either still on its plant or in one stomach.
   claim @valley.food() + @eaten.sum() == @food_at_start
 
+// The same animals, later in the same season. Just what the plants have lost has been eaten, no
+// plant has gained a mouthful, and no stomach has lost one.
+pub spec fn Browsing.follows(self, earlier: Browsing) -> Bool {
+  @valley.food() + @eaten.sum() == earlier.valley.food() + earlier.eaten.sum()
+    and @valley.is_worn_from(earlier.valley)
+    and @bodies.size == earlier.bodies.size
+    and every i in 0..@bodies.size {
+      @bodies[i].species == earlier.bodies[i].species and @eaten[i] >= earlier.eaten[i]
+    }
+}
+
 pub fn Browsing.new(valley: Valley) -> Browsing {
   claim result.food_at_start == valley.food()
+    and result.valley == valley
+    and result.bodies.is_empty()
 
   Browsing { valley, bodies: [], strides: [], eaten: [], food_at_start: valley.food() }
 }
 
 // Returns false if there's no room for the body.
 pub fn Browsing.admit(edit self, body: Body) -> Bool {
+  claim @valley == old @valley
+  claim if result {
+    @bodies == old @bodies + [body] and @eaten == old @eaten + [0]
+  } else {
+    identical(self, old self)
+  }
+
   if not body.fits(@valley) or not @has_room(@bodies.size, standing(body)) { return false }
   @bodies.push(body)
   @strides.push(standing(body))
@@ -82,7 +102,7 @@ pub fn Browsing.step(edit self, who: Int, facing: Facing) -> List<Spot>? {
   }
 
   claim @eaten == old @eaten and @valley.food() == old @valley.food()
-  claim @valley.is_worn_from(old @valley)
+  claim @follows(old self)
 
   body = @bodies[who]
   stride = Stride { species: body.species, from: body.at, to: body.at.next(facing) }
@@ -93,7 +113,11 @@ pub fn Browsing.step(edit self, who: Int, facing: Facing) -> List<Spot>? {
 }
 
 // Gives up the patch that the animal was leaving.
-pub fn Browsing.finish_step(edit self, who: Int) { @strides[who] = standing(@bodies[who]) }
+pub fn Browsing.finish_step(edit self, who: Int) {
+  claim @valley == old @valley and @bodies == old @bodies and @eaten == old @eaten
+
+  @strides[who] = standing(@bodies[who])
+}
 
 // The seedlings under the body are gone, and are listed. Every other patch is as it was.
 spec fn is_trampled(before: Valley, after: Valley, body: Body, trampled: [Spot]) -> Bool {
@@ -128,7 +152,7 @@ pub fn Browsing.bite(edit self, who: Int, facing: Facing) -> Spot? {
   require 0 <= who < @bodies.size
   spec body = old @bodies[who]
   spec here = Stand { at: body.at, facing }
-  claim @bodies == old @bodies and @strides == old @strides and @valley.is_worn_from(old @valley)
+  claim @bodies == old @bodies and @strides == old @strides and @follows(old self)
 
   // One mouthful goes from that plant to that animal, and no other plant or animal changes.
   claim if result is some(spot) {

@@ -29,10 +29,18 @@ pub type Season {
   pub readonly beat: Int = 0,
   pub readonly is_over: Bool = false,
 }
+  // From its first beat to its last, a season keeps one account of food.
+  claim every method { @browsing.follows(old @browsing) }
 
 pub fn Season.new(valley: Valley, herd: [Body]) -> Season {
+  claim result.browsing.valley == valley and result.browsing.bodies == herd
+  claim every mouthfuls in result.browsing.eaten { mouthfuls == 0 }
+
   var season = Season { browsing: Browsing(valley) }
-  for body in herd {
+  for who, body in herd {
+    invariant season.browsing.valley == valley and season.browsing.bodies == herd[..who]
+    invariant every mouthfuls in season.browsing.eaten { mouthfuls == 0 }
+
     if not season.browsing.admit(body) { panic("an animal has no room to start") }
     season.animals.push(Animal {})
   }
