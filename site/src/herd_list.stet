@@ -2,7 +2,7 @@
 import ./art/sauropod { hue_of }
 import ./play
 import ./rules/herd { Member, whole_herd }
-import ./rules/season { Activity }
+import ./rules/animal { Activity }
 import ./words { diet, species_name }
 
 pub view HerdList() {

@@ -1,9 +1,10 @@
 // How an animal holds itself. The rules move in whole beats, and a pose follows them smoothly.
 import math { tau }
+import ../rules/animal { Animal }
 import ../rules/body { Body }
 import ../rules/hex { Facing }
 import ../rules/point { Point, center_of }
-import ../rules/season { Animal, Season }
+import ../rules/season { Season }
 import ../rules/valley { Plant, Valley }
 
 // `swing` is the neck's angle from straight ahead. `reach` and `lift` put the head that many meters

@@ -204,3 +204,10 @@ pub proof fn no_walk_is_shorter(routes: Routes, way: [Spot]) {
     }
   }
 }
+
+pub proof fn wear_changes_no_steps(earlier: Valley, later: Valley, way: [Spot]) {
+  require later.is_worn_from(earlier)
+  claim steps_along(later, way) == steps_along(earlier, way)
+
+  sum_same(way, spot => later.ground(spot).steps, spot => earlier.ground(spot).steps)
+}

@@ -1,26 +1,13 @@
 // One season's feeding, a beat at a time. In a beat, each animal takes a step or a mouthful.
+import ./animal { Animal }
 import ./body { Body }
 import ./browsing { Browsing }
-import ./hex { Facing, Spot }
-import ./stands { Trip, plan_trip, settling_steps }
-import ./stride { Walker }
-import ./sweep { Stand, reachable_food }
+import ./hex { Spot }
+import ./routes { wear_changes_no_steps }
 import ./valley { Valley }
 
 // An animal that found no stand looks again after this many beats, as others may have moved away.
 const patience = 8
-
-pub type Activity = choosing | walking(Trip) | feeding(last_bite: Spot?) | stuck | full
-
-pub data Animal {
-  facing: Facing = :east,
-  activity: Activity = :choosing,
-  steps: Int = 0,
-  // A move takes as many beats as it has steps, and this many of those are still to come.
-  busy: Int = 0,
-  trail: List<Stand> = [],
-  stands: List<Stand> = [],
-}
 
 pub type Season {
   pub readonly browsing: Browsing,
@@ -29,6 +16,10 @@ pub type Season {
   pub readonly beat: Int = 0,
   pub readonly is_over: Bool = false,
 }
+  claim @animals.size == @browsing.bodies.size
+  claim every who in 0..@animals.size {
+    @animals[who].is_on_course(@browsing.valley, @browsing.bodies[who], @browsing.eaten[who])
+  }
   // From its first beat to its last, a season keeps one account of food.
   claim every method { @browsing.follows(old @browsing) }
 
@@ -68,63 +59,15 @@ pub fn Season.finish(edit self) {
 fn Season.is_at_rest(self) -> Bool { @animals.all(animal => animal.activity is :stuck | :full) }
 
 fn Season.act(edit self, who: Int) {
-  if @animals[who].busy > 0 {
-    @animals[who].busy -= 1
-    return
-  }
-
-  @browsing.finish_step(who)
-  next = match copy @animals[who].activity {
-    :choosing => @choose(who)
-    :walking(trip) => @walk(who, trip)
-    :feeding(_) => @feed(who)
-    :stuck | :full => return
-  }
-
-  @animals[who].activity = next
-}
-
-fn Season.choose(self, who: Int) -> Activity {
-  (body, others) = (@browsing.bodies[who], @browsing.others(who))
-  stamina = body.species.stamina - @animals[who].steps
-  trip = plan_trip(Walker { valley: @browsing.valley, body, others }, stamina) else return :stuck
-  :walking(trip)
-}
-
-// An animal picks again if another gets in its way, or eats over half of what it was going for. It
-// waits for one that's already stepping out of its way.
-fn Season.walk(edit self, who: Int, take trip: Trip) -> Activity {
-  (body, others) = (@browsing.bodies[who], @browsing.others(who))
-  food_left = reachable_food(@browsing.valley, body.species, trip.choice.stand)
-  if 2 * food_left < trip.choice.food { return :choosing }
-
-  next = trip.way.last() else return @settle(who, trip.choice.stand)
-  walker = Walker { valley: @browsing.valley, body, others }
-  if not walker.can_step(body.at, next) { return :choosing }
-
-  facing = body.at.facing_to(next)
-  trampled = @browsing.step(who, facing) else return :walking(trip)
-  _ = trip.way.pop()
+  trampled = @animals[who].act(edit @browsing, who)
   @trampled.append(trampled)
-  @animals[who].trail.push(Stand { at: next, facing })
-  @animals[who].take_steps(@browsing.valley.ground(next).steps, facing)
-  :walking(trip)
-}
 
-fn Season.settle(edit self, who: Int, stand: Stand) -> Activity {
-  @animals[who].stands.push(stand)
-  @animals[who].take_steps(settling_steps, stand.facing)
-  :feeding(none)
-}
-
-fn Season.feed(edit self, who: Int) -> Activity {
-  bitten = @browsing.bite(who, @animals[who].facing) else return :choosing
-  is_full = @browsing.eaten[who] >= @browsing.bodies[who].species.appetite
-  if is_full { :full } else { :feeding(bitten) }
-}
-
-fn Animal.take_steps(edit self, steps: Int, facing: Facing) {
-  @facing = facing
-  @steps += steps
-  @busy = steps - 1
+  // The others' ways take as many steps as they did.
+  prove every other in 0..@animals.size {
+    @animals[other].is_on_course(@browsing.valley, @browsing.bodies[other], @browsing.eaten[other])
+  } by {
+    if @animals[other].activity is :walking(trip) {
+      wear_changes_no_steps(old @browsing.valley, @browsing.valley, trip.way)
+    }
+  }
 }
