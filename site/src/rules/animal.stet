@@ -30,7 +30,7 @@ pub spec fn Animal.is_on_course(self, valley: Valley, body: Body, eaten: Int) ->
       :walking(trip) => end_of(body.at, trip.way) == trip.choice.stand.at
         and @steps_on_settling(valley, trip) <= body.species.stamina
       :feeding(_) => @stands.last() == Stand { at: body.at, facing: @facing }
-      :choosing | :stuck | :full => true
+      :choosing | :stuck | :full => @busy <= 0
     }
 }
 
@@ -83,6 +83,7 @@ pub fn Animal.act(edit self, edit browsing: Browsing, who: Int) -> List<Spot> {
   // It only moves while it's walking, and only eats while it's feeding.
   claim old @activity is :walking(_) or browsing.bodies == old browsing.bodies
   claim old @activity is :feeding(_) or browsing.eaten == old browsing.eaten
+  claim old @activity is :walking(_) | :feeding(_) or browsing.valley == old browsing.valley
 
   if @busy > 0 {
     @busy -= 1

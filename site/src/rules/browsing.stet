@@ -2,7 +2,7 @@
 // whatever they decide to do.
 import ./body { Body }
 import ./hex { Facing, Spot }
-import ./stride { Stride, are_apart, standing }
+import ./stride { Stride, Walker, are_apart, standing }
 import ./sweep { Stand, can_bite, crescent, is_on_offer }
 import ./valley { Cover, Valley }
 
@@ -110,6 +110,29 @@ pub fn Browsing.step(edit self, who: Int, facing: Facing) -> List<Spot>? {
   @strides[who] = stride
   @bodies[who] = stride.end()
   trample_under(edit @valley, stride.end())
+}
+
+// A step that the search allows is only ever held up by an animal that's in mid-step.
+pub proof fn planned_steps_have_room(browsing: Browsing, who: Int, to: Spot) {
+  require 0 <= who < browsing.bodies.size
+
+  spec body = browsing.bodies[who]
+
+  require Walker { valley: browsing.valley, body, others: browsing.others(who) }.can_step(
+    body.at, to,
+  )
+  require every stride in browsing.strides { stride.from == stride.to }
+
+  claim browsing.has_room(who, Stride { species: body.species, from: body.at, to })
+
+  stride = Stride { species: body.species, from: body.at, to }
+  prove every other in 0..browsing.bodies.size {
+    other == who or not stride.meets(browsing.strides[other])
+  } by {
+    prove browsing.others(who)[if other < who { other } else { other - 1 }]
+      == browsing.bodies[other]
+    prove not stride.bumps(browsing.bodies[other])
+  }
 }
 
 // Gives up the patch that the animal was leaving.

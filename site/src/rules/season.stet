@@ -1,5 +1,5 @@
 // One season's feeding, a beat at a time. In a beat, each animal takes a step or a mouthful.
-import ./animal { Animal }
+import ./animal { Animal, has_picked_best }
 import ./body { Body }
 import ./browsing { Browsing }
 import ./hex { Spot }
@@ -20,8 +20,18 @@ pub type Season {
   claim every who in 0..@animals.size {
     @animals[who].is_on_course(@browsing.valley, @browsing.bodies[who], @browsing.eaten[who])
   }
+  // A season doesn't end while a hungry animal could still walk to any food.
+  claim if @is_over {
+    every who in 0..@animals.size { is_done(@browsing, who, @animals[who]) }
+  }
   // From its first beat to its last, a season keeps one account of food.
   claim every method { @browsing.follows(old @browsing) }
+
+spec fn is_done(browsing: Browsing, who: Int, animal: Animal) -> Bool {
+  require 0 <= who < browsing.bodies.size
+
+  animal.activity is :full or (animal.activity is :stuck and has_picked_best(browsing, who, animal))
+}
 
 pub fn Season.new(valley: Valley, herd: [Body]) -> Season {
   claim result.browsing.valley == valley and result.browsing.bodies == herd
@@ -44,6 +54,16 @@ pub fn Season.advance(edit self) {
   is_second_look = @beat % patience == 0
   was_at_rest = @is_at_rest()
   for who in 0..@animals.size {
+    invariant not @is_over and @browsing.follows(old @browsing)
+    invariant if is_second_look and was_at_rest {
+      @browsing.valley == old @browsing.valley
+        and @browsing.bodies == old @browsing.bodies
+        and (every i in who..@animals.size { @animals[i].activity is :stuck | :full })
+        and every i in 0..who {
+          @animals[i].activity is :full or has_picked_best(@browsing, i, @animals[i])
+        }
+    }
+
     if is_second_look and @animals[who].activity is :stuck { @animals[who].activity = :choosing }
     @act(who)
   }
