@@ -48,6 +48,7 @@ pub fn Browsing.new(valley: Valley) -> Browsing {
 
 // Returns false if there's no room for the body.
 pub fn Browsing.admit(edit self, body: Body) -> Bool {
+  claim result == (body.is_clear(@valley) and (old self).has_room(old @bodies.size, standing(body)))
   claim @valley == old @valley
   claim if result {
     @bodies == old @bodies + [body] and @eaten == old @eaten + [0]
@@ -137,6 +138,8 @@ pub proof fn planned_steps_have_room(browsing: Browsing, who: Int, to: Spot) {
 
 // Gives up the patch that the animal was leaving.
 pub fn Browsing.finish_step(edit self, who: Int) {
+  require 0 <= who < @bodies.size
+  claim @strides == (old @strides).with_item_at(who, standing(@bodies[who]))
   claim @valley == old @valley and @bodies == old @bodies and @eaten == old @eaten
 
   @strides[who] = standing(@bodies[who])

@@ -4,7 +4,7 @@ import ./herd { HerdSize, bodies, first_herd, whole_herd }
 import ./hex { Spot }
 import ./planting { Tool }
 import ./season { Season }
-import ./valley { Valley, index_of }
+import ./valley { Patch, Valley, index_of, patch_count, spot_of }
 import ./wilds { wild_valley }
 
 // Everyone begins in the same valley, which is known to be winnable.
@@ -57,9 +57,32 @@ pub fn read_game(text: Str) -> Game? {
 // Uses a tool on each patch that it suits, until the seeds run out. Returns those that it changed.
 pub fn Game.place(edit self, tool: Tool, spots: [Spot]) -> List<Spot> {
   claim @seeds == old @seeds - result.size * tool.cost
+  claim @herd == old @herd and @journal == old @journal
+
+  // The patches that are paid for are just those that changed.
+  claim every index in 0..patch_count {
+    is_changed_if(
+      result.has(spot_of(index)),
+      tool,
+      (old @valley).patches[index],
+      @valley.patches[index],
+    )
+  }
+
+  claim every spot in result { spots.has(spot) and index_of(spot) is not none }
+
+  // While the seeds last, no patch that the tool suits is passed over.
+  claim @seeds < tool.cost
+    or every spot in spots { result.has(spot) or not suits(tool, old @valley, spot) }
 
   var changed = List<Spot>()
-  for spot in spots {
+  for done, spot in spots {
+    invariant every i in 0..patch_count {
+      is_changed_if(changed.has(spot_of(i)), tool, (old @valley).patches[i], @valley.patches[i])
+    }
+
+    invariant every it in spots[..done] { changed.has(it) or not suits(tool, old @valley, it) }
+
     if @seeds < tool.cost { break }
     index = index_of(spot) else continue
     @valley.patches[index] = tool.applied_to(@valley.patches[index]) else continue
@@ -70,10 +93,33 @@ pub fn Game.place(edit self, tool: Tool, spots: [Spot]) -> List<Spot> {
   changed
 }
 
-pub fn Game.start_season(self) -> Season { Season(@valley, bodies(@herd)) }
+spec fn suits(tool: Tool, valley: Valley, spot: Spot) -> Bool {
+  index_of(spot) is some(index) and tool.applied_to(valley.patches[index]) is not none
+}
+
+spec fn is_changed_if(is_reported: Bool, tool: Tool, before: Patch, after: Patch) -> Bool {
+  if not is_reported { return after == before }
+  once = tool.applied_to(before) else return false
+
+  // If a patch is listed twice, Clear can take a boulder and then the firm ground beneath it.
+  after != before and (after == once or tool.applied_to(once) == after)
+}
+
+pub fn Game.start_season(self) -> Season {
+  claim result.browsing.valley == @valley
+
+  Season(@valley, bodies(@herd))
+}
 
 // The valley keeps its scars and regrows. If nobody went hungry, another animal joins.
 pub fn Game.end_season(edit self, season: Season) {
+  spec is_all_fed = every who, body in season.browsing.bodies {
+    season.browsing.eaten[who] == body.species.appetite
+  }
+
+  claim @herd == if is_all_fed { min(old @herd + 1, whole_herd) } else { old @herd }
+  claim @seeds >= old @seeds + seeds_each_season
+
   report = report_on(season)
   @valley = season.browsing.valley
   @valley.regrow()

@@ -117,6 +117,15 @@ pub fn Valley.trample(edit self, spot: Spot) -> Bool {
 
 // Between seasons, seedlings grow up and leaves come back.
 pub fn Valley.regrow(edit self) {
+  claim every index in 0..patch_count {
+    @patches[index].ground == (old @patches)[index].ground
+      and @patches[index].cover == match (old @patches)[index].cover {
+        :seedling(plant) | :grown(plant, _) => Cover.grown(plant, plant.mouthfuls)
+        :nothing => Cover.nothing
+        :boulder => Cover.boulder
+      }
+  }
+
   for edit patch in @patches {
     if patch.cover is :seedling(plant) | :grown(plant, _) { patch.cover = whole(plant) }
   }
