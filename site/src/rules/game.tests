@@ -1,3 +1,4 @@
+import ./herd { Member }
 import ./hex { offsets_within, spot_at }
 import ./scenes { east_of_middle, middle }
 import ./sweep { arc }
@@ -78,4 +79,16 @@ test "left to itself, the first valley supports only one newcomer" {
   var game = Game(first_valley)
   for _ in 0..6 { game.play_season() }
   expect game.herd == 4
+}
+
+test "a seedling that was trampled is still gone in the next season" {
+  var game = Game { valley: Valley() }
+  (near, far) = (spot_at(4, 10), spot_at(11, 10))
+  _ = game.place(:fern, [near, far])
+
+  // Of these three, only Pip eats ferns.
+  var season = Season(game.valley, [Member.pip, :juniper, :atlas].map(member => member.body()))
+  season.finish()
+  game.end_season(season)
+  expect game.valley.cover(near) == :nothing and game.valley.cover(far) == whole(:fern)
 }

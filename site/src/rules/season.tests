@@ -1,3 +1,4 @@
+import random
 import ./hex { spot_at }
 import ./scenes { cluttered_valley, east_of_middle, middle, valley_with, walled_valley }
 import ./species { Species }
@@ -109,4 +110,27 @@ test "a crowd that feeds at once keeps every rule on every beat" {
     expect animal.steps == walked + 4 * animal.stands.size and animal.steps <= species.stamina
     expect 0 < season.browsing.eaten[who] <= species.appetite
   }
+}
+
+// Nothing proves that a season ends, and Skip would hang the page if it didn't.
+test "a jostling crowd never jams, and its season ends" (seed: u16) {
+  set_time_limit(120s)
+  valley = cluttered_valley(seed)
+  var rng = random.new(seed), huddle = Browsing(valley)
+  for _ in 0..12 {
+    at = spot_at(1 + rng.below(7), 1 + rng.below(7))
+    _ = huddle.admit(Body { species: Species.all[rng.below(3)], at })
+  }
+
+  var season = Season(valley, huddle.bodies), idle_beats = 0
+  while not season.is_over {
+    before = effort(season)
+    season.advance()
+    idle_beats = if effort(season) > before { 0 } else { idle_beats + 1 }
+    expect idle_beats <= 2 * patience
+  }
+}
+
+fn effort(season: Season) -> Int {
+  season.browsing.eaten.sum() + season.animals.sum(animal => animal.steps)
 }

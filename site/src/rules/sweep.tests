@@ -1,6 +1,6 @@
 import ./point { center_of }
 import ./scenes { cluttered_valley, east_of_middle, middle, valley_with }
-import ./valley { spot_of, whole }
+import ./valley { PatchIndex, spot_of, whole }
 
 const looking_east = Stand { at: middle, facing: :east }
 
@@ -75,4 +75,22 @@ test "the sweep agrees with a protractor" {
       expect reachable_food(valley, species, stand) == food_by_protractor(valley, species, stand)
     }
   }
+}
+
+test "anywhere in a half-eaten valley, the sweep counts just what can be bitten" (
+  seed: u16,
+  index: PatchIndex,
+  species: Species,
+  facing: Facing,
+) {
+  var valley = cluttered_valley(seed)
+  for bitten in 0..valley.patches.size by 3 {
+    if valley.patches[bitten].cover.food() > 0 { valley.bite(spot_of(bitten)) }
+  }
+
+  stand = Stand { at: spot_of(index), facing }
+  expected = food_by_protractor(valley, species, stand)
+  expect reachable_food(valley, species, stand) == expected
+  biteable = offsets_within(9).filter(offset => can_bite(valley, species, stand, offset))
+  expect biteable.sum(offset => Int(valley.cover(stand.at.plus(offset)).food())) == expected
 }
