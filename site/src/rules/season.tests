@@ -115,7 +115,14 @@ test "a crowd that feeds at once keeps every rule on every beat" {
 // Nothing proves that a season ends, and Skip would hang the page if it didn't.
 test "a jostling crowd never jams, and its season ends" (seed: u16) {
   set_time_limit(120s)
-  valley = cluttered_valley(seed)
+
+  // A pen in one corner keeps the crowd close, and its searches short.
+  var valley = cluttered_valley(seed)
+  for along in 0..=14 {
+    valley.set_cover(spot_at(along, 14), :boulder)
+    valley.set_cover(spot_at(14, along), :boulder)
+  }
+
   var rng = random.new(seed), huddle = Browsing(valley)
   for _ in 0..12 {
     at = spot_at(1 + rng.below(7), 1 + rng.below(7))
