@@ -108,6 +108,13 @@ fn fewest_steps(walker: Walker, start: PatchIndex, limit: Limit) -> List<Steps> 
     invariant every to in 0..patch_count { is_earned(walker, steps, start, to, total) }
 
     for from in 0..patch_count {
+      // So has each patch before `from` that's just that far.
+      invariant every i in 0..patch_count {
+        if steps[i] < total or (steps[i] == total and i < from) {
+          has_no_shortcut(walker, steps, i)
+        }
+      }
+
       invariant every to in 0..patch_count { is_earned(walker, steps, start, to, total) }
 
       if steps[from] == total { spread(walker, edit steps, from) }
