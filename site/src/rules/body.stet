@@ -28,8 +28,7 @@ pub fn Body.footprint(self) -> List<Spot> {
   prove every spot: Spot {
     if @covers(spot) { spots.has(spot) }
   } by {
-    covers_little(self, spot)
-    prove nearby.has(spot.minus(@at)) by { cases @species }
+    prove nearby.has(spot.minus(@at))
   }
 
   spots.filter(spot => @covers(spot))

@@ -132,7 +132,6 @@ pub proof fn planned_steps_have_room(browsing: Browsing, who: Int, to: Spot) {
   } by {
     prove browsing.others(who)[if other < who { other } else { other - 1 }]
       == browsing.bodies[other]
-    prove not stride.bumps(browsing.bodies[other])
   }
 }
 

@@ -76,13 +76,7 @@ pub fn Game.place(edit self, tool: Tool, spots: [Spot]) -> List<Spot> {
     or every spot in spots { result.has(spot) or not suits(tool, old @valley, spot) }
 
   var changed = List<Spot>()
-  for done, spot in spots {
-    invariant every i in 0..patch_count {
-      is_changed_if(changed.has(spot_of(i)), tool, (old @valley).patches[i], @valley.patches[i])
-    }
-
-    invariant every it in spots[..done] { changed.has(it) or not suits(tool, old @valley, it) }
-
+  for spot in spots {
     if @seeds < tool.cost { break }
     index = index_of(spot) else continue
     @valley.patches[index] = tool.applied_to(@valley.patches[index]) else continue

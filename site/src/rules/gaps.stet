@@ -85,7 +85,10 @@ pub proof fn no_narrow_gap_is_crossed(
     has_gap(a, b, parts, body.decimeters)
   }
 
+  // The body clears the left side,
   nothing_is_overlapped(browsing, parts, who, done, left)
+
+  // and the right, and those two distances add up.
   nothing_is_overlapped(browsing, parts, who, done, right)
   opposite_spans_add(
     a.center.minus(body.center),
@@ -128,6 +131,7 @@ proof fn opposite_spans_add(a: Place, b: Place, x: Int, y: Int) {
   claim if are_opposite(a, b) { spans(b.minus(a), x + y) }
 
   if are_opposite(a, b) {
+    // Along one line, the dot product is the product of the lengths, apart from its sign.
     prove twice_dot(a, b) * twice_dot(a, b) == twice_dot(a, a) * twice_dot(b, b)
     product_grows(x * x, y * y, 200 * twice_dot(a, a), 200 * twice_dot(b, b))
     roots_keep_order(x * y, -200 * twice_dot(a, b))
@@ -146,8 +150,10 @@ proof fn clears_obstacle(stride: Stride, parts: Int, done: Int, spot: Spot) {
   claim spans(place_of(spot).times(parts).minus(along(stride, parts, done)), widths * parts)
 
   (a, b) = (offset(stride.from, spot), offset(stride.to, spot))
-  prove 200 * twice_dot(a, a) >= widths * widths + 100 by { cases stride.species }
-  prove 200 * twice_dot(b, b) >= widths * widths + 100 by { cases stride.species }
+
+  // Squared distances between patches are whole, which leaves each species a quarter to spare.
+  prove 200 * twice_dot(a, a) >= widths * widths + 100
+  prove 200 * twice_dot(b, b) >= widths * widths + 100
   sags_little(a, b, parts - done, done, widths)
 }
 
@@ -175,8 +181,6 @@ proof fn edge_is_clear(stride: Stride, other: Body) {
     offset(stride.to, other.at),
     10 * (stride.species.width + other.species.width),
   )
-
-  cases stride.species, other.species
 }
 
 proof fn triangle_is_clear(a: Place, b: Place, c: Place, x: Int, y: Int, z: Int, widths: Int) {
@@ -239,8 +243,6 @@ proof fn a_diagonal_is_clear(a: Place, b: Place, c: Place, d: Place, widths: Int
     prove twice_dot(a, d) == twice_dot(a, b) + twice_dot(a, c) - twice_dot(a, a)
     prove twice_dot(b, c) == twice_dot(a, d) + twice_dot(u, v)
     prove twice_dot(b, d) == twice_dot(b, c) + twice_dot(a, b) - twice_dot(a, a) + twice_dot(u, u)
-    prove twice_dot(a, d) < twice_dot(a, c)
-    prove twice_dot(b, c) >= twice_dot(b, d) or twice_dot(b, c) >= twice_dot(a, c)
   }
 }
 
@@ -249,7 +251,4 @@ proof fn no_right_angles(a: Place, b: Place) {
 
   spec nowhere = Place { q: 0, r: 0 }
   claim a == nowhere or b == nowhere or twice_dot(a, b) != 0
-
-  prove -1 <= a.q <= 1 and -1 <= a.r <= 1 and -1 <= b.q <= 1 and -1 <= b.r <= 1
-  cases a.q, a.r, b.q, b.r
 }

@@ -55,7 +55,6 @@ pub fn Spot.facing_to(self, beside: Spot) -> Facing {
   claim never panics
   claim @q + result.q == beside.q and @r + result.r == beside.r
 
-  prove -1 <= beside.q - @q <= 1 and -1 <= beside.r - @r <= 1
   match (beside.q - @q, beside.r - @r) {
     (1, 0) => :east
     (0, 1) => :southeast
@@ -83,23 +82,11 @@ pub fn offsets_within(radius: Int) -> List<Spot> {
     result.has(offset) == (offset.length_squared() <= radius * radius + radius)
   }
 
-  prove every offset: Spot {
-    if offset.length_squared() <= radius * radius + radius {
-      offset.q.abs() <= 2 * radius and offset.r.abs() <= 2 * radius
-    }
-  } by {
-    short_offsets_are_near(offset, radius)
-  }
-
   var offsets = List<Spot>()
   for r in -2 * radius..2 * radius + 1 {
     invariant has_no_repeats(offsets)
-    invariant every it: Spot {
-      offsets.has(it) == (it.length_squared() <= radius * radius + radius and it.r < r)
-    }
 
     for q in -2 * radius..2 * radius + 1 {
-      invariant has_no_repeats(offsets)
       invariant every it: Spot {
         offsets.has(it)
           == (it.length_squared() <= radius * radius + radius
@@ -112,14 +99,4 @@ pub fn offsets_within(radius: Int) -> List<Spot> {
   }
 
   offsets
-}
-
-proof fn short_offsets_are_near(offset: Spot, radius: Int) {
-  require radius >= 0 and offset.length_squared() <= radius * radius + radius
-  claim offset.q.abs() <= 2 * radius and offset.r.abs() <= 2 * radius
-
-  Spot { q, r } = offset
-  prove (2 * q + r) * (2 * q + r) >= 0 and (2 * r + q) * (2 * r + q) >= 0
-  product_grows(2 * radius + 1, 2 * radius + 1, q.abs(), q.abs())
-  product_grows(2 * radius + 1, 2 * radius + 1, r.abs(), r.abs())
 }

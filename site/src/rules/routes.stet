@@ -115,8 +115,6 @@ fn fewest_steps(walker: Walker, start: PatchIndex, limit: Limit) -> List<Steps> 
         }
       }
 
-      invariant every to in 0..patch_count { is_earned(walker, steps, start, to, total) }
-
       if steps[from] == total { spread(walker, edit steps, from) }
     }
   }
@@ -153,7 +151,6 @@ pub fn Routes.way_to(self, goal: Spot) -> List<Spot> {
     invariant is_passable(@walker, way) and end_of(spot_of(at), way) == goal
     invariant if way.size > 0 { @walker.can_step(spot_of(at), way[way.size - 1]) }
     invariant steps_along(@walker.valley, way) + @steps[at] == @steps[end]
-    invariant way.size + @steps[at] < out_of_range
     decreases @steps[at]
 
     way.push(spot_of(at))
@@ -168,7 +165,6 @@ fn Routes.patch_before(self, at: PatchIndex) -> PatchIndex {
   claim never panics
   claim leads_to(@walker, @steps, result, at)
 
-  prove is_earned(@walker, @steps, @start, at, @limit)
   prove every from in 0..patch_count {
     if leads_to(@walker, @steps, from, at) {
       any facing: Facing { neighbor(at, facing) == from }
@@ -202,19 +198,11 @@ pub proof fn no_walk_is_shorter(routes: Routes, way: [Spot]) {
   if way.size > 0 {
     no_walk_is_shorter(routes, way[1..])
     before = end_of(routes.walker.body.at, way[1..])
-    prove routes.walker.can_step(before, way[0])
-    prove steps_along(routes.walker.valley, way)
-      == steps_along(routes.walker.valley, way[1..]) + routes.walker.valley.ground(way[0]).steps
-    if index_of(before) is some(from) and index_of(way[0]) is some(to) {
-      are_neighbors(from, to)
-      prove has_no_shortcut(routes.walker, routes.steps, from)
-    }
+    if index_of(before) is some(from) and index_of(way[0]) is some(to) { are_neighbors(from, to) }
   }
 }
 
 pub proof fn wear_changes_no_steps(earlier: Valley, later: Valley, way: [Spot]) {
   require later.is_worn_from(earlier)
   claim steps_along(later, way) == steps_along(earlier, way)
-
-  sum_same(way, spot => later.ground(spot).steps, spot => earlier.ground(spot).steps)
 }

@@ -3,7 +3,6 @@ import ./animal { Animal, has_picked_best }
 import ./body { Body }
 import ./browsing { Browsing }
 import ./hex { Spot }
-import ./routes { wear_changes_no_steps }
 import ./valley { Valley }
 
 // An animal that found no stand looks again after this many beats, as others may have moved away.
@@ -38,10 +37,7 @@ pub fn Season.new(valley: Valley, herd: [Body]) -> Season {
   claim every mouthfuls in result.browsing.eaten { mouthfuls == 0 }
 
   var season = Season { browsing: Browsing(valley) }
-  for who, body in herd {
-    invariant season.browsing.valley == valley and season.browsing.bodies == herd[..who]
-    invariant every mouthfuls in season.browsing.eaten { mouthfuls == 0 }
-
+  for body in herd {
     if not season.browsing.admit(body) { panic("an animal has no room to start") }
     season.animals.push(Animal {})
   }
@@ -54,7 +50,6 @@ pub fn Season.advance(edit self) {
   is_second_look = @beat % patience == 0
   was_at_rest = @is_at_rest()
   for who in 0..@animals.size {
-    invariant not @is_over and @browsing.follows(old @browsing)
     invariant if is_second_look and was_at_rest {
       @browsing.valley == old @browsing.valley
         and @browsing.bodies == old @browsing.bodies
@@ -85,9 +80,5 @@ fn Season.act(edit self, who: Int) {
   // The others' ways take as many steps as they did.
   prove every other in 0..@animals.size {
     @animals[other].is_on_course(@browsing.valley, @browsing.bodies[other], @browsing.eaten[other])
-  } by {
-    if @animals[other].activity is :walking(trip) {
-      wear_changes_no_steps(old @browsing.valley, @browsing.valley, trip.way)
-    }
   }
 }

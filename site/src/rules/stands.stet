@@ -151,7 +151,6 @@ proof fn no_walk_is_better(routes: Routes, way: [Spot], facing: Facing, best: Ch
   if can_walk(walker, way) and steps <= routes.limit {
     no_walk_is_shorter(routes, way)
     if index_of(end_of(walker.body.at, way)) is some(end) {
-      prove is_no_better(appraise(walker.valley, walker.body.species, routes, end, facing), best)
       if best is some(choice) {
         mul_monotonic(routes.steps[end] + settling_steps, steps + settling_steps, choice.food)
       }

@@ -106,7 +106,6 @@ proof fn line_stays_in_box(q: Int, r: Int, to_q: Int, to_r: Int) {
   claim is_between(q, to_q)
 
   slant = to_q + 2 * to_r
-  prove 2 * length * q == ahead * to_q - aside * slant
   prove slant * slant <= 4 * length
   product_grows(3 * aside * aside, slant * slant, length, 4 * length)
   stays_between(q, to_q, length, ahead, aside * slant)
