@@ -22,31 +22,54 @@ mid-season goes back to that season's planting.
 ## The rules, and how each is checked
 
 **Each animal picks its next stand by the most reachable food per step walked.**
-- Proved: of all the places and facings in range, none gives more food per step than the one that's
-  picked, and there's always a pick if any has food. The search for routes never misses a shorter
-  walk.
-- Only tested: counting the food in a sweep, which is compared with a separate version that
-  measures angles; that a route really takes the steps that were counted; and that each animal
-  searches from its own place, with the steps that it has left, and then follows its pick.
+- Proved: whenever an animal picks, no walk that it could take gives more food per step. That's
+  from its own place, with the steps that it has left, the other bodies and the food that remains.
+  There's always a pick if such a walk leads to food, and a season doesn't end while a hungry
+  animal has one.
+- Proved: the picked walk is unbroken, has room all along when it's picked, and takes just the steps
+  that were counted. An animal that settles does so at its pick, in that many steps. None walks past
+  its stamina.
+- Where it stops: a walk goes from patch to patch, with each other animal taken to be at the end of
+  its step. The proofs take two definitions as given, which are tested against separate versions
+  that measure lengths and angles: which steps have room (`can_step`), and the total of food at a
+  stand (`reachable_food`). For that total it's proved which patches an arc has, and which plants
+  are behind a trunk. That the built-in table holds those arcs is tested, for all 18 entries.
+- Only tested: that a walker keeps going, when it gives up a pick, and that a season ends.
 
 **A body never crosses a gap narrower than itself.**
-- Proved: a body never overlaps a trunk, a boulder, the valley's wall or another body, and a step
-  moves it by one patch at most. Any such step between two trunks, boulders or walls goes through
-  a gap at least as wide as the body.
-- Only tested: that a body does get through a wide gap, and that another animal can stop one up.
-  Bodies step from patch to patch, so a gap that's only just wide enough may still be refused.
+- Proved: at no point of a step does a body overlap a trunk, a boulder, the valley's wall or another
+  body, however far that one has got through a step of its own. Whenever it's between two of those,
+  the gap is at least as wide as it is. The wall counts as a row of boulders.
+- Proved: a step moves one body by one patch, and a step that the search allows is held up only
+  while some animal is in mid-step.
+- Only tested: that a body does get through a wide gap, and that the page draws each body on the
+  step that the rules hold for it. Bodies step from patch to patch, so a gap that's only just wide
+  enough may still be refused.
 
 **A mouthful is eaten only once, even where two necks can reach it.**
-- Proved: the mouthfuls on the plants and those in stomachs always add up to what the season began
-  with. A bite takes one from a plant that has one, and gives it to one animal.
-- Only tested: that an animal does bite what it can reach, and nothing else.
+- Proved: from a season's first beat to its last, the mouthfuls on the plants and those in stomachs
+  add up to what the valley began with. No plant gains one, no stomach loses one, and nobody eats
+  past their appetite.
+- Proved: a bite moves one mouthful from one plant to one animal, and changes no other. That plant
+  is in reach, is the animal's food, and isn't behind a trunk. A step crushes just the seedlings
+  under the place where it ends, and leaves every other patch alone.
+- Only tested: that the whole-number rules for "in reach" and "behind" match real angles, and that
+  an animal goes on biting while it can.
 
-It's also proved that planting costs exactly its price for each patch that it reports as changed,
-that no tool works on the shore, and that only Clear works on a tree or a boulder.
+It's also proved that planting costs exactly its price for each patch that it reports, that just
+those patches change, and that it passes over no suitable patch while the seeds last. No tool works
+on the shore, and only Clear works on a tree or a boulder. Regrowth makes each plant whole and
+changes nothing else. The herd grows by one, up to nine, just when everyone has eaten their fill,
+and a season earns at least 60 seeds.
 
-Everything else is only tested. That includes trunks blocking the sweep, trampling, regrowth, the
-herd's growth, and what the page shows and draws. One test wins the first valley in eight seasons.
-The valleys from **New valley** are random, and haven't been played through.
+The proofs are about calls that return. These are checked as the game runs: that the herd has room
+to start, that a saved game is valid, and the indexes and sums that the compiler couldn't prove
+safe.
+
+Everything else is only tested. That includes the shapes that a drag lays, the seeds for thrift,
+carrying the valley into the next season, saving, and what the page shows and draws. One test wins
+the first valley within eight seasons. The valleys from **New valley** are random, and haven't been
+played through.
 
 ## What the brief left open
 
@@ -56,12 +79,14 @@ The valleys from **New valley** are random, and haven't been played through.
 - A body is a disc. Tails and idle necks don't collide, and animals don't block each other's sweeps.
 - An animal counts all the food in reach, even if it's nearly full or another is heading there. It
   picks again if its way is blocked, or if over half of that food goes before it arrives.
+- An animal takes up the whole of a step until it has finished it. One that's behind waits for it,
+  which costs no steps.
 
 ## The code
 
-site/src/rules has the game, with no vars or views. Start at season.stet, and then read stands.stet
-and browsing.stet. site/src/art draws it. In site/src, play.stet and hand.stet hold the state, and
-most of the rest are views.
+site/src/rules has the game, with no vars or views. Start at season.stet, and then read animal.stet,
+stands.stet and browsing.stet. gaps.stet is all proof. site/src/art draws the game. In site/src,
+play.stet and hand.stet hold the state, and most of the rest are views.
 
 The page uses Stet's look, icons, dialogs, toasts, tooltips, shortcuts, undo and data table. It
 leaves out extra/zoomable, which pans with the drags and arrow keys that plant here. So on a phone
