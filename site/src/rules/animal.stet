@@ -80,6 +80,16 @@ pub fn Animal.act(edit self, edit browsing: Browsing, who: Int) -> List<Spot> {
     }
   }
 
+  // Steps are only spent on the way to a stand, and it settles in just as many as it counted.
+  claim if old @activity is :walking(trip) {
+    @steps >= old @steps
+      and if @activity is :feeding(_) {
+        @steps == (old self).steps_on_settling(old browsing.valley, trip)
+      }
+  } else {
+    @steps == old @steps
+  }
+
   // It only moves while it's walking, and only eats while it's feeding.
   claim old @activity is :walking(_) or browsing.bodies == old browsing.bodies
   claim old @activity is :feeding(_) or browsing.eaten == old browsing.eaten
