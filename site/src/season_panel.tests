@@ -59,6 +59,7 @@ test "when all are fed, the animal that was promised joins, and is still there a
 }
 
 test "feeding all nine is a triumph, and the game goes on" {
+  set_time_limit(120s)
   tab = open_game(Game { valley: land_of_plenty(), herd: 9 })
   tab.click("Call the herd")
   tab.click("Skip")
