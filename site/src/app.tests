@@ -1,6 +1,6 @@
 import json
 import test_tabs { css, wait }
-import ./driving { color_over, drag, is_plum, open_game, open_page, saved_game }
+import ./driving { color_over, drag, is_plum, open_game, open_page, saved_game, seeds_shown }
 import ./rules/game { Game }
 import ./rules/hex { spot_at }
 import ./rules/valley { Valley }
@@ -60,6 +60,16 @@ test "the page fits a phone, and a drag still lands where it's aimed" {
   tab.click("Boulder")
   drag(tab, spot_at(40, 30), spot_at(40, 30))
   expect saved_game(tab).valley.cover(spot_at(40, 30)) == :boulder
+}
+
+test "on a phone that's held sideways, a swipe beside the valley scrolls, and plants nothing" {
+  tab = open_page()
+  tab.resize(844, 390)
+  tab.finger_down(css("html"), 60.0, 380.0)
+  tab.finger_move(css("html"), 60.0, 100.0)
+  tab.finger_up()
+  wait(1s)
+  expect seeds_shown(tab) == 100 and tab.bounding_box(css("#valley")).y < 0.0
 }
 
 test "clicking about at random breaks nothing" {
