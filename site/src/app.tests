@@ -72,6 +72,20 @@ test "on a phone that's held sideways, a swipe beside the valley scrolls, and pl
   expect seeds_shown(tab) == 100 and tab.bounding_box(css("#valley")).y < 0.0
 }
 
+// A finger on the valley plants, so the page can only be scrolled from what's left of the screen.
+test "on any screen, the whole valley can be seen at once, with room left to scroll by" {
+  set_time_limit(120s)
+  tab = open_page()
+  for width in [320, 667, 932, 1024, 1920] {
+    for height in [280, 390, 600, 1080] {
+      tab.resize(width, height)
+      valley = tab.bounding_box(css("#valley"))
+      expect valley.width <= F64(width) and valley.height <= F64(height) - 48.0
+      expect (valley.width / valley.height).is_near(53.0 / 35.0, 0.01)
+    }
+  }
+}
+
 test "clicking about at random breaks nothing" {
   set_time_limit(180s)
   open_page().run_random_steps(30)
