@@ -46,7 +46,17 @@ aside { contain: size; }
 
 aside > section { padding: 0.8rem 0.9rem; border-radius: 14px; background: var(--panel); }
 
-#valley { display: block; width: 100%; height: auto; border-radius: 14px; user-select: none; }
+#valley {
+  display: block;
+  width: 100%;
+  /* A finger on the valley plants, so it must never fill the screen and leave nothing to scroll by. */
+  max-width: calc((100svh - 4rem) * 53 / 35);
+  height: auto;
+  margin-inline: auto;
+  border-radius: 14px;
+  user-select: none;
+}
+
 #valley.planting { cursor: crosshair; touch-action: none; }
 
 @media (max-width: 60rem) {

@@ -55,7 +55,8 @@ test "the whole herd gets through a season in a wild valley" {
 
 test "the page fits a phone, and a drag still lands where it's aimed" {
   tab = open_game(Game { valley: Valley() })
-  tab.resize(390, 800)
+  (width, height) = each((390, 800), (844, 390))
+  tab.resize(width, height)
   expect not tab.overflows_horizontally(css("html"))
   tab.click("Boulder")
   drag(tab, spot_at(40, 30), spot_at(40, 30))
