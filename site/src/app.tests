@@ -44,6 +44,14 @@ test "a save that can't be read or played gives way to the first valley" {
   expect tab.is_visible("Sees 97 in 15 steps")
 }
 
+test "a save with a boulder where the next animal will start doesn't break the next season" {
+  var blocked = Game(4)
+  blocked.valley.set_cover(spot_at(2, 14), :boulder)
+  tab = open_game(blocked)
+  for button in ["Call the herd", "Skip", "Next season"] { tab.click(button) }
+  expect tab.texts(css("h2")) == ["Season 2", "The herd 4 of 9"]
+}
+
 test "the whole herd gets through a season in a wild valley" {
   set_time_limit(120s)
   tab = open_game(Game { ..Game(4), herd: 9 })
