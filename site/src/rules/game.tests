@@ -92,3 +92,29 @@ test "a seedling that was trampled is still gone in the next season" {
   game.end_season(season)
   expect game.valley.cover(near) == :nothing and game.valley.cover(far) == whole(:fern)
 }
+
+test "any save that's accepted leaves the whole herd room to start, whatever is planted later" (
+  member: Member,
+  under: u8,
+  damage: Patch,
+  tool: Tool,
+) {
+  bed = member.body().footprint()
+  spot = bed[Int(under) % bed.size]
+  var damaged = Game(first_valley)
+  damaged.valley.set_ground(spot, damage.ground)
+  damaged.valley.set_cover(spot, damage.cover)
+
+  var game = read_game(json.encode(damaged)) else return
+  _ = game.place(tool, bed)
+  game.valley.regrow()
+  expect bodies(whole_herd).all(body => body.fits(game.valley))
+}
+
+test "a game that was played is read back as it was, whatever was planted" {
+  var game = Game { ..Game(each(0..4)), seeds: 9999 }
+  _ = game.place(each(Tool.all), List.filled_by(patch_count, index => spot_of(index)))
+  expect read_game(json.encode(game)) == game
+  game.play_season()
+  expect read_game(json.encode(game)) == game
+}
