@@ -3,7 +3,7 @@ import test_tabs { css, wait }
 import ./driving { color_over, drag, is_plum, open_game, open_page, saved_game, seeds_shown }
 import ./rules/game { Game }
 import ./rules/hex { spot_at }
-import ./rules/valley { Valley }
+import ./rules/scenes { bare_valley }
 import ./rules/wilds { old_grove }
 
 with test_tabs
@@ -24,7 +24,7 @@ test "the giant is drawn on the shore, and then in the old grove" {
 }
 
 test "a saved valley is drawn after a reload" {
-  var valley = Valley()
+  var valley = bare_valley()
   valley.set_ground(old_grove, :marsh)
   tab = open_game(Game { valley })
   tab.reload()
@@ -33,7 +33,7 @@ test "a saved valley is drawn after a reload" {
 }
 
 test "a save that can't be read or played gives way to the first valley" {
-  var blocked = Game { valley: Valley() }
+  var blocked = Game { valley: bare_valley() }
   blocked.valley.set_cover(spot_at(2, 10), :boulder)
   saves: List<Text> = [`{"valley": {"patches": []}}`, json.encode(blocked)]
   tab = open_page()
@@ -62,7 +62,7 @@ test "the whole herd gets through a season in a wild valley" {
 }
 
 test "the page fits a phone, and a drag still lands where it's aimed" {
-  tab = open_game(Game { valley: Valley() })
+  tab = open_game(Game { valley: bare_valley() })
   (width, height) = each((390, 800), (844, 390))
   tab.resize(width, height)
   expect not tab.overflows_horizontally(css("html"))

@@ -4,13 +4,14 @@ import test_tabs { BrowserTab, TestColor, css, open_tab, wait }
 import ./rules/game { Game }
 import ./rules/hex { Spot, offsets_within, spot_at }
 import ./rules/point { center_of }
+import ./rules/scenes { bare_valley }
 import ./rules/valley { Valley, whole }
 
 // Pip eats one fern from where it starts, in 4 steps, and walks 5 meters over its stubble to reach
 // another, in 14. Sedge is penned in by boulders. Juniper needs to be 3 meters further east to
-// reach a conifer, which is 4 meters round the pen, and so takes 12.
+// reach a conifer, which is 2 meters of shore and 2 of soil round the pen, and so takes 10.
 pub fn sparse_game() -> Game {
-  var valley = Valley()
+  var valley = bare_valley()
   valley.set_cover(spot_at(4, 10), whole(:fern))
   valley.set_cover(spot_at(11, 10), whole(:fern))
   valley.set_cover(spot_at(12, 18), whole(:conifer))

@@ -11,7 +11,7 @@ test "the journal starts empty, and then has each season's figures" {
   for button in ["Close", "Call the herd", "Skip", "Next season"] { tab.click(button) }
   tab.click("Journal")
   expect tab.texts(css("tbody td")).filter(text => not text.is_blank())
-    == ["1", "0 of 3", "5", "30", "0.17", "1"]
+    == ["1", "0 of 3", "5", "28", "0.18", "1"]
 }
 
 test "the last season's score and the first triumph are remembered" {

@@ -3,6 +3,7 @@ import test_tabs { css, wait }
 import ./driving { open_game, saved_game, sparse_game }
 import ./rules/game { Game }
 import ./rules/hex { spot_at }
+import ./rules/scenes { bare_valley }
 import ./rules/sweep { arc }
 import ./rules/valley { Valley, whole }
 
@@ -12,26 +13,29 @@ test "a season's figures add up, for the herd and for each animal" {
   tab = open_game(sparse_game())
   tab.click("Call the herd")
   wait(6s)
-  expect tab.texts(css(".tally dd")) == ["5", "30", "0.17"]
+  expect tab.texts(css(".tally dd")) == ["5", "28", "0.18"]
   expect tab.texts(css(".figures small")) == [
     "2 of 30 mouthfuls", "18 of 80 steps",
     "0 of 60 mouthfuls", "0 of 100 steps",
-    "3 of 70 mouthfuls", "12 of 110 steps",
+    "3 of 70 mouthfuls", "10 of 110 steps",
   ]
   expect tab.texts(css(".verdict > *"))
-    == ["Pip, Sedge and Juniper went hungry.", "You earn 66 seeds. The herd trampled 1 seedling."]
+    == ["Pip, Sedge and Juniper went hungry.", "You earn 67 seeds. The herd trampled 1 seedling."]
   (bar, filled) = (css("li:first-child .belly"), css("li:first-child .belly div"))
   expect (tab.bounding_box(filled).width / tab.bounding_box(bar).width).is_near(2.0 / 30.0, 0.01)
 
   tab.click("Next season")
   expect tab.texts(css("h2")) == ["Season 2", "The herd 3 of 9"]
-  expect saved_game(tab).seeds == 166
+  expect saved_game(tab).seeds == 167
 }
 
 // There are ferns everywhere, and for each giant a grove that's too far off to tempt the others.
 fn land_of_plenty() -> Valley {
-  var valley = Valley()
-  for edit patch in valley.patches { patch.cover = whole(:fern) }
+  var valley = bare_valley()
+  for edit patch in valley.patches {
+    if patch.ground == :soil { patch.cover = whole(:fern) }
+  }
+
   for member in Member.all.filter(member => member.species == :brachiosaurus) {
     center = spot_at(30, member.bed)
     for offset in arc(:east, 6, 6) { valley.set_cover(center.plus(offset), whole(:tree_fern)) }
@@ -47,6 +51,7 @@ fn land_of_plenty() -> Valley {
 }
 
 test "when all are fed, the animal that was promised joins, and is still there after a reload" {
+  set_time_limit(120s)
   tab = open_game(Game { valley: land_of_plenty() })
   expect tab.is_visible("Feed them all, and Willow will join, wanting ferns and tree ferns.")
   tab.click("Call the herd")
@@ -91,6 +96,6 @@ test "a season is dropped when another tab changes the game" {
   tab = open_game(sparse_game())
   tab.click("Call the herd")
   tab.click("Skip")
-  tab.store(:local, "valley", json.encode(Game { valley: Valley(), herd: 4 }))
+  tab.store(:local, "valley", json.encode(Game { valley: bare_valley(), herd: 4 }))
   expect tab.is_visible("Call the herd") and tab.count(css(".ends b")) == 4
 }

@@ -2,12 +2,14 @@ import test_tabs { BrowserTab, css }
 import ./driving { color_over, drag, open_game, pixel_of, point_to, saved_game, seeds_shown }
 import ./rules/game { Game }
 import ./rules/hex { spot_at }
-import ./rules/scenes { east_of_middle, middle }
+import ./rules/scenes { bare_valley, east_of_middle, middle }
 import ./rules/valley { Valley, whole }
 
 with test_tabs
 
-fn open_bare_valley(seeds: Size = 100) -> BrowserTab { open_game(Game { valley: Valley(), seeds }) }
+fn open_bare_valley(seeds: Size = 100) -> BrowserTab {
+  open_game(Game { valley: bare_valley(), seeds })
+}
 
 test "an arc is shown and priced while it's dragged, and planted when it's let go" {
   tab = open_bare_valley()
@@ -42,7 +44,7 @@ test "walls and trails are lines, and the brush clears them" {
 
   tab.click("Clear")
   drag(tab, middle, east_of_middle(6))
-  expect saved_game(tab) == Game { valley: Valley(), seeds: 93 }
+  expect saved_game(tab) == Game { valley: bare_valley(), seeds: 93 }
 }
 
 test "Undo gives the seeds back, but can't reach into a season that's gone" {
@@ -50,7 +52,9 @@ test "Undo gives the seeds back, but can't reach into a season that's gone" {
   tab.click("Brush")
   drag(tab, middle, middle)
   tab.click("Undo")
-  expect seeds_shown(tab) == 100 and saved_game(tab).valley == Valley() and tab.is_disabled("Undo")
+  expect seeds_shown(tab) == 100
+    and saved_game(tab).valley == bare_valley()
+    and tab.is_disabled("Undo")
   tab.click("Redo")
   expect seeds_shown(tab) == 93
   for button in ["Call the herd", "Skip", "Next season"] { tab.click(button) }

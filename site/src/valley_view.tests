@@ -8,13 +8,13 @@ fn is_rust(color: TestColor) -> Bool { color.r > color.g + 60 and color.g > colo
 
 test "each animal's first stand is drawn and listed, and follows what's planted" {
   tab = open_game(sparse_game())
-  expect tab.texts(css(".doing")) == ["Sees 1 in 4 steps", "Nothing in range", "Sees 3 in 12 steps"]
+  expect tab.texts(css(".doing")) == ["Sees 1 in 4 steps", "Nothing in range", "Sees 3 in 10 steps"]
   expect not is_rust(color_over(tab, spot_at(12, 4)))
 
-  // The stand is 13 meters from Pip, over soil.
+  // Pip takes 14 meters to the stand, and 4 of them are the shore where Atlas will start.
   drag(tab, spot_at(12, 4), spot_at(16, 4))
   tab.click("Line")  // This takes the arc's peg off the stand.
-  expect tab.texts(css(".doing"))[0] == "Sees 13 in 30 steps"
+  expect tab.texts(css(".doing"))[0] == "Sees 13 in 28 steps"
   expect is_rust(color_over(tab, spot_at(12, 4)))
 }
 

@@ -1,6 +1,6 @@
 // A valley's story so far: what's planted, the seeds in hand, and how each season went.
 import json { Json }
-import ./herd { HerdSize, bodies, first_herd, whole_herd }
+import ./herd { HerdSize, beds, bodies, first_herd, whole_herd }
 import ./hex { Spot }
 import ./planting { Tool }
 import ./season { Season }
@@ -48,10 +48,15 @@ pub Game is Json
 
 pub fn Game.new(seed: Int) -> Game { Game { valley: wild_valley(seed) } }
 
-// This is none for text that isn't a game, or is one in which the herd has no room to start.
+// This is none for text that isn't a game, or is one in which an animal could ever lack room to
+// start. Bare shore stays bare, since nothing can be planted there.
 pub fn read_game(text: Str) -> Game? {
   game = try json.try_decode<Game>(text)
-  if bodies(game.herd).all(body => body.fits(game.valley)) { game } else { none }
+  if beds().all(spot => is_bare_shore(game.valley, spot)) { game } else { none }
+}
+
+fn is_bare_shore(valley: Valley, spot: Spot) -> Bool {
+  valley.ground(spot) == :shore and valley.cover(spot) == :nothing
 }
 
 // Uses a tool on each patch that it suits, until the seeds run out. Returns those that it changed.

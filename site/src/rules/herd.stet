@@ -1,6 +1,6 @@
 // The animals, in the order that they join the herd.
 import ./body { Body }
-import ./hex { spot_at }
+import ./hex { Spot, spot_at }
 import ./species { Species }
 
 // Each animal starts every season at its own place on the lake shore, in row `bed`.
@@ -24,3 +24,6 @@ pub type HerdSize = Int where first_herd <= it <= whole_herd
 pub fn Member.body(self) -> Body { Body { species: @species, at: spot_at(2, @bed) } }
 
 pub fn bodies(size: HerdSize) -> List<Body> { Member.all[..size].map(member => member.body()) }
+
+// The patches that the animals start on, including those that are yet to join.
+pub fn beds() -> List<Spot> { bodies(whole_herd).flat_map(body => body.footprint()) }

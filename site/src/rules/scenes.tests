@@ -1,11 +1,20 @@
 // Valleys for the other tests to use.
 import random
+import ./herd { beds }
 import ./hex { Spot, spot_at }
 import ./valley { Cover, Ground, Patch, Plant, Valley, rows, whole }
 
 pub const middle = spot_at(20, 18)
 
 pub fn east_of_middle(meters: Int) -> Spot { spot_at(20 + meters, 18) }
+
+// It's all soil, apart from the shore that a saved game must have under each animal.
+pub fn bare_valley() -> Valley {
+  var valley = Valley()
+  for spot in beds() { valley.set_ground(spot, :shore) }
+
+  valley
+}
 
 pub fn valley_with(things: [(Spot, Cover)]) -> Valley {
   var valley = Valley()
