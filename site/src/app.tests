@@ -32,16 +32,24 @@ test "a saved valley is drawn after a reload" {
   expect marsh.b > marsh.r
 }
 
-test "a save that can't be read or played gives way to the first valley" {
+test "a save that can't be read or played gives way to the first valley, and the page says so" {
   var blocked = Game { valley: bare_valley() }
   blocked.valley.set_cover(spot_at(2, 10), :boulder)
   saves: List<Text> = [`{"valley": {"patches": []}}`, json.encode(blocked)]
   tab = open_page()
+  expect tab.count(css(".lost-save")) == 0
   tab.store(:local, "valley", saves[each(0, 1)])
   tab.reload()
 
   // The old grove has 17 tree ferns and 21 conifers, at the end of 11 meters of shore and trail.
   expect tab.is_visible("Sees 97 in 15 steps")
+  expect tab.texts(css(".lost-save"))
+    == ["Your saved game couldn't be read, so you're starting again in the first valley."]
+
+  // The notice goes once there's a new game, and the old text is put aside.
+  unread = tab.stored(:local, "valley")
+  drag(tab, old_grove, spot_at(10, 18))
+  expect tab.count(css(".lost-save")) == 0 and tab.stored(:local, "valley.unread") == unread
 }
 
 test "a save with a boulder where the next animal will start doesn't break the next season" {
