@@ -35,6 +35,8 @@ h2 { font-size: 1.2rem; }
 
 .page > header { display: flex; align-items: center; gap: 0 1rem; min-height: 3.5rem; }
 
+.lost-save { margin-bottom: 0.6rem; }
+
 main { display: grid; grid-template-columns: minmax(0, 1fr) 19rem; gap: 1rem; }
 
 .table-top, aside { display: flex; flex-direction: column; gap: 0.6rem; }

@@ -16,6 +16,11 @@ view Page() {
       <p class="muted">"A sauropod would much rather move its neck than its feet."</p>
       <Menu/>
     </header>
+    if play.is_save_unreadable {
+      <p class="alert warning lost-save" role="alert">
+        "Your saved game couldn't be read, so you're starting again in the first valley."
+      </p>
+    }
     <main>
       <div class="table-top">
         <ValleyView/>

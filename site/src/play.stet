@@ -18,6 +18,7 @@ live saved = storage.slot(
 )
 
 pub live game = @saved.value
+pub live is_save_unreadable = @saved.is_unreadable
 
 var history = undo.History<Game>.new(max_steps: 200)
 pub live can_undo = @history.can_undo()
