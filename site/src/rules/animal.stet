@@ -38,6 +38,23 @@ spec fn Animal.steps_on_settling(self, valley: Valley, trip: Trip) -> Int {
   @steps + steps_along(valley, trip.way) + settling_steps
 }
 
+// In one turn a body moves a meter at most, and its count of steps grows by just what that takes.
+pub spec fn Animal.has_counted(
+  self,
+  earlier: Animal,
+  valley: Valley,
+  from: Spot,
+  to: Spot,
+) -> Bool {
+  if from != to {
+    from.distance_squared(to) == 1 and @steps == earlier.steps + valley.ground(to).steps
+  } else if earlier.activity is :walking(_) and @activity is :feeding(_) {
+    @steps == earlier.steps + settling_steps
+  } else {
+    @steps == earlier.steps
+  }
+}
+
 // The pick is the best for this animal's place, the steps that it has left, the other bodies and
 // the food that remains. It's stuck only if no walk within those steps leads to any food.
 pub spec fn has_picked_best(browsing: Browsing, who: Int, animal: Animal) -> Bool {
@@ -80,14 +97,11 @@ pub fn Animal.act(edit self, edit browsing: Browsing, who: Int) -> List<Spot> {
     }
   }
 
-  // Steps are only spent on the way to a stand, and it settles in just as many as it counted.
-  claim if old @activity is :walking(trip) {
-    @steps >= old @steps
-      and if @activity is :feeding(_) {
-        @steps == (old self).steps_on_settling(old browsing.valley, trip)
-      }
-  } else {
-    @steps == old @steps
+  // No meter is free, even on a walk that it gives up, and it settles in the steps that it counted.
+  spec body = old browsing.bodies[who]
+  claim @has_counted(old self, old browsing.valley, body.at, browsing.bodies[who].at)
+  claim if old @activity is :walking(trip) and @activity is :feeding(_) {
+    @steps == (old self).steps_on_settling(old browsing.valley, trip)
   }
 
   // It only moves while it's walking, and only eats while it's feeding.

@@ -32,9 +32,17 @@ spec fn is_done(browsing: Browsing, who: Int, animal: Animal) -> Bool {
   animal.activity is :full or (animal.activity is :stuck and has_picked_best(browsing, who, animal))
 }
 
+spec fn Season.has_counted(self, earlier: Season, who: Int) -> Bool {
+  require 0 <= who < @animals.size and @animals.size == earlier.animals.size
+
+  (from, to) = (earlier.browsing.bodies[who].at, @browsing.bodies[who].at)
+  @animals[who].has_counted(earlier.animals[who], earlier.browsing.valley, from, to)
+}
+
 pub fn Season.new(valley: Valley, herd: [Body]) -> Season {
   claim result.browsing.valley == valley and result.browsing.bodies == herd
   claim every mouthfuls in result.browsing.eaten { mouthfuls == 0 }
+  claim every animal in result.animals { animal.steps == 0 }
 
   var season = Season { browsing: Browsing(valley) }
   for body in herd {
@@ -46,10 +54,17 @@ pub fn Season.new(valley: Valley, herd: [Body]) -> Season {
 }
 
 pub fn Season.advance(edit self) {
+  claim every who in 0..@animals.size { @has_counted(old self, who) }
+
   if @is_over { return }
   is_second_look = @beat % patience == 0
   was_at_rest = @is_at_rest()
   for who in 0..@animals.size {
+    invariant every i in 0..who { @has_counted(old self, i) }
+    invariant every i in who..@animals.size {
+      @animals[i] == (old @animals)[i] and @browsing.bodies[i] == (old @browsing).bodies[i]
+    }
+
     invariant if is_second_look and was_at_rest {
       @browsing.valley == old @browsing.valley
         and @browsing.bodies == old @browsing.bodies
