@@ -5,7 +5,7 @@ import ./hex { Facing, Spot }
 import ./routes { end_of, steps_along, wear_changes_no_steps }
 import ./stands { Trip, is_best_pick, plan_trip, settling_steps }
 import ./stride { Walker }
-import ./sweep { Stand, reachable_food }
+import ./sweep { Stand, can_bite, crescent, reachable_food }
 import ./valley { Valley }
 
 pub type Activity = choosing | walking(Trip) | feeding(last_bite: Spot?) | stuck | full
@@ -102,6 +102,20 @@ pub fn Animal.act(edit self, edit browsing: Browsing, who: Int) -> List<Spot> {
   claim @has_counted(old self, old browsing.valley, body.at, browsing.bodies[who].at)
   claim if old @activity is :walking(trip) and @activity is :feeding(_) {
     @steps == (old self).steps_on_settling(old browsing.valley, trip)
+  }
+
+  // It takes a mouthful at most, from the stand that it settled at, and stays while there's more.
+  spec here = Stand { at: body.at, facing: old @facing }
+  claim browsing.eaten[who] <= old browsing.eaten[who] + 1
+  claim every spot: Spot {
+    browsing.valley.cover(spot).food() == (old browsing).valley.cover(spot).food()
+      or can_bite(old browsing.valley, body.species, here, spot.minus(body.at))
+  }
+
+  claim if old @activity is :feeding(_) and @activity is :choosing {
+    every offset in crescent(body.species, here.facing) {
+      not can_bite(browsing.valley, body.species, here, offset)
+    }
   }
 
   // It only moves while it's walking, and only eats while it's feeding.
