@@ -105,7 +105,7 @@ spec fn is_changed_if(is_reported: Bool, tool: Tool, before: Patch, after: Patch
 }
 
 pub fn Game.start_season(self) -> Season {
-  claim result.browsing.valley == @valley
+  claim result.browsing.valley == @valley and result.animals.size == @herd
 
   Season(@valley, bodies(@herd))
 }
@@ -118,6 +118,7 @@ pub fn Game.end_season(edit self, season: Season) {
 
   claim @herd == if is_all_fed { min(old @herd + 1, whole_herd) } else { old @herd }
   claim @seeds >= old @seeds + seeds_each_season
+  claim @valley.is_regrown_from(season.browsing.valley)
 
   report = report_on(season)
   @valley = season.browsing.valley

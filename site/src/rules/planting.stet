@@ -18,8 +18,23 @@ pub fn Tool.applied_to(self, patch: Patch) -> Patch? {
   // The herd starts on the shore, so nothing may be put in its way there.
   claim if patch.ground == :shore { result is none }
 
-  // A careless stroke never destroys a tree or a boulder.
-  claim if patch.cover.is_solid() and self != :clear { result is none }
+  // A careless stroke never destroys a tree, a seedling or a boulder.
+  claim if (patch.cover.is_solid() or patch.cover is :seedling(_)) and self != :clear {
+    result is none
+  }
+
+  // Bare soil takes anything, and the player gets what they paid for.
+  claim if patch == Patch { ground: :soil } and self != :clear { result is not none }
+  claim if result is some(after) {
+    match self {
+      :fern => after.cover is :grown(:fern, 1)
+      :tree_fern => after.cover is :seedling(:tree_fern)
+      :conifer => after.cover is :seedling(:conifer)
+      :boulder => after.cover is :boulder
+      :firm_ground => after.ground == :firm
+      :clear => after.cover is :nothing
+    }
+  }
 
   if patch.ground == :shore { return none }
   is_free = patch.cover is :nothing | :grown(:fern, _)

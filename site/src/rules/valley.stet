@@ -31,6 +31,10 @@ pub fn Cover.food(self) -> Mouthfuls {
   if self is :grown(_, left) { left } else { 0 }
 }
 
+spec fn Cover.plant(self) -> Plant? {
+  if self is :seedling(plant) | :grown(plant, _) { plant } else { none }
+}
+
 // Whether a body has to go round it. A trunk is still there when its leaves have been eaten.
 pub fn Cover.is_solid(self) -> Bool {
   match self {
@@ -94,6 +98,7 @@ pub fn Valley.bite(edit self, spot: Spot) {
   require @cover(spot).food() > 0
   claim @food() == old @food() - 1
   claim @cover(spot).food() == old @cover(spot).food() - 1
+  claim @cover(spot).plant() == (old self).cover(spot).plant()
   claim @is_worn_from(old self)
   claim every other: Spot { other == spot or @cover(other) == (old self).cover(other) }
 
@@ -115,16 +120,21 @@ pub fn Valley.trample(edit self, spot: Spot) -> Bool {
   true
 }
 
-// Between seasons, seedlings grow up and leaves come back.
-pub fn Valley.regrow(edit self) {
-  claim every index in 0..patch_count {
-    @patches[index].ground == (old @patches)[index].ground
-      and @patches[index].cover == match (old @patches)[index].cover {
+// Each plant is whole, and nothing else has changed.
+pub spec fn Valley.is_regrown_from(self, earlier: Valley) -> Bool {
+  every index in 0..patch_count {
+    @patches[index].ground == earlier.patches[index].ground
+      and @patches[index].cover == match earlier.patches[index].cover {
         :seedling(plant) | :grown(plant, _) => Cover.grown(plant, plant.mouthfuls)
         :nothing => Cover.nothing
         :boulder => Cover.boulder
       }
   }
+}
+
+// Between seasons, seedlings grow up and leaves come back.
+pub fn Valley.regrow(edit self) {
+  claim @is_regrown_from(old self)
 
   for edit patch in @patches {
     if patch.cover is :seedling(plant) | :grown(plant, _) { patch.cover = whole(plant) }
