@@ -8,6 +8,26 @@ It's a web page, drawn on a 2D canvas and written in Stet, whose pages are exper
     stet test           # runs the tests, which need Node 22.15 or later, and Chromium
     stet prove          # proves the claims
 
+## Questions for the owner
+
+The brief doesn't settle these. Each says what the game does today.
+
+1. **Should starving the herd pay?** Seeds go by mouthfuls per step alone. Feeding everyone in the
+   first season earns 106. Clearing the ferns, so that two go hungry, can earn 131. The bonus could
+   be scaled by the share that's fed.
+2. **Should a full animal make way?** It stays where it finished, even in a gap, and one that's
+   behind can go hungry. A walker only notices when its next step is blocked, so it walks all the
+   way there first. Full animals could leave, or walkers could look further ahead.
+3. **Should a gap that's only just wide enough let a body through?** Bodies step from patch to
+   patch, so a 2 m Diplodocus is refused 2.3 m, and a 3 m Brachiosaurus 3.3 m and sometimes more.
+   How to play gives the gaps that work. Finer steps would narrow the margin.
+4. **Should every trunk block the sweep?** A neck passes over a tree fern to reach a conifer, which
+   is what makes tiers work. Otherwise conifers would need a clear view too.
+5. **Should the marsh be drainable?** Firm ground that's cleared becomes soil, even in the stream, so
+   a patch of marsh can be made plantable for one seed. It could go back to marsh.
+6. **Should a phone be able to zoom?** A patch is about 7 pixels wide there. A pinch on the valley
+   counts as the first finger's drag, so it plants, and takes an Undo.
+
 ## Playing
 
 Pick a plant, press where an animal could stand, and drag outward to lay an arc. Put ferns in
@@ -17,7 +37,8 @@ make a fence. Dashed lines show where each animal would go first. Then **Call th
 If everyone eats their fill, another animal joins, and the aim is to feed all nine. More mouthfuls
 per step earn more seeds. **Replan** takes a season back, so that you can try it another way.
 **How to play** has the figures and the keys. The game is kept in your browser, though a reload in
-mid-season goes back to that season's planting.
+mid-season goes back to that season's planting. If a saved game can't be read, the page says so and
+starts again, and the old text is put aside in the browser's storage, as `valley.unread`.
 
 ## The rules, and how each is checked
 
@@ -27,8 +48,8 @@ mid-season goes back to that season's planting.
   There's always a pick if such a walk leads to food, and a season doesn't end while a hungry
   animal has one.
 - Proved: the picked walk is unbroken, has room all along when it's picked, and takes just the steps
-  that were counted. An animal that settles does so at its pick, in that many steps. None walks past
-  its stamina.
+  that were counted. An animal that settles does so at its pick, in that many steps. Every meter is
+  counted, even on a walk that's given up, and none walks past its stamina.
 - Where it stops: a walk goes from patch to patch, with each other animal taken to be at the end of
   its step. The proofs take two definitions as given, which are tested against separate versions
   that measure lengths and angles: which steps have room (`can_step`), and the total of food at a
@@ -51,25 +72,27 @@ mid-season goes back to that season's planting.
   add up to what the valley began with. No plant gains one, no stomach loses one, and nobody eats
   past their appetite.
 - Proved: a bite moves one mouthful from one plant to one animal, and changes no other. That plant
-  is in reach, is the animal's food, and isn't behind a trunk. A step crushes just the seedlings
-  under the place where it ends, and leaves every other patch alone.
-- Only tested: that the whole-number rules for "in reach" and "behind" match real angles, and that
-  an animal goes on biting while it can.
+  is in reach of the stand that the animal settled at, is its food, and isn't behind a trunk. A
+  hungry animal leaves a stand only once its arc has nothing left to bite. A step crushes just the
+  seedlings under the place where it ends, and leaves every other patch alone.
+- Only tested: that the whole-number rules for "in reach" and "behind" match real angles.
 
 It's also proved that planting costs exactly its price for each patch that it reports, that just
-those patches change, and that it passes over no suitable patch while the seeds last. No tool works
-on the shore, and only Clear works on a tree or a boulder. Regrowth makes each plant whole and
-changes nothing else. The herd grows by one, up to nine, just when everyone has eaten their fill,
-and a season earns at least 60 seeds.
+those patches change, and that it passes over no bare soil while the seeds last. Each tool places
+what it says. No tool works on the shore, and only Clear works on a tree, a seedling or a boulder.
+The next season's valley is the last one's, with each plant made whole and nothing else changed.
+The herd grows by one, up to nine, just when everyone has eaten their fill, and a season earns at
+least 60 seeds.
 
-The proofs are about calls that return. These are checked as the game runs: that the herd has room
-to start, that a saved game is valid, and the indexes and sums that the compiler couldn't prove
-safe.
+The proofs are about calls that return, and take the game's tables as given: who eats what, what's
+solid, and each size and price. These are checked as the game runs: that the herd has room to start,
+that a saved game is valid and has bare shore where all nine will start, and the indexes and sums
+that the compiler couldn't prove safe.
 
-Everything else is only tested. That includes the shapes that a drag lays, the seeds for thrift,
-carrying the valley into the next season, saving, and what the page shows and draws. One test wins
-the first valley within eight seasons. The valleys from **New valley** are random, and haven't been
-played through.
+Everything else is only tested. That includes the shapes that a drag lays, which other patches a
+tool suits, the seeds for thrift, saving, and what the page does, shows and draws. One test wins the
+first valley within eight seasons. The valleys from **New valley** are random, and no test plays
+them through.
 
 ## What the brief left open
 
@@ -78,7 +101,7 @@ played through.
 - Planted ferns are ready at once, and trees take a season. A cropped fern is a seedling again.
 - A body is a disc. Tails and idle necks don't collide, and animals don't block each other's sweeps.
 - An animal counts all the food in reach, even if it's nearly full or another is heading there. It
-  picks again if its way is blocked, or if over half of that food goes before it arrives.
+  picks again if its next step is blocked, or if over half of that food goes before it arrives.
 - An animal takes up the whole of a step until it has finished it. One that's behind waits for it,
   which costs no steps.
 
@@ -89,5 +112,5 @@ stands.stet and browsing.stet. gaps.stet is all proof. site/src/art draws the ga
 play.stet and hand.stet hold the state, and most of the rest are views.
 
 The page uses Stet's look, icons, dialogs, toasts, tooltips, shortcuts, undo and data table. It
-leaves out extra/zoomable, which pans with the drags and arrow keys that plant here. So on a phone
-the valley is small, and can't be zoomed.
+leaves out extra/zoomable, which pans with the drags and arrow keys that plant here. A finger on the
+valley plants too, so the valley is always kept shorter than the screen, to leave room to scroll by.
