@@ -23,8 +23,8 @@ The brief doesn't settle these. Each says what the game does today.
    How to play gives the gaps that work. Finer steps would narrow the margin.
 4. **Should every trunk block the sweep?** A neck passes over a tree fern to reach a conifer, which
    is what makes tiers work. Otherwise conifers would need a clear view too.
-5. **Should the marsh be drainable?** Firm ground that's cleared becomes soil, even in the stream, so
-   a patch of marsh can be made plantable for one seed. It could go back to marsh.
+5. **Should the marsh be drainable?** Firm ground that's cleared becomes soil, even in the stream,
+   so a patch of marsh can be made plantable for one seed. It could go back to marsh.
 6. **Should a phone be able to zoom?** A patch is about 7 pixels wide there. A pinch on the valley
    counts as the first finger's drag, so it plants, and takes an Undo.
 

@@ -152,6 +152,7 @@ proof fn no_walk_is_better(routes: Routes, way: [Spot], facing: Facing, best: Ch
     no_walk_is_shorter(routes, way)
     if index_of(end_of(walker.body.at, way)) is some(end) {
       if best is some(choice) {
+        // The same food in more steps is no better.
         mul_monotonic(routes.steps[end] + settling_steps, steps + settling_steps, choice.food)
       }
     }
