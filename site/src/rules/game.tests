@@ -1,6 +1,6 @@
 import ./herd { Member }
 import ./hex { offsets_within, spot_at }
-import ./scenes { east_of_middle, middle }
+import ./scenes { cleared_game, east_of_middle, middle, starved_game }
 import ./sweep { arc }
 import ./valley { whole }
 import ./wilds { old_grove }
@@ -32,6 +32,30 @@ test "a hungry season brings no newcomer, but earns seeds and grows the seedling
   game.play_season()
   expect game.journal == [Report { herd: 3, fed: 0, mouthfuls: 0, steps: 0, trampled: 0 }]
   expect game.herd == 3 and game.seeds == 97 + 60 and game.valley.cover(middle) == whole(:conifer)
+}
+
+// Each animal's mouthfuls and steps, and the seeds that the season earns.
+fn outcome(take game: Game) -> (List<(Int, Int)>, Int) {
+  var season = game.start_season()
+  season.finish()
+  before = game.seeds
+  game.end_season(season)
+  meals = List.filled_by(
+    game.journal[0].herd,
+    who => (season.browsing.eaten[who], season.animals[who].steps),
+  )
+  (meals, game.seeds - before)
+}
+
+test "feeding all three in the first valley earns 106 seeds" {
+  (meals, seeds) = outcome(Game(first_valley))
+  expect meals.sum(meal => meal.0) == 160 and meals.sum(meal => meal.1) == 139 and seeds == 106
+}
+
+test "starving some of them earns less, since each counts as having walked its whole stamina" {
+  expect outcome(starved_game()) == ([(0, 0), (25, 38), (70, 15)], 79)
+  expect outcome(cleared_game((plant, _) => plant != :conifer)) == ([(0, 0), (0, 0), (70, 47)], 72)
+  expect outcome(cleared_game((plant, _) => plant == :fern)) == ([(0, 0), (29, 100), (70, 15)], 80)
 }
 
 fn Game.plant_arcs(edit self, tool: Tool, center: Spot, near: Int, far: Int) {

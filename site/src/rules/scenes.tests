@@ -1,8 +1,10 @@
 // Valleys for the other tests to use.
 import random
+import ./game { Game, first_valley }
 import ./herd { beds }
 import ./hex { Spot, spot_at }
-import ./valley { Cover, Ground, Patch, Plant, Valley, rows, whole }
+import ./valley { Cover, Ground, Patch, Plant, Valley, patch_count, rows, spot_of, whole }
+import ./wilds { old_grove }
 
 pub const middle = spot_at(20, 18)
 
@@ -52,4 +54,20 @@ pub fn cluttered_valley(seed: Int) -> Valley {
   }
 
   valley
+}
+
+// A new game, after the player has cleared some of its plants.
+pub fn cleared_game(is_cleared: fn(Plant, Spot) -> Bool) -> Game {
+  var game = Game(first_valley)
+  spots = List.filled_by(patch_count, index => spot_of(index)).filter(
+    spot => game.valley.cover(spot) is :grown(plant, _) and is_cleared(plant, spot)
+  )
+
+  _ = game.place(:clear, spots)
+  game
+}
+
+// Only the old grove's trees are left, so Pip and Sedge will go hungry.
+pub fn starved_game() -> Game {
+  cleared_game((plant, spot) => plant == :fern or not spot.minus(old_grove).is_in_band(1, 7))
 }
