@@ -37,6 +37,25 @@ pub fn Report.seeds_earned(self) -> Size {
   seeds_each_season + seeds_for_thrift * Int(@mouthfuls) / max(@steps, 1)
 }
 
+// If the others eat and walk the same, an animal's going hungry never earns more than its being
+// fed, however far it walked in either season.
+pub proof fn going_hungry_never_pays(hungry: Season, fed: Season, who: Int) {
+  require 0 <= who < fed.animals.size and hungry.animals.size == fed.animals.size
+  require every i in 0..fed.animals.size {
+    hungry.browsing.bodies[i].species == fed.browsing.bodies[i].species
+  }
+
+  require every other in 0..fed.animals.size {
+    other == who
+      or (hungry.browsing.eaten[other] == fed.browsing.eaten[other]
+        and hungry.animals[other].steps == fed.animals[other].steps)
+  }
+
+  require hungry.browsing.eaten[who] < fed.browsing.eaten[who]
+  require fed.browsing.eaten[who] == fed.browsing.bodies[who].species.appetite
+  claim report_on(hungry).seeds_earned() <= report_on(fed).seeds_earned()
+}
+
 pub data Game {
   valley: Valley,
   seeds: Size = first_seeds,
@@ -118,6 +137,7 @@ pub fn Game.end_season(edit self, season: Season) {
 
   claim @herd == if is_all_fed { min(old @herd + 1, whole_herd) } else { old @herd }
   claim @seeds >= old @seeds + seeds_each_season
+  claim @seeds == old @seeds + report_on(season).seeds_earned()
   claim @valley.is_regrown_from(season.browsing.valley)
 
   report = report_on(season)

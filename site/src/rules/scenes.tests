@@ -59,9 +59,9 @@ pub fn cluttered_valley(seed: Int) -> Valley {
 // A new game, after the player has cleared some of its plants.
 pub fn cleared_game(is_cleared: fn(Plant, Spot) -> Bool) -> Game {
   var game = Game(first_valley)
-  spots = List.filled_by(patch_count, index => spot_of(index)).filter(
-    spot => game.valley.cover(spot) is :grown(plant, _) and is_cleared(plant, spot)
-  )
+  spots = List
+    .filled_by(patch_count, index => spot_of(index))
+    .filter(spot => game.valley.cover(spot) is :grown(plant, _) and is_cleared(plant, spot))
 
   _ = game.place(:clear, spots)
   game
