@@ -12,20 +12,17 @@ It's a web page, drawn on a 2D canvas and written in Stet, whose pages are exper
 
 The brief doesn't settle these. Each says what the game does today.
 
-1. **Should starving the herd pay?** Seeds go by mouthfuls per step alone. Feeding everyone in the
-   first season earns 106. Clearing the ferns, so that two go hungry, can earn 131. The bonus could
-   be scaled by the share that's fed.
-2. **Should a full animal make way?** It stays where it finished, even in a gap, and one that's
+1. **Should a full animal make way?** It stays where it finished, even in a gap, and one that's
    behind can go hungry. A walker only notices when its next step is blocked, so it walks all the
    way there first. Full animals could leave, or walkers could look further ahead.
-3. **Should a gap that's only just wide enough let a body through?** Bodies step from patch to
+2. **Should a gap that's only just wide enough let a body through?** Bodies step from patch to
    patch, so a 2 m Diplodocus is refused 2.3 m, and a 3 m Brachiosaurus 3.3 m and sometimes more.
    How to play gives the gaps that work. Finer steps would narrow the margin.
-4. **Should every trunk block the sweep?** A neck passes over a tree fern to reach a conifer, which
+3. **Should every trunk block the sweep?** A neck passes over a tree fern to reach a conifer, which
    is what makes tiers work. Otherwise conifers would need a clear view too.
-5. **Should the marsh be drainable?** Firm ground that's cleared becomes soil, even in the stream,
+4. **Should the marsh be drainable?** Firm ground that's cleared becomes soil, even in the stream,
    so a patch of marsh can be made plantable for one seed. It could go back to marsh.
-6. **Should a phone be able to zoom?** A patch is about 7 pixels wide there. A pinch on the valley
+5. **Should a phone be able to zoom?** A patch is about 7 pixels wide there. A pinch on the valley
    counts as the first finger's drag, so it plants, and takes an Undo.
 
 ## Playing
@@ -77,6 +74,14 @@ starts again, and the old text is put aside in the browser's storage, as `valley
   seedlings under the place where it ends, and leaves every other patch alone.
 - Only tested: that the whole-number rules for "in reach" and "behind" match real angles.
 
+**Starving the herd never pays.** A season earns 60 seeds, plus 40 times the mouthfuls divided by
+the counted steps, rounded down. A full animal counts the steps that it took, and a hungry one its
+whole stamina. The panel, the herd's list and the journal show the steps that were really walked.
+- Proved: if the others eat and walk the same, an animal's going hungry never earns more seeds than
+  its being fed. The counted steps are never fewer than those walked, and are the same when everyone
+  is fed.
+- Only tested: the exact number of seeds, and of counted steps when someone goes hungry.
+
 It's also proved that planting costs exactly its price for each patch that it reports, that just
 those patches change, and that it passes over no bare soil while the seeds last. Each tool places
 what it says. No tool works on the shore, and only Clear works on a tree, a seedling or a boulder.
@@ -90,7 +95,7 @@ that a saved game is valid and has bare shore where all nine will start, and the
 that the compiler couldn't prove safe.
 
 Everything else is only tested. That includes the shapes that a drag lays, which other patches a
-tool suits, the seeds for thrift, saving, and what the page does, shows and draws. One test wins the
+tool suits, saving, and what the page does, shows and draws. One test wins the
 first valley within eight seasons. The valleys from **New valley** are random, and no test plays
 them through.
 

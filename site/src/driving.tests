@@ -66,3 +66,8 @@ pub fn drag(tab: BrowserTab, from: Spot, to: Spot) {
 }
 
 pub fn seeds_shown(tab: BrowserTab) -> Int? { tab.texts(css(".seeds b"))[0].to_int() }
+
+pub fn journal_cells(tab: BrowserTab) -> List<Text> {
+  tab.click("Journal")
+  tab.texts(css("tbody td")).filter(text => not text.is_blank())
+}

@@ -30,7 +30,8 @@ pub view Guide() {
   <p>
     "Feed the whole herd for a season, and another animal joins it. Grow it to nine, and feed them "
     "all. Each season earns {seeds_each_season} seeds, and {seeds_for_thrift} more for each "
-    "mouthful per step."
+    "mouthful per step. For that, an animal that ends the season hungry counts as having walked "
+    "its whole stamina, which is the most steps that it can take."
   </p>
   <div class="species">
     for species in Species.all { <Portrait species={species}/> }

@@ -1,6 +1,8 @@
+import json
 import test_tabs { css }
-import ./driving { open_game, saved_game, sparse_game }
+import ./driving { journal_cells, open_game, open_page, saved_game, seeds_shown, sparse_game }
 import ./rules/game { Game, Report }
+import ./rules/scenes { starved_game }
 
 with test_tabs
 
@@ -9,9 +11,21 @@ test "the journal starts empty, and then has each season's figures" {
   tab.click("Journal")
   expect tab.is_visible("Each season is written here once it's over.")
   for button in ["Close", "Call the herd", "Skip", "Next season"] { tab.click(button) }
-  tab.click("Journal")
-  expect tab.texts(css("tbody td")).filter(text => not text.is_blank())
-    == ["1", "0 of 3", "5", "28", "0.18", "1"]
+  expect journal_cells(tab) == ["1", "0 of 3", "5", "28", "0.18", "1"]
+}
+
+test "a game that was saved when starving paid keeps its seeds and its journal" {
+  valley = json.encode(starved_game().valley)
+  journal = `[{"herd":3,"fed":1,"mouthfuls":95,"steps":53,"trampled":0}]`
+  tab = open_page()
+  tab.store(
+    :local,
+    "valley",
+    "\{\"valley\":{valley},\"seeds\":231,\"herd\":3,\"journal\":{journal}}",
+  )
+  tab.reload()
+  expect seeds_shown(tab) == 231
+  expect journal_cells(tab) == ["1", "1 of 3", "95", "53", "1.79", "0"]
 }
 
 test "the last season's score and the first triumph are remembered" {
@@ -39,6 +53,7 @@ test "the guide describes each species, and shortcuts don't reach past it" {
   tab.click("How to play")
   expect tab.texts(css("figcaption"))[0]
     == "Europasaurus eats 30 mouthfuls of ferns. It's 1 m wide, reaches 2 to 4 m, and takes up to 80 steps."
+  expect tab.has_text(css("dialog"), "hungry counts as having walked its whole stamina")
   tab.press("h")
   tab.press("escape")
   expect tab.count(css("figcaption")) == 0 and tab.is_visible("Call the herd")

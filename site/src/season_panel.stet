@@ -1,7 +1,7 @@
 // The season's figures, its verdict, and the buttons that move it along.
 import icons { Icon }
 import ./play
-import ./rules/game { Report, report_on }
+import ./rules/game { Report, counted_steps, report_on, seeds_earned }
 import ./rules/herd { Member }
 import ./rules/season { Season }
 import ./words { listed, species_name }
@@ -42,7 +42,11 @@ view Verdict(report: Report) {
     <strong class="warning">"{listed(hungry_names(play.shown))} went hungry."</strong>
   }
   <p>
-    "You earn {report.seeds_earned()} seeds. "
+    "You earn {seeds_earned(play.shown)} seeds. "
+    if not report.is_all_fed() {
+      "A hungry animal counts as having walked its whole stamina, which makes "
+      "{counted_steps(play.shown)} steps for the herd. "
+    }
     "The herd trampled {Int(report.trampled).with_noun("seedling", "seedlings")}."
   </p>
 }

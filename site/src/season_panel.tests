@@ -1,9 +1,9 @@
 import json
 import test_tabs { css, wait }
-import ./driving { open_game, saved_game, sparse_game }
+import ./driving { journal_cells, open_game, open_page, saved_game, seeds_shown, sparse_game }
 import ./rules/game { Game }
 import ./rules/hex { spot_at }
-import ./rules/scenes { bare_valley }
+import ./rules/scenes { bare_valley, starved_game }
 import ./rules/sweep { arc }
 import ./rules/valley { Valley, whole }
 
@@ -19,14 +19,38 @@ test "a season's figures add up, for the herd and for each animal" {
     "0 of 60 mouthfuls", "0 of 100 steps",
     "3 of 70 mouthfuls", "10 of 110 steps",
   ]
-  expect tab.texts(css(".verdict > *"))
-    == ["Pip, Sedge and Juniper went hungry.", "You earn 67 seeds. The herd trampled 1 seedling."]
+  expect tab.texts(css(".verdict > *")) == [
+    "Pip, Sedge and Juniper went hungry.",
+    "You earn 60 seeds. A hungry animal counts as having walked its whole stamina, which makes 290 steps for the herd. The herd trampled 1 seedling.",
+  ]
   (bar, filled) = (css("li:first-child .belly"), css("li:first-child .belly div"))
   expect (tab.bounding_box(filled).width / tab.bounding_box(bar).width).is_near(2.0 / 30.0, 0.01)
 
   tab.click("Next season")
   expect tab.texts(css("h2")) == ["Season 2", "The herd 3 of 9"]
-  expect saved_game(tab).seeds == 167
+  expect saved_game(tab).seeds == 160
+}
+
+test "the verdict on a herd that's all fed says nothing of hungry animals" {
+  tab = open_page()
+  for button in ["Call the herd", "Skip"] { tab.click(button) }
+  expect tab.texts(css(".tally dd")) == ["160", "139", "1.15"]
+  expect tab.has_text(css(".verdict"), "You earn 106 seeds. The herd trampled")
+  expect not tab.has_text(css(".verdict"), "hungry")
+}
+
+test "a hungry season is paid by its counted steps, but shows those that were really walked" {
+  tab = open_game(starved_game())
+  for button in ["Call the herd", "Skip"] { tab.click(button) }
+  expect tab.texts(css(".tally dd")) == ["95", "53", "1.79"]
+  expect tab.texts(css(".figures small:last-child"))
+    == ["0 of 80 steps", "38 of 100 steps", "15 of 110 steps"]
+  expect tab.has_text(css(".verdict"), "You earn 79 seeds.")
+  expect tab.has_text(css(".verdict"), "makes 195 steps")
+
+  tab.click("Next season")
+  expect seeds_shown(tab) == 179
+  expect journal_cells(tab) == ["1", "1 of 3", "95", "53", "1.79", "0"]
 }
 
 // There are ferns everywhere, and for each giant a grove that's too far off to tempt the others.

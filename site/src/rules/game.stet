@@ -32,9 +32,30 @@ pub fn Report.is_triumph(self) -> Bool { @fed == whole_herd }
 
 pub fn Report.mouthfuls_per_step(self) -> F64 { F64(@mouthfuls) / F64(max(@steps, 1)) }
 
+// The steps that seeds are worked out from. A hungry animal counts as having walked its whole
+// stamina, or else one that stood still and starved would look thrifty.
+pub fn counted_steps(season: Season) -> Int {
+  spec walked = season.animals.sum(animal => animal.steps)
+  claim result >= walked
+  claim if every animal in season.animals { animal.activity is :full } { result == walked }
+
+  List.filled_by(season.animals.size, who => steps_counted_for(season, who)).sum()
+}
+
+fn steps_counted_for(season: Season, who: Int) -> Int {
+  require 0 <= who < season.animals.size
+
+  (animal, species) = (season.animals[who], season.browsing.bodies[who].species)
+  if animal.activity is :full { animal.steps } else { species.stamina }
+}
+
+pub fn seeds_earned(season: Season) -> Size {
+  seeds_for(season.browsing.eaten.sum(), counted_steps(season))
+}
+
 // Every season earns something, so a player can always recover.
-pub fn Report.seeds_earned(self) -> Size {
-  seeds_each_season + seeds_for_thrift * Int(@mouthfuls) / max(@steps, 1)
+fn seeds_for(mouthfuls: Size, steps: Size) -> Size {
+  seeds_each_season + seeds_for_thrift * mouthfuls / max(steps, 1)
 }
 
 // If the others eat and walk the same, an animal's going hungry never earns more than its being
@@ -53,7 +74,12 @@ pub proof fn going_hungry_never_pays(hungry: Season, fed: Season, who: Int) {
 
   require hungry.browsing.eaten[who] < fed.browsing.eaten[who]
   require fed.browsing.eaten[who] == fed.browsing.bodies[who].species.appetite
-  claim report_on(hungry).seeds_earned() <= report_on(fed).seeds_earned()
+  claim if seeds_earned(hungry) returns if_hungry and seeds_earned(fed) returns if_fed {
+    if_hungry <= if_fed
+  }
+
+  prove hungry.browsing.eaten.sum() <= fed.browsing.eaten.sum()
+  prove counted_steps(hungry) >= counted_steps(fed)
 }
 
 pub data Game {
@@ -137,13 +163,13 @@ pub fn Game.end_season(edit self, season: Season) {
 
   claim @herd == if is_all_fed { min(old @herd + 1, whole_herd) } else { old @herd }
   claim @seeds >= old @seeds + seeds_each_season
-  claim @seeds == old @seeds + report_on(season).seeds_earned()
+  claim @seeds == old @seeds + seeds_earned(season)
   claim @valley.is_regrown_from(season.browsing.valley)
 
   report = report_on(season)
   @valley = season.browsing.valley
   @valley.regrow()
-  @seeds += report.seeds_earned()
+  @seeds += seeds_earned(season)
   if report.is_all_fed() and @herd < whole_herd { @herd += 1 }
   @journal.push(report)
 }

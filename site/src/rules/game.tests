@@ -11,7 +11,7 @@ fn Game.play_season(edit self) {
   @end_season(season)
 }
 
-expect Report { herd: 3, fed: 3, mouthfuls: 210, steps: 100, trampled: 0 }.seeds_earned() == 144
+expect seeds_for(210, 100) == 144
 
 test "only the patches that change are paid for" {
   var game = Game { valley: Valley() }
