@@ -2,10 +2,7 @@ import json
 import test_tabs { css, wait }
 import ./driving { journal_cells, open_game, open_page, saved_game, seeds_shown, sparse_game }
 import ./rules/game { Game }
-import ./rules/hex { spot_at }
-import ./rules/scenes { bare_valley, starved_game }
-import ./rules/sweep { arc }
-import ./rules/valley { Valley, whole }
+import ./rules/scenes { bare_valley, land_of_plenty, starved_game }
 
 with test_tabs
 
@@ -51,27 +48,6 @@ test "a hungry season is paid by its counted steps, but shows those that were re
   tab.click("Next season")
   expect seeds_shown(tab) == 179
   expect journal_cells(tab) == ["1", "1 of 3", "95", "53", "1.79", "0"]
-}
-
-// There are ferns everywhere, and for each giant a grove that's too far off to tempt the others.
-fn land_of_plenty() -> Valley {
-  var valley = bare_valley()
-  for edit patch in valley.patches {
-    if patch.ground == :soil { patch.cover = whole(:fern) }
-  }
-
-  for member in Member.all.filter(member => member.species == :brachiosaurus) {
-    center = spot_at(30, member.bed)
-    for offset in arc(:east, 6, 6) { valley.set_cover(center.plus(offset), whole(:tree_fern)) }
-    for offset in arc(:east, 7, 7) { valley.set_cover(center.plus(offset), whole(:conifer)) }
-  }
-
-  // Those groves overlap, so a row of conifers along each wall makes up what they lose.
-  for column in 8..28 {
-    for row in [0, 35] { valley.set_cover(spot_at(column, row), whole(:conifer)) }
-  }
-
-  valley
 }
 
 test "when all are fed, the animal that was promised joins, and is still there after a reload" {

@@ -1,8 +1,9 @@
 // Valleys for the other tests to use.
 import random
 import ./game { Game, first_valley }
-import ./herd { beds }
+import ./herd { Member, beds }
 import ./hex { Spot, spot_at }
+import ./sweep { arc }
 import ./valley { Cover, Ground, Patch, Plant, Valley, patch_count, rows, spot_of, whole }
 import ./wilds { old_grove }
 
@@ -70,4 +71,25 @@ pub fn cleared_game(is_cleared: fn(Plant, Spot) -> Bool) -> Game {
 // Only the old grove's trees are left, so Pip and Sedge will go hungry.
 pub fn starved_game() -> Game {
   cleared_game((plant, spot) => plant == :fern or not spot.minus(old_grove).is_in_band(1, 7))
+}
+
+// There are ferns everywhere, and for each giant a grove that's too far off to tempt the others.
+pub fn land_of_plenty() -> Valley {
+  var valley = bare_valley()
+  for edit patch in valley.patches {
+    if patch.ground == :soil { patch.cover = whole(:fern) }
+  }
+
+  for member in Member.all.filter(member => member.species == :brachiosaurus) {
+    center = spot_at(30, member.bed)
+    for offset in arc(:east, 6, 6) { valley.set_cover(center.plus(offset), whole(:tree_fern)) }
+    for offset in arc(:east, 7, 7) { valley.set_cover(center.plus(offset), whole(:conifer)) }
+  }
+
+  // Those groves overlap, so a row of conifers along each wall makes up what they lose.
+  for column in 8..28 {
+    for row in [0, 35] { valley.set_cover(spot_at(column, row), whole(:conifer)) }
+  }
+
+  valley
 }
