@@ -1,6 +1,7 @@
 // How each animal is getting on, and who's next to join.
 import ./art/sauropod { hue_of }
 import ./play
+import ./rules/game { report_on }
 import ./rules/herd { Member, whole_herd }
 import ./rules/animal { Activity }
 import ./words { diet, species_name }
@@ -8,13 +9,7 @@ import ./words { diet, species_name }
 pub view HerdList() {
   <section aria-label="The herd" tabindex="0">
     <h2>"The herd " <small class="muted">"{play.game.herd} of {whole_herd}"</small></h2>
-    <p class="goal">
-      if Member.all.get(play.game.herd) is some(next) {
-        "Feed them all, and {next.label} will join, wanting {diet(next.species)}."
-      } else {
-        "The herd is complete. Feed all nine, in as few steps as you can."
-      }
-    </p>
+    <p class="goal">{goal()}</p>
     <ul>
       for who, animal in play.shown.animals key who {
         <Row
@@ -26,6 +21,16 @@ pub view HerdList() {
       }
     </ul>
   </section>
+}
+
+fn goal() -> Text {
+  is_met = play.phase is :over and report_on(play.shown).is_all_fed()
+  match Member.all.get(play.game.herd) {
+    some(next) if is_met => "{next.label} joins next season, wanting {diet(next.species)}."
+    some(next) => "Feed them all, and {next.label} will join, wanting {diet(next.species)}."
+    none if is_met => "All nine are fed. Try it in fewer steps."
+    none => "The herd is complete. Feed all nine, in as few steps as you can."
+  }
 }
 
 table describe(activity: Activity) -> Str {

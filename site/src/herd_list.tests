@@ -5,16 +5,16 @@ import ./rules/scenes { bare_valley, land_of_plenty }
 
 with test_tabs
 
-fn goal(tab: BrowserTab) -> Text { tab.texts(css(".goal"))[0] }
+fn goal_shown(tab: BrowserTab) -> Text { tab.texts(css(".goal"))[0] }
 
 test "once all three are fed, the goal says that Willow joins, until the season is left" {
   tab = open_page()
   for button in ["Call the herd", "Skip"] { tab.click(button) }
-  expect goal(tab) == "Willow joins next season, wanting ferns and tree ferns."
+  expect goal_shown(tab) == "Willow joins next season, wanting ferns and tree ferns."
   tab.click("Replan")
-  expect goal(tab) == "Feed them all, and Willow will join, wanting ferns and tree ferns."
+  expect goal_shown(tab) == "Feed them all, and Willow will join, wanting ferns and tree ferns."
   for button in ["Call the herd", "Skip", "Next season"] { tab.click(button) }
-  expect goal(tab) == "Feed them all, and Moss will join, wanting ferns."
+  expect goal_shown(tab) == "Feed them all, and Moss will join, wanting ferns."
 }
 
 const newcomers: List<(Text, Text)> = [
@@ -46,12 +46,12 @@ test "for a herd of any size, the goal is met just while a season is over with e
   (unmet, met) = goals_for(herd)
   tab = open_game(Game { valley: if has_food { land_of_plenty() } else { bare_valley() }, herd })
   for button in ["Call the herd", "Pause", "Skip"] {
-    expect goal(tab) == unmet
+    expect goal_shown(tab) == unmet
     tab.click(button)
   }
 
   expect tab.count(css(".verdict .success")) == if has_food { 1 } else { 0 }
-  expect goal(tab) == if has_food { met } else { unmet }
+  expect goal_shown(tab) == if has_food { met } else { unmet }
   tab.click("Replan")
-  expect goal(tab) == unmet
+  expect goal_shown(tab) == unmet
 }
