@@ -71,3 +71,18 @@ pub fn journal_cells(tab: BrowserTab) -> List<Text> {
   tab.click("Journal")
   tab.texts(css("tbody td")).filter(text => not text.is_blank())
 }
+
+pub fn on_phone(tab: BrowserTab) -> BrowserTab {
+  tab.resize(390, 844)
+  tab
+}
+
+// Two fingers land at the same height, move to two other places along it, and lift.
+pub fn pinch(tab: BrowserTab, y: F64, from: (F64, F64), to: (F64, F64)) {
+  tab.finger_down(css("#valley"), from.0, y)
+  tab.finger_down(css("#valley"), from.1, y, finger: 2)
+  tab.finger_move(css("#valley"), to.0, y)
+  tab.finger_move(css("#valley"), to.1, y, finger: 2)
+  tab.finger_up()
+  tab.finger_up(finger: 2)
+}

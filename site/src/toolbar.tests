@@ -1,5 +1,5 @@
 import test_tabs { BrowserTab, css }
-import ./driving { color_over, drag, open_game, pixel_of, point_to, saved_game, seeds_shown }
+import ./driving { color_over, drag, open_game, point_to, saved_game, seeds_shown }
 import ./rules/game { Game }
 import ./rules/hex { spot_at }
 import ./rules/scenes { bare_valley, east_of_middle, middle }
@@ -77,18 +77,4 @@ test "nothing can be planted while the herd is out" {
   tab.click("Call the herd")
   drag(tab, middle, east_of_middle(4))
   expect seeds_shown(tab) == 100 and tab.is_disabled("Fern")
-}
-
-test "a second finger neither steers nor ends the first one's drag" {
-  tab = open_bare_valley()
-  (start, end, stray) =
-    (pixel_of(tab, middle), pixel_of(tab, east_of_middle(4)), pixel_of(tab, east_of_middle(-9)))
-  tab.finger_down(css("#valley"), start.0, start.1)
-  tab.finger_move(css("#valley"), end.0, end.1)
-  tab.finger_down(css("#valley"), stray.0, stray.1, finger: 2)
-  tab.finger_move(css("#valley"), stray.0, stray.1 + 50.0, finger: 2)
-  tab.finger_up(finger: 2)
-  expect seeds_shown(tab) == 100
-  tab.finger_up()
-  expect seeds_shown(tab) == 87
 }
