@@ -2,6 +2,7 @@ import test_tabs { BrowserTab, css }
 import ./driving { on_phone, open_game, open_page, pinch, pixel_of, seeds_shown }
 import ./rules/game { Game }
 import ./rules/scenes { bare_valley, east_of_middle, middle }
+import ./words { tool_name }
 
 with test_tabs
 
@@ -36,4 +37,49 @@ test "a second finger drops the first one's drag, and the next drag plants as us
   drag_out_arc(tab)
   tab.finger_up()
   expect seeds_shown(tab) == 87
+}
+
+// These are pixels from the valley's top left corner, on a phone.
+table Place | x: F64 | y: F64 {
+  old_grove | 150.0  | 130.0
+  meadow    | 190.0  | 60.0
+  woods     | 340.0  | 200.0
+  beside    | 100.0  | -12.0
+}
+
+type Finger = Int where 1 <= it <= 3
+
+// A finger that's down moves to a place, and one that isn't lands there.
+type Move = reach(Finger, Place) | lift(Finger)
+type Moves = List<Move> where it.size <= 6
+
+test "once two fingers are down, nothing that any finger does changes the game, or is complained of" (
+  tool: Tool,
+  first: Place,
+  second: Place,
+  moves: Moves,
+) {
+  set_time_limit(180s)
+  tab = on_phone(open_page())
+  tab.click(tool_name(tool))
+  tab.finger_down(css("#valley"), first.x, first.y)
+  tab.finger_down(css("#valley"), second.x + 20.0, second.y, finger: 2)
+  var down: List<Int> = [1, 2]
+  for move in moves {
+    match move {
+      :reach(finger, place) if down.has(finger) =>
+        tab.finger_move(css("#valley"), place.x, place.y, finger: finger)
+      :reach(finger, place) => {
+        tab.finger_down(css("#valley"), place.x, place.y, finger: finger)
+        down.push(finger)
+      }
+      :lift(finger) => if down.has(finger) and down.size > 1 {
+        tab.finger_up(finger: finger)
+        down.retain(other => other != finger)
+      }
+    }
+  }
+
+  for finger in down { tab.finger_up(finger: finger) }
+  expect is_untouched(tab)
 }
