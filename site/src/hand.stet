@@ -1,13 +1,16 @@
 // The player's hand: the tool that's in it, where it's pointing, and the drag that's under way.
+import browser
 import widgets/toasts
 import ./play
 import ./rules/game { Game }
 import ./rules/hex { Spot }
 import ./rules/planting { Shape, Stroke, Tool }
+import ./touch { Touch }
 
 pub var tool = Tool.fern
 pub var cursor: Spot? = none
 pub var stroke: Stroke? = none
+var touch = Touch()
 
 // The center of the last arc. A press near it snaps to it, so that tiers are easy to line up.
 pub var peg: Spot? = none
@@ -35,18 +38,31 @@ task drop_interrupted_stroke {
   cancel()
 }
 
+// One finger of a pinch can easily miss the valley, so a second one counts wherever it lands.
+task drop_stroke_at_second_finger {
+  window.on_touchstart(event => if event.touches.size > 1 { withdraw() }, capture: true)
+  await until false
+}
+
+pub fn land_finger(finger: Int) {
+  @touch.land(finger)
+  if @touch.is_pinch { withdraw() }
+}
+
+pub fn lift_finger(finger: Int) { @touch.lift(finger) }
+
 pub fn pick_tool(chosen: Tool) { @tool = chosen }
 
 pub fn pick_shape(chosen: Shape) { @shapes[Int(@tool)] = chosen }
 
 pub fn point_at(spot: Spot) {
-  if @cursor == spot { return }
+  if @cursor == spot or @touch.is_pinch { return }
   @cursor = spot
   if edit @stroke is some(stroke) { stroke.drag_to(spot) }
 }
 
 pub fn press(spot: Spot) {
-  if play.phase is not :planting { return }
+  if play.phase is not :planting or @touch.is_pinch { return }
   @cursor = spot
   if @shape is not :arc {
     @stroke = Stroke(@shape, spot)

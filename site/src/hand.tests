@@ -1,3 +1,4 @@
+import random { Rng }
 import test_tabs { BrowserTab, css }
 import ./driving { on_phone, open_game, open_page, pinch, pixel_of, seeds_shown }
 import ./rules/game { Game }
@@ -39,47 +40,66 @@ test "a second finger drops the first one's drag, and the next drag plants as us
   expect seeds_shown(tab) == 87
 }
 
-// These are pixels from the valley's top left corner, on a phone.
-table Place | x: F64 | y: F64 {
-  old_grove | 150.0  | 130.0
-  meadow    | 190.0  | 60.0
-  woods     | 340.0  | 200.0
-  beside    | 100.0  | -12.0
+test "a finger that lands beside the valley drops a drag too" {
+  tab = on_phone(open_game(Game { valley: bare_valley() }))
+  drag_out_arc(tab)
+  beside = tab.bounding_box(each(css("h1"), "Undo"))
+  tab.finger_down(css(".page"), beside.x + 5.0, beside.y + 5.0, finger: 2)
+  tab.finger_up(finger: 2)
+  tab.finger_up()
+  expect is_untouched(tab)
 }
 
-type Finger = Int where 1 <= it <= 3
+test "the keyboard can't plant during a pinch, but can once that's interrupted" {
+  tab = on_phone(open_game(Game { valley: bare_valley() }))
+  tab.click("Brush")
+  tab.focus(css("#valley"))
+  for finger in 1..=2 {
+    tab.finger_down(css("#valley"), 50.0 * F64(finger), 60.0, finger: finger)
+  }
 
-// A finger that's down moves to a place, and one that isn't lands there.
-type Move = reach(Finger, Place) | lift(Finger)
-type Moves = List<Move> where it.size <= 6
+  for _ in 0..2 { tab.press("enter") }
+  expect is_untouched(tab)
+  tab.cancel_touch()
+  for _ in 0..2 { tab.press("enter") }
+  expect seeds_shown(tab) == 93
+}
 
-test "once two fingers are down, nothing that any finger does changes the game, or is complained of" (
-  tool: Tool,
-  first: Place,
-  second: Place,
-  moves: Moves,
-) {
-  set_time_limit(180s)
-  tab = on_phone(open_page())
-  tab.click(tool_name(tool))
-  tab.finger_down(css("#valley"), first.x, first.y)
-  tab.finger_down(css("#valley"), second.x + 20.0, second.y, finger: 2)
-  var down: List<Int> = [1, 2]
-  for move in moves {
-    match move {
-      :reach(finger, place) if down.has(finger) =>
-        tab.finger_move(css("#valley"), place.x, place.y, finger: finger)
-      :reach(finger, place) => {
-        tab.finger_down(css("#valley"), place.x, place.y, finger: finger)
-        down.push(finger)
-      }
-      :lift(finger) => if down.has(finger) and down.size > 1 {
-        tab.finger_up(finger: finger)
-        down.retain(other => other != finger)
-      }
+// These are pixels from the top left corner of a phone's page.
+const places_on_valley = [(150.0, 190.0), (170.0, 190.0), (190.0, 120.0), (340.0, 260.0)]
+const above_valley = (100.0, 40.0)
+
+// Two fingers land, one of them at least on the valley. Up to three then move, lift and land again.
+fn touch_at_random(tab: BrowserTab, edit rng: Rng) {
+  places = places_on_valley[..] + [above_valley]
+  var landings = [places_on_valley[rng.below(4)], places[rng.below(5)]], down: List<Int> = [1, 2]
+  rng.shuffle(edit landings)
+  for i, (x, y) in landings { tab.finger_down(css(".page"), x + F64(i), y, finger: i + 1) }
+
+  for _ in 0..rng.below(7) {
+    (finger, (x, y)) = (1 + rng.below(3), places[rng.below(5)])
+    if not down.has(finger) {
+      tab.finger_down(css(".page"), x, y, finger: finger)
+      down.push(finger)
+    } else if down.size > 1 and rng.chance(0.5) {
+      tab.finger_up(finger: finger)
+      down.retain(other => other != finger)
+    } else {
+      tab.finger_move(css(".page"), x, y, finger: finger)
     }
   }
 
+  rng.shuffle(edit down)
   for finger in down { tab.finger_up(finger: finger) }
-  expect is_untouched(tab)
+}
+
+test "no touch with two fingers changes the game or gets a complaint, whatever they do" {
+  set_time_limit(180s)
+  (tab, chosen) = (on_phone(open_page()), each(Tool.all))
+  tab.click(tool_name(chosen))
+  var rng = random.new(Int(chosen))
+  for _ in 0..8 {
+    touch_at_random(tab, edit rng)
+    expect is_untouched(tab)
+  }
 }

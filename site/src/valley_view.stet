@@ -28,17 +28,20 @@ pub view ValleyView() {
     class.planting={play.phase is :planting}
     on.mount={await animate(element)}
     on.pointerdown={
+      if event.touch { hand.land_finger(event.id) }
       if event.button != 0 or not is_in_charge(event) { return }
       @dragger = event.id
       hand.press(spot_under(event))
     }
     on.pointermove={if is_in_charge(event) { hand.point_at(spot_under(event)) }}
     on.pointerup={
+      hand.lift_finger(event.id)
       if @dragger != event.id { return }
       @dragger = none
       hand.release()
     }
     on.pointercancel={
+      hand.lift_finger(event.id)
       @dragger = none
       hand.withdraw()
     }
