@@ -57,9 +57,13 @@ aside > section { padding: 0.8rem 0.9rem; border-radius: 14px; background: var(-
   margin-inline: auto;
   border-radius: 14px;
   user-select: none;
+  /* Two fingers are the game's, to zoom with. One can scroll the page whenever it can't plant. */
+  touch-action: pan-x pan-y;
 }
 
 #valley.planting { cursor: crosshair; touch-action: none; }
+
+.whole-valley { align-self: center; }
 
 @media (max-width: 60rem) {
   .page { padding: 0 0.5rem 1rem; }

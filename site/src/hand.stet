@@ -1,10 +1,12 @@
 // The player's hand: the tool that's in it, where it's pointing, and the drag that's under way.
 import browser
 import widgets/toasts
+import ./lens
 import ./play
 import ./rules/game { Game }
 import ./rules/hex { Spot }
 import ./rules/planting { Shape, Stroke, Tool }
+import ./rules/point { Point }
 import ./touch { Touch }
 
 pub var tool = Tool.fern
@@ -44,12 +46,21 @@ task drop_stroke_at_second_finger {
   await until false
 }
 
-pub fn land_finger(finger: Int) {
-  @touch.land(finger)
+pub fn land_finger(finger: Int, place: Point) {
+  @touch.land(finger, place)
+  lens.grip()
   if @touch.is_pinch { withdraw() }
 }
 
-pub fn lift_finger(finger: Int) { @touch.lift(finger) }
+pub fn move_finger(finger: Int, place: Point) {
+  @touch.move(finger, place)
+  if @touch.motion() is some(motion) { lens.follow(motion) }
+}
+
+pub fn lift_finger(finger: Int) {
+  @touch.lift(finger)
+  lens.grip()
+}
 
 pub fn pick_tool(chosen: Tool) { @tool = chosen }
 

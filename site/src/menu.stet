@@ -4,6 +4,7 @@ import widgets/dialog
 import ./guide { Guide }
 import ./hand
 import ./journal { Journal }
+import ./lens
 import ./play
 
 pub view Menu() {
@@ -26,6 +27,7 @@ fn offer_new_valley() {
   if is_sure {
     play.start_over(Random.below(1_000_000))
     hand.pull_up_peg()
+    lens.show_whole_valley()
   }
 }
 

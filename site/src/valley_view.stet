@@ -1,11 +1,14 @@
 // The canvas that shows the valley, and takes the player's drags.
 import browser
+import icons { Icon }
+import ./art/camera { seen_at }
 import ./art/guides { draw_cursor, draw_peg, draw_stroke }
-import ./art/paint { Pen, meters_across, meters_down, pixels_per_meter, top_left }
+import ./art/paint { Pen, meters_across, meters_down, pixels_per_meter }
 import ./art/picture { Picture, picture_on }
 import ./art/traces { draw_name_tag, draw_traces }
 import ./hand
 import ./keys
+import ./lens
 import ./play
 import ./rules/herd { Member }
 import ./rules/hex { Spot }
@@ -26,14 +29,20 @@ pub view ValleyView() {
     aria-label="The valley. The arrow keys move the cursor, and Enter begins and ends a drag."
     tabindex="0"
     class.planting={play.phase is :planting}
-    on.mount={await animate(element)}
+    on.mount={
+      keep_pinches(element)
+      await animate(element)
+    }
     on.pointerdown={
-      if event.touch { hand.land_finger(event.id) }
+      if event.touch { hand.land_finger(event.id, place_of(event)) }
       if event.button != 0 or not is_in_charge(event) { return }
       @dragger = event.id
       hand.press(spot_under(event))
     }
-    on.pointermove={if is_in_charge(event) { hand.point_at(spot_under(event)) }}
+    on.pointermove={
+      if event.touch { hand.move_finger(event.id, place_of(event)) }
+      if is_in_charge(event) { hand.point_at(spot_under(event)) }
+    }
     on.pointerup={
       hand.lift_finger(event.id)
       if @dragger != event.id { return }
@@ -52,11 +61,27 @@ pub view ValleyView() {
     }
     on.pointerleave={if hand.stroke is none { hand.withdraw() }}
   ></canvas>
+  // It's outside the frame, where it covers no patch.
+  if lens.is_zoomed {
+    <button class="whole-valley" on.click={lens.show_whole_valley()}>
+      <Icon name={icons.zoom_out}/>"Whole valley"
+    </button>
+  }
 }
 
-fn spot_under(event: PointerEvent) -> Spot {
+fn place_of(event: PointerEvent) -> Point {
   scale = meters_across / event.width
-  Point { x: top_left.x + event.x * scale, y: top_left.y + event.y * scale }.nearest_spot()
+  Point { x: event.x * scale, y: event.y * scale }
+}
+
+fn spot_under(event: PointerEvent) -> Spot { seen_at(lens.shot, place_of(event)).nearest_spot() }
+
+// Where one finger may scroll the page, a browser may let two scroll it as well.
+fn keep_pinches(canvas: HTMLCanvasElement) {
+  canvas.on_touchmove(
+    event => if event.target_touches.size > 1 and event.cancelable { event.prevent_default() },
+    passive: false,
+  )
 }
 
 fn animate(canvas: HTMLCanvasElement) {
@@ -73,6 +98,7 @@ fn animate(canvas: HTMLCanvasElement) {
 }
 
 fn draw_season(edit picture: Picture, season: Season, seconds: F64) {
+  picture.frame(lens.shot)
   picture.follow(season, play.beat_share, seconds * play.tempo)
   picture.draw_floor(season.browsing.valley)
   draw_traces(picture.pen, season)

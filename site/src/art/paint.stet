@@ -15,12 +15,16 @@ pub const pixels_per_meter = 32.0
 // Returns a pen that draws in meters, with `corner` at the canvas's top left.
 pub fn pen_for(canvas: HTMLCanvasElement, corner: Point) -> Pen? {
   pen = try canvas.get_context("2d")
-  pen.reset_transform()
-  pen.scale(pixels_per_meter, pixels_per_meter)
-  pen.translate(-corner.x, -corner.y)
+  aim(pen, corner, 1.0)
   pen.line_cap = :round
   pen.line_join = :round
   pen
+}
+
+pub fn aim(pen: Pen, corner: Point, scale: F64) {
+  pen.reset_transform()
+  pen.scale(scale * pixels_per_meter, scale * pixels_per_meter)
+  pen.translate(-corner.x, -corner.y)
 }
 
 pub fn spare_canvas(across: F64, down: F64) -> HTMLCanvasElement {

@@ -1,11 +1,13 @@
 // Puts the whole picture together.
 import browser
+import extra/zoomable/zoom { Zoom }
 import ../rules/point { center_of }
 import ../rules/season { Season }
 import ../rules/valley { Ground, Valley, spot_of }
+import ./camera { corner_of }
 import ./flora { Stamps }
 import ./land { draw_land }
-import ./paint { Pen, meters_across, meters_down, pen_for, spare_canvas, top_left }
+import ./paint { Pen, aim, meters_across, meters_down, pen_for, spare_canvas, top_left }
 import ./pose { Pose, position, wanted_neck }
 import ./sauropod { draw_sauropod }
 
@@ -23,6 +25,8 @@ pub fn picture_on(canvas: HTMLCanvasElement) -> Picture? {
   pen = try pen_for(canvas, top_left)
   Picture { pen, land: spare_canvas(meters_across, meters_down), stamps: Stamps() }
 }
+
+pub fn Picture.frame(self, shot: Zoom) { aim(@pen, corner_of(shot), shot.scale) }
 
 // Keeps tails and idle necks swaying.
 pub fn Picture.sway(edit self, seconds: F64) { @clock += seconds }

@@ -1,0 +1,28 @@
+// Which part of the picture is in its frame. A place in the frame is measured from its top left
+// corner, in the meters of the whole picture, so it means the same on a screen of any size.
+import extra/gestures { Motion }
+import extra/zoomable/zoom { Extent, Zoom, point_at }
+import ../rules/point { Point }
+import ./paint { meters_across, meters_down, top_left }
+
+const closest = 4.0
+
+const across = Extent(meters_across, meters_across)
+const down = Extent(meters_down, meters_down)
+
+// The point of the valley that's at a place in the frame. Drawing and planting both go by this.
+pub fn seen_at(shot: Zoom, place: Point) -> Point {
+  Point {
+    x: top_left.x + point_at(place.x, shot.x, shot.scale, across) * meters_across,
+    y: top_left.y + point_at(place.y, shot.y, shot.scale, down) * meters_down,
+  }
+}
+
+pub fn corner_of(shot: Zoom) -> Point { seen_at(shot, Point { x: 0.0, y: 0.0 }) }
+
+pub fn pinched(take shot: Zoom, motion: Motion) -> Zoom {
+  claim 1.0 <= result.scale <= 4.0
+
+  shot.follow(motion, across, down, closest)
+  shot
+}

@@ -1,0 +1,133 @@
+import test_tabs { BrowserTab, css, wait }
+import ./driving { on_phone, open_game, open_page, pinch, saved_game, seeds_shown }
+import ./rules/game { Game }
+import ./rules/hex { Spot, spot_at }
+import ./rules/point { center_of }
+import ./rules/scenes { bare_valley }
+
+with test_tabs
+
+// On a phone the valley is 374 pixels by 247. This is where a patch should be drawn, at a scale,
+// if what was at `held` in the whole valley is still there.
+fn pixel_at(spot: Spot, scale: F64, held: (F64, F64)) -> (F64, F64) {
+  (x, y) = ((center_of(spot).x + 3.5) * 374.0 / 53.0, (center_of(spot).y + 3.0) * 374.0 / 53.0)
+  (held.0 + (x - held.0) * scale, held.1 + (y - held.1) * scale)
+}
+
+fn tap(tab: BrowserTab, pixel: (F64, F64)) {
+  tab.finger_down(css("#valley"), pixel.0, pixel.1)
+  tab.finger_up()
+}
+
+fn is_boulder_drawn(tab: BrowserTab, pixel: (F64, F64)) -> Bool {
+  wait(300ms)
+  color = tab.color_at(css("#valley"), pixel.0, pixel.1)
+  (color.r - color.b).abs() < 20 and (color.g - color.b).abs() < 20
+}
+
+// Two patches fix a view. One is near 170, 60 in the whole valley, and one is 30 pixels from it.
+const landmarks = [spot_at(21, 6), spot_at(24, 9)]
+
+fn open_marked_valley() -> BrowserTab {
+  var valley = bare_valley()
+  for spot in landmarks { valley.set_cover(spot, :boulder) }
+
+  on_phone(open_game(Game { valley }))
+}
+
+fn is_view(tab: BrowserTab, scale: F64, held: (F64, F64) = (170.0, 60.0)) -> Bool {
+  landmarks.all(spot => is_boulder_drawn(tab, pixel_at(spot, scale, held)))
+}
+
+test "a pinch zooms about the place between the fingers, and Whole valley brings it all back" {
+  tab = open_marked_valley()
+  frame = tab.bounding_box(css("#valley"))
+  expect is_view(tab, 1.0) and not tab.is_visible("Whole valley")
+  pinch(tab, 60.0, (150.0, 190.0), (120.0, 220.0))
+  expect is_view(tab, 2.5) and not is_view(tab, 1.0)
+  expect tab.bounding_box(css("#valley")) == frame
+  expect not tab.bounding_box("Whole valley").overlaps(frame)
+  tab.click("Whole valley")
+  expect is_view(tab, 1.0) and not tab.is_visible("Whole valley")
+}
+
+test "a tap near any corner of a zoomed valley plants the patch that's there, and Undo keeps the view" {
+  set_time_limit(120s)
+  tab = on_phone(open_game(Game { valley: bare_valley() }))
+  pinch(tab, 60.0, (150.0, 190.0), (120.0, 220.0))
+  tab.click("Boulder")
+  for spot in [spot_at(11, 3), spot_at(31, 3), spot_at(12, 18), spot_at(31, 18)] {
+    pixel = pixel_at(spot, 2.5, (170.0, 60.0))
+    tap(tab, pixel)
+    expect saved_game(tab).valley.cover(spot) == :boulder and seeds_shown(tab) == 99
+    expect is_boulder_drawn(tab, pixel)
+    tab.click("Undo")
+    expect seeds_shown(tab) == 100 and not is_boulder_drawn(tab, pixel)
+  }
+}
+
+test "two fingers that only slide leave the whole valley as it is" {
+  tab = open_marked_valley()
+  pinch(tab, 60.0, (100.0, 200.0), (150.0, 250.0))
+  expect is_view(tab, 1.0) and not tab.is_visible("Whole valley")
+}
+
+test "zooming works in every phase, up to four times, and the view is kept until a reload" {
+  set_time_limit(120s)
+  tab = open_marked_valley()
+  for button in ["Call the herd", each("Pause", "Skip")] { tab.click(button) }
+  pinch(tab, 60.0, (160.0, 180.0), (70.0, 270.0))
+  expect is_view(tab, 4.0)
+  if tab.is_visible("Skip") { tab.click("Skip") }
+  tab.click("Next season")
+  expect is_view(tab, 4.0) and tab.is_visible("Whole valley")
+  tab.reload()
+  expect is_view(tab, 1.0) and not tab.is_visible("Whole valley")
+}
+
+test "while the herd feeds, the valley slides as far as its edge, and the season is the same" {
+  set_time_limit(120s)
+  tab = on_phone(open_page())
+  tab.click("Call the herd")
+  pinch(tab, 60.0, (160.0, 180.0), (70.0, 270.0))
+  for _ in 0..3 { pinch(tab, 60.0, (60.0, 20.0), (360.0, 320.0)) }
+
+  // The lake is a meter wide at least, which is 28 pixels now.
+  wait(300ms)
+  expect [1.0, 25.0].all(x => {
+    water = tab.color_at(css("#valley"), x, 120.0)
+    water.b > water.r + 50
+  })
+
+  expect tab.is_visible("Pause")
+  tab.click("Skip")
+  expect tab.texts(css(".tally dd")) == ["160", "139", "1.15"]
+}
+
+test "while the herd is out, one finger on the valley scrolls the page, and two don't" {
+  tab = open_marked_valley()
+  tab.click("Call the herd")
+  top = tab.bounding_box(css("#valley")).y
+  for finger in 1..=2 {
+    tab.finger_down(css("#valley"), 170.0, 100.0 + 20.0 * F64(finger), finger: finger)
+  }
+
+  tab.finger_move(css("#valley"), 170.0, 20.0)
+  for finger in 1..=2 { tab.finger_up(finger: finger) }
+  expect tab.bounding_box(css("#valley")).y == top and tab.is_visible("Whole valley")
+
+  tab.finger_down(css("#valley"), 170.0, 200.0)
+  tab.finger_move(css("#valley"), 170.0, 100.0)
+  tab.finger_up()
+  wait(1s)
+  expect tab.bounding_box(css("#valley")).y < top
+}
+
+test "a new valley is shown whole, but only once that's confirmed" {
+  tab = open_marked_valley()
+  pinch(tab, 60.0, (150.0, 190.0), (120.0, 220.0))
+  for button in ["New valley", "Cancel"] { tab.click(button) }
+  expect tab.is_visible("Whole valley")
+  for button in ["New valley", "Start over"] { tab.click(button) }
+  expect not tab.is_visible("Whole valley")
+}
