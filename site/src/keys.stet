@@ -1,6 +1,7 @@
 // The keyboard: shortcuts for the whole page, and planting without a pointer.
 import widgets/shortcuts { Command }
 import ./hand
+import ./lens
 import ./play
 import ./rules/hex { spot_at }
 import ./rules/planting { Shape, Tool }
@@ -51,6 +52,7 @@ pub fn press_on_valley(event: KeyEvent) {
     else => return
   }
 
+  if hand.cursor is some(spot) { lens.show(spot) }
   event.prevent_default()
 }
 

@@ -131,3 +131,44 @@ test "a new valley is shown whole, but only once that's confirmed" {
   for button in ["New valley", "Start over"] { tab.click(button) }
   expect not tab.is_visible("Whole valley")
 }
+
+test "the view follows the keyboard's cursor out of sight" {
+  tab = on_phone(open_game(Game { valley: bare_valley() }))
+  pinch(tab, 60.0, (150.0, 190.0), (120.0, 220.0))
+  tab.focus(css("#valley"))
+  tab.press("4")
+  for key in ["left", "left", "left", "left", "down", "down", "enter", "enter"] { tab.press(key) }
+  expect saved_game(tab).valley.cover(spot_at(9, 20)) == :boulder
+
+  // That's half a meter from the left and the bottom. An arrow that stays in sight moves nothing.
+  for key in ["right", "up", "right", "up"] { tab.press(key) }
+  expect is_boulder_drawn(tab, (8.8, 238.2))
+}
+
+test "a line that's dragged off a zoomed valley stops at the frame, but an arc goes on growing" {
+  tab = on_phone(open_game(Game { valley: bare_valley() }))
+  pinch(tab, 60.0, (150.0, 190.0), (120.0, 220.0))
+  (x, y) = pixel_at(spot_at(20, 16), 2.5, (170.0, 60.0))
+  tab.finger_down(css("#valley"), x, y)
+  tab.finger_move(css("#valley"), x + 100.0, 400.0)
+  expect tab.has_text(css(".hint"), "7 m out")
+  tab.cancel_touch()
+
+  // The frame ends nearest to row 19.
+  tab.click("Boulder")
+  tab.finger_down(css("#valley"), x, y)
+  tab.finger_move(css("#valley"), x + 26.0, 400.0)
+  tab.finger_up()
+  expect seeds_shown(tab) == 96 and saved_game(tab).valley.cover(spot_at(21, 19)) == :boulder
+}
+
+test "the mouse plants on the patch under it when the valley is zoomed" {
+  tab = on_phone(open_game(Game { valley: bare_valley() }))
+  pinch(tab, 60.0, (160.0, 180.0), (70.0, 270.0))
+  tab.click("Boulder")
+  (x, y) = pixel_at(spot_at(26, 12), 4.0, (170.0, 60.0))
+  tab.point_at(css("#valley"), x, y)
+  tab.pointer_down()
+  tab.pointer_up()
+  expect seeds_shown(tab) == 99 and saved_game(tab).valley.cover(spot_at(26, 12)) == :boulder
+}

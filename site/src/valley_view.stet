@@ -1,7 +1,7 @@
 // The canvas that shows the valley, and takes the player's drags.
 import browser
 import icons { Icon }
-import ./art/camera { seen_at }
+import ./art/camera { seen_at, within_frame }
 import ./art/guides { draw_cursor, draw_peg, draw_stroke }
 import ./art/paint { Pen, meters_across, meters_down, pixels_per_meter }
 import ./art/picture { Picture, picture_on }
@@ -74,7 +74,13 @@ fn place_of(event: PointerEvent) -> Point {
   Point { x: event.x * scale, y: event.y * scale }
 }
 
-fn spot_under(event: PointerEvent) -> Spot { seen_at(lens.shot, place_of(event)).nearest_spot() }
+// Zooming hides patches beyond the frame, so a line or a brush stops at its edge. An arc's drag only
+// sets a radius, and may need the room.
+fn spot_under(event: PointerEvent) -> Spot {
+  stops_at_edge = lens.is_zoomed and hand.shape is not :arc
+  place = if stops_at_edge { within_frame(place_of(event)) } else { place_of(event) }
+  seen_at(lens.shot, place).nearest_spot()
+}
 
 // Where one finger may scroll the page, a browser may let two scroll it as well.
 fn keep_pinches(canvas: HTMLCanvasElement) {

@@ -2,7 +2,8 @@
 // corner, in the meters of the whole picture, so it means the same on a screen of any size.
 import extra/gestures { Motion }
 import extra/zoomable/zoom { Extent, Zoom, point_at }
-import ../rules/point { Point }
+import ../rules/hex { Spot }
+import ../rules/point { Point, center_of }
 import ./paint { meters_across, meters_down, top_left }
 
 const closest = 4.0
@@ -25,4 +26,20 @@ pub fn pinched(take shot: Zoom, motion: Motion) -> Zoom {
 
   shot.follow(motion, across, down, closest)
   shot
+}
+
+// The nearest place that's at least `margin` inside the frame.
+pub fn within_frame(place: Point, margin: F64 = 0.0) -> Point {
+  Point {
+    x: place.x.clamp(margin, meters_across - margin),
+    y: place.y.clamp(margin, meters_down - margin),
+  }
+}
+
+// Slides the picture just far enough to show the whole of a patch.
+pub fn showing(shot: Zoom, spot: Spot) -> Zoom {
+  (at, corner) = (center_of(spot), corner_of(shot))
+  from = Point { x: (at.x - corner.x) * shot.scale, y: (at.y - corner.y) * shot.scale }
+  to = within_frame(from, margin: 0.5 * shot.scale)
+  pinched(shot, Motion { x: to.x, y: to.y, dx: to.x - from.x, dy: to.y - from.y })
 }

@@ -1,3 +1,4 @@
+import ../rules/valley { PatchIndex, spot_of }
 import ../touch { Touch }
 
 // A place in the frame, in tenths of a meter.
@@ -44,4 +45,19 @@ test "the valley fills its frame, and what's between the fingers stays there unt
       )
     }
   }
+}
+
+fn is_in_sight(shot: Zoom, spot: Spot, margin: F64) -> Bool {
+  (first, last, at) = (corner_of(shot), seen_at(shot, Point { x: 53.0, y: 35.0 }), center_of(spot))
+  first.x + margin <= at.x <= last.x - margin and first.y + margin <= at.y <= last.y - margin
+}
+
+test "any patch can be brought into sight at the same scale, and one that's in sight moves nothing" (
+  pinch: Pinch,
+  index: PatchIndex,
+) {
+  (before, spot) = (after(Zoom(), pinch), spot_of(index))
+  shot = showing(before, spot)
+  expect is_in_sight(shot, spot, 0.499) and shot.scale == before.scale
+  if is_in_sight(before, spot, 0.5) { expect corner_of(shot).distance_to(corner_of(before)) < 1e-9 }
 }
