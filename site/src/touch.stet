@@ -22,7 +22,10 @@ pub fn Touch.land(edit self, finger: Int, at: Point) {
 }
 
 pub fn Touch.lift(edit self, finger: Int) {
-  claim every id: Int { @fingers.has(id) == (id != finger and (old @fingers).has(id)) }
+  claim every id: Int {
+    @fingers.has(id) == (id != finger and (old @fingers).has(id))
+  }
+
   claim @is_pinch == (old @is_pinch and @fingers.size > 0)
 
   _ = @fingers.swap_remove(finger)

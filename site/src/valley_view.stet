@@ -61,6 +61,7 @@ pub view ValleyView() {
     }
     on.pointerleave={if hand.stroke is none { hand.withdraw() }}
   ></canvas>
+
   // It's outside the frame, where it covers no patch.
   if lens.is_zoomed {
     <button class="whole-valley" on.click={lens.show_whole_valley()}>
@@ -74,8 +75,8 @@ fn place_of(event: PointerEvent) -> Point {
   Point { x: event.x * scale, y: event.y * scale }
 }
 
-// Zooming hides patches beyond the frame, so a line or a brush stops at its edge. An arc's drag only
-// sets a radius, and may need the room.
+// Zooming hides patches beyond the frame, so a line or a brush stops at its edge. An arc's drag
+// only sets a radius, and may need the room.
 fn spot_under(event: PointerEvent) -> Spot {
   stops_at_edge = lens.is_zoomed and hand.shape is not :arc
   place = if stops_at_edge { within_frame(place_of(event)) } else { place_of(event) }

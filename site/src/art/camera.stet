@@ -21,6 +21,20 @@ pub fn seen_at(shot: Zoom, place: Point) -> Point {
 
 pub fn corner_of(shot: Zoom) -> Point { seen_at(shot, Point { x: 0.0, y: 0.0 }) }
 
+// Where a pen that's aimed at the corner draws a point of the valley.
+fn drawn_at(shot: Zoom, at: Point) -> Point {
+  corner = corner_of(shot)
+  Point { x: (at.x - corner.x) * shot.scale, y: (at.y - corner.y) * shot.scale }
+}
+
+// At any zoom, the point that a finger picks is the one that's drawn under it.
+pub proof fn picks_what_is_drawn(shot: Zoom, place: Point) {
+  require shot.scale <= closest
+  require 0.0 <= place.x <= meters_across and 0.0 <= place.y <= meters_down
+  claim (drawn_at(shot, seen_at(shot, place)).x - place.x).abs() <= 1e-6
+  claim (drawn_at(shot, seen_at(shot, place)).y - place.y).abs() <= 1e-6
+}
+
 pub fn pinched(take shot: Zoom, motion: Motion) -> Zoom {
   claim 1.0 <= result.scale <= 4.0
 
@@ -38,8 +52,7 @@ pub fn within_frame(place: Point, margin: F64 = 0.0) -> Point {
 
 // Slides the picture just far enough to show the whole of a patch.
 pub fn showing(shot: Zoom, spot: Spot) -> Zoom {
-  (at, corner) = (center_of(spot), corner_of(shot))
-  from = Point { x: (at.x - corner.x) * shot.scale, y: (at.y - corner.y) * shot.scale }
+  from = drawn_at(shot, center_of(spot))
   to = within_frame(from, margin: 0.5 * shot.scale)
   pinched(shot, Motion { x: to.x, y: to.y, dx: to.x - from.x, dy: to.y - from.y })
 }
