@@ -8,23 +8,6 @@ It's a web page, drawn on a 2D canvas and written in Stet, whose pages are exper
     stet test           # runs the tests, which need Node 22.15 or later, and Chromium
     stet prove          # proves the claims
 
-## Questions for the owner
-
-The brief doesn't settle these. Each says what the game does today.
-
-1. **Should a full animal make way?** It stays where it finished, even in a gap, and one that's
-   behind can go hungry. A walker only notices when its next step is blocked, so it walks all the
-   way there first. Full animals could leave, or walkers could look further ahead.
-2. **Should a gap that's only just wide enough let a body through?** Bodies step from patch to
-   patch, so a 2 m Diplodocus is refused 2.3 m, and a 3 m Brachiosaurus 3.3 m and sometimes more.
-   How to play gives the gaps that work. Finer steps would narrow the margin.
-3. **Should every trunk block the sweep?** A neck passes over a tree fern to reach a conifer, which
-   is what makes tiers work. Otherwise conifers would need a clear view too.
-4. **Should the marsh be drainable?** Firm ground that's cleared becomes soil, even in the stream,
-   so a patch of marsh can be made plantable for one seed. It could go back to marsh.
-5. **Should a phone be able to zoom?** A patch is about 7 pixels wide there. A pinch on the valley
-   counts as the first finger's drag, so it plants, and takes an Undo.
-
 ## Playing
 
 Pick a plant, press where an animal could stand, and drag outward to lay an arc. Put ferns in
@@ -36,6 +19,19 @@ per step earn more seeds. **Replan** takes a season back, so that you can try it
 **How to play** has the figures and the keys. The game is kept in your browser, though a reload in
 mid-season goes back to that season's planting. If a saved game can't be read, the page says so and
 starts again, and the old text is put aside in the browser's storage, as `valley.unread`.
+
+While a season is over with everyone fed, the herd's list says who joins next, or after a triumph
+to try it in fewer steps. Replan and Next season both bring back the usual goal.
+
+On a touch screen, one finger plants, and two zoom the valley up to four times and slide it.
+- A second finger drops the drag that's under way, even if it lands beside the valley. Nothing is
+  planted, cleared or complained of until all fingers have lifted and a new drag begins.
+- The place between the fingers stays there, until an edge of the picture reaches the frame's.
+- Zooming works in every phase, and the view is kept from one to the next. It isn't saved, and Undo
+  leaves it alone. **Whole valley** and **New valley** bring it all back.
+- When it's zoomed in, the view follows the keyboard's cursor, and a line or a brush that's dragged
+  off the frame stops at the edge. An arc can still reach out of sight.
+- While the herd is out, one finger on the valley scrolls the page.
 
 ## The rules, and how each is checked
 
@@ -82,6 +78,18 @@ whole stamina. The panel, the herd's list and the journal show the steps that we
   is fed.
 - Only tested: the exact number of seeds, and of counted steps when someone goes hungry.
 
+**A touch with two fingers never changes the valley or the seeds.**
+- Proved: a touch on the valley counts as a pinch just from when its second finger lands until its
+  last one lifts.
+- Only tested: that the page drops the drag and starts no other during a pinch, and that a finger
+  beside the valley drops it too. Touch is tested in Chromium, and not on a real phone.
+
+**At any zoom, you plant on the patch that you see under your finger.**
+- Proved: the sums for picking and for drawing agree, to a millionth of a meter, anywhere in the
+  frame. A pinch leaves the scale between one and four.
+- Only tested: that the canvas draws by those sums, that the nearest patch is the one planted, that
+  the valley fills its frame, and how the view follows the fingers and the cursor.
+
 It's also proved that planting costs exactly its price for each patch that it reports, that just
 those patches change, and that it passes over no bare soil while the seeds last. Each tool places
 what it says. No tool works on the shore, and only Clear works on a tree, a seedling or a boulder.
@@ -99,14 +107,20 @@ tool suits, saving, and what the page does, shows and draws. One test wins the
 first valley within eight seasons. The valleys from **New valley** are random, and no test plays
 them through.
 
-## What the brief left open
+## Settled rules, where the brief was silent
 
 - Settling into a stand counts as four steps, so turning on the spot isn't free.
-- Tree ferns were added as a middle tier. A neck passes over one only to reach a conifer.
+- Tree ferns were added as a middle tier. A neck passes over one only to reach a conifer, which is
+  what makes tiers work.
+- Firm ground that's cleared becomes soil, even in the marsh.
+- A gap that's only just wide enough may be refused: 2.3 m for a 2 m Diplodocus, and 3.3 m or
+  sometimes more for a 3 m Brachiosaurus. How to play gives the gaps that work.
+- A full animal stays where it finished, even in a gap, so one that's behind can go hungry. A walker
+  notices only when its next step is blocked.
 - Planted ferns are ready at once, and trees take a season. A cropped fern is a seedling again.
 - A body is a disc. Tails and idle necks don't collide, and animals don't block each other's sweeps.
-- An animal counts all the food in reach, even if it's nearly full or another is heading there. It
-  picks again if its next step is blocked, or if over half of that food goes before it arrives.
+- An animal counts all the food in reach, even if it has no room for it or another is heading there.
+  It picks again if its next step is blocked, or if over half of that food goes before it arrives.
 - An animal takes up the whole of a step until it has finished it. One that's behind waits for it,
   which costs no steps.
 
@@ -114,8 +128,11 @@ them through.
 
 site/src/rules has the game, with no vars or views. Start at season.stet, and then read animal.stet,
 stands.stet and browsing.stet. gaps.stet is all proof. site/src/art draws the game. In site/src,
-play.stet and hand.stet hold the state, and most of the rest are views.
+play.stet, hand.stet and lens.stet hold the state, and most of the rest are views. Zooming's rules
+are in touch.stet and art/camera.stet.
 
-The page uses Stet's look, icons, dialogs, toasts, tooltips, shortcuts, undo and data table. It
-leaves out extra/zoomable, which pans with the drags and arrow keys that plant here. A finger on the
-valley plants too, so the valley is always kept shorter than the screen, to leave room to scroll by.
+The page uses Stet's look, icons, dialogs, toasts, tooltips, shortcuts, undo and data table, and
+extra/zoomable's rules for a zoom. It leaves out that package's view, which pans with the drags and
+arrow keys that plant here. It also leaves out extra/gestures' `Pointers`, which reports a pinch one
+small step at a time, so that a slide at either limit would change the scale. A finger on the valley
+plants, so the valley is always kept shorter than the screen, to leave room to scroll by.

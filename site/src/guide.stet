@@ -57,6 +57,15 @@ pub view Guide() {
       "Brachiosaurus four or five."
     </li>
     <li>
+      <b>"A full animal stays where it finished, "</b>
+      "even in a gap. One that's behind only notices when its next step is blocked, so leave "
+      "another way round."
+    </li>
+    <li>
+      <b>"Marsh can be drained. "</b>
+      "Firm ground that's cleared becomes soil, even in the marsh."
+    </li>
+    <li>
       <b>"Walking tramples seedlings, "</b>
       "both young trees and freshly cropped ferns. A red cross marks each loss. Everything else "
       "grows back between seasons."
@@ -64,6 +73,10 @@ pub view Guide() {
     <li>
       <b>"A mouthful is eaten once. "</b>
       "One fine grove draws everybody, and the latecomers walk for nothing. So plant several."
+    </li>
+    <li>
+      <b>"Two fingers zoom and slide the valley, "</b>
+      "and never plant. “Whole valley” brings it all back."
     </li>
   </ul>
   <details>

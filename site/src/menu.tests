@@ -54,6 +54,8 @@ test "the guide describes each species, and shortcuts don't reach past it" {
   expect tab.texts(css("figcaption"))[0]
     == "Europasaurus eats 30 mouthfuls of ferns. It's 1 m wide, reaches 2 to 4 m, and takes up to 80 steps."
   expect tab.has_text(css("dialog"), "hungry counts as having walked its whole stamina")
+  expect tab.has_text(css("dialog"), "A full animal stays where it finished, even in a gap.")
+  expect tab.has_text(css("dialog"), "Firm ground that's cleared becomes soil, even in the marsh.")
   tab.press("h")
   tab.press("escape")
   expect tab.count(css("figcaption")) == 0 and tab.is_visible("Call the herd")
