@@ -70,7 +70,7 @@ On a touch screen, one finger plants, and two zoom the valley up to four times a
   seedlings under the place where it ends, and leaves every other patch alone.
 - Only tested: that the whole-number rules for "in reach" and "behind" match real angles.
 
-**Starving the herd never pays.** A season earns 60 seeds, plus 40 times the mouthfuls divided by
+**Going hungry is never thrifty.** A season earns 60 seeds, plus 40 times the mouthfuls divided by
 the counted steps, rounded down. A full animal counts the steps that it took, and a hungry one its
 whole stamina. The panel, the herd's list and the journal show the steps that were really walked.
 - Proved: if the others eat and walk the same, an animal's going hungry never earns more seeds than

@@ -72,6 +72,22 @@ test "two fingers that only slide leave the whole valley as it is" {
   expect is_view(tab, 1.0) and not tab.is_visible("Whole valley")
 }
 
+test "a finger that lifts or lands in mid-pinch moves nothing, and the pinch goes on from there" {
+  set_time_limit(120s)
+  tab = open_marked_valley()
+  for finger, x in [150.0, 190.0] { tab.finger_down(css("#valley"), x, 60.0, finger: finger + 1) }
+  for finger, x in [130.0, 210.0] { tab.finger_move(css("#valley"), x, 60.0, finger: finger + 1) }
+  tab.finger_down(css("#valley"), 230.0, 60.0, finger: 3)
+  tab.finger_up(finger: 2)
+  tab.finger_up(finger: 3)
+  tab.finger_move(css("#valley"), 140.0, 60.0)
+  expect is_view(tab, 2.0)
+
+  tab.finger_down(css("#valley"), 200.0, 60.0, finger: 2)
+  for finger, x in [125.0, 215.0] { tab.finger_move(css("#valley"), x, 60.0, finger: finger + 1) }
+  expect is_view(tab, 3.0)
+}
+
 test "zooming works in every phase, up to four times, and the view is kept until a reload" {
   set_time_limit(120s)
   tab = open_marked_valley()
