@@ -33,6 +33,33 @@ On a touch screen, one finger plants, and two zoom the valley up to four times a
   off the frame stops at the edge. An arc can still reach out of sight.
 - While the herd is out, one finger on the valley scrolls the page.
 
+### Waves
+
+Animals that set out together race for the same grove. To hold some back, give each one wave 1, 2 or
+3 in the herd's list while you're planting. It's free, and Undo and Redo treat it like a stroke.
+- Waves are saved, and last through Replan and Next season. A newcomer is in wave 1, and so is
+  everyone in a new valley or an older save.
+- **Call the herd** sends the lowest wave that has anyone in it. The others are "Waiting" at their
+  starting places, which costs no steps, and their bodies are in the way like any others.
+- The next wave that has anyone in it sets out by itself, once every animal that's out is full or has
+  no pick. It finds the valley as they left it. One that's still hungry keeps looking, and goes on if
+  a way opens. The season ends after the last wave, and **Skip** goes to that end.
+- When more than one wave is in use, the season's panel names the one that's out.
+- While you're planting, "Sees … in … steps" and the dashed lines show the pick that each animal will
+  make when its own wave sets out, or else it says "Nothing in range". Later waves' lines are dotted.
+  Their forecasts come a moment late, and until then they say "Thinking" and have no lines.
+
+### Seeing whom to hold back
+
+- Once the herd is called, a row says how many steps went toward picks that the animal then gave up,
+  as in "14 wasted".
+- When the season is over, a hungry animal is "Out of steps" if, with unlimited stamina, it could now
+  walk to some food that it eats. Otherwise it has "No way to food".
+- Pressing a name picks that animal out, in any phase. The others fade, and the valley shows only its
+  lines, footprints, crescents and crosses. Pressing the name again shows everyone. The choice lasts
+  through Replan and Next season, and New valley clears it. It isn't saved or undone.
+- Name tags keep clear of each other, and crescents and dashed arcs stop at the foot of the cliffs.
+
 ## The rules, and how each is checked
 
 **Each animal picks its next stand by the most reachable food per step walked.**
