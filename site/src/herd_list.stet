@@ -34,6 +34,7 @@ fn goal() -> Text {
 }
 
 table describe(activity: Activity) -> Str {
+  :waiting    => "Waiting"
   :choosing   => "Looking"
   :walking(_) => "Walking"
   :feeding(_) => "Feeding"

@@ -1,11 +1,11 @@
 import ../rules/game { Game }
 import ../rules/hex { Spot }
-import ../rules/scenes { east_of_middle, middle, valley_with }
+import ../rules/scenes { all_at_once, east_of_middle, middle, valley_with }
 import ../rules/valley { whole }
 
 test "a walk over soil is drawn at a steady half meter a beat" {
   valley = valley_with([(east_of_middle(10), whole(:fern))])
-  var season = Season(valley, [Body { species: :europasaurus, at: middle }])
+  var season = all_at_once(valley, [Body { species: :europasaurus, at: middle }])
   season.advance()
   for beat in 0..12 {
     season.advance()

@@ -8,7 +8,7 @@ import ./stride { Walker }
 import ./sweep { Stand, can_bite, crescent, reachable_food }
 import ./valley { Valley }
 
-pub type Activity = choosing | walking(Trip) | feeding(last_bite: Spot?) | stuck | full
+pub type Activity = waiting | choosing | walking(Trip) | feeding(last_bite: Spot?) | stuck | full
 
 pub data Animal {
   facing: Facing = :east,
@@ -22,6 +22,7 @@ pub data Animal {
 
 // An animal never walks past its stamina, or eats past its appetite. One that's walking has a way
 // to its pick and the steps left to settle there, and one that's feeding is at its latest stand.
+// One that's waiting for its wave has taken no step and no mouthful.
 pub spec fn Animal.is_on_course(self, valley: Valley, body: Body, eaten: Int) -> Bool {
   0 <= @steps <= body.species.stamina
     and 0 <= eaten <= body.species.appetite
@@ -30,6 +31,7 @@ pub spec fn Animal.is_on_course(self, valley: Valley, body: Body, eaten: Int) ->
       :walking(trip) => end_of(body.at, trip.way) == trip.choice.stand.at
         and @steps_on_settling(valley, trip) <= body.species.stamina
       :feeding(_) => @stands.last() == Stand { at: body.at, facing: @facing }
+      :waiting => @steps == 0 and eaten == 0 and @busy <= 0
       :choosing | :stuck | :full => @busy <= 0
     }
 }
@@ -65,7 +67,7 @@ pub spec fn has_picked_best(browsing: Browsing, who: Int, animal: Animal) -> Boo
   match animal.activity {
     :walking(trip) => is_best_pick(walker, body.species.stamina - animal.steps, trip)
     :stuck => is_best_pick(walker, body.species.stamina - animal.steps, none)
-    :choosing | :feeding(_) | :full => false
+    :waiting | :choosing | :feeding(_) | :full => false
   }
 }
 
@@ -93,9 +95,11 @@ pub fn Animal.act(edit self, edit browsing: Browsing, who: Int) -> List<Spot> {
       :feeding(_) => old @activity is :feeding(_)
         or (old @activity is :walking(trip) and @stands.last() == trip.choice.stand)
       :stuck => old @activity is :stuck
-      :choosing | :full => true
+      :waiting | :choosing | :full => true
     }
   }
+
+  claim (@activity is :waiting) == (old @activity is :waiting)
 
   // No meter is free, even on a walk that it gives up, and it settles in the steps that it counted.
   spec body = old browsing.bodies[who]
@@ -133,7 +137,7 @@ pub fn Animal.act(edit self, edit browsing: Browsing, who: Int) -> List<Spot> {
     :choosing => @choose(browsing, who)
     :walking(trip) => return @walk(edit browsing, who, trip)
     :feeding(_) => @feed(edit browsing, who)
-    :stuck | :full => {}
+    :waiting | :stuck | :full => {}
   }
 
   []

@@ -1,6 +1,6 @@
 // A valley's story so far: what's planted, the seeds in hand, and how each season went.
 import json { Json }
-import ./herd { HerdSize, beds, bodies, first_herd, whole_herd }
+import ./herd { HerdSize, Wave, beds, bodies, first_herd, whole_herd }
 import ./hex { Spot }
 import ./planting { Tool }
 import ./season { Season }
@@ -82,11 +82,15 @@ pub proof fn going_hungry_never_pays(hungry: Season, fed: Season, who: Int) {
   prove counted_steps(hungry) >= counted_steps(fed)
 }
 
+// There's one for each member of the herd, including those that are yet to join.
+type Waves = List<Wave> where it.size == whole_herd
+
 pub data Game {
   valley: Valley,
   seeds: Size = first_seeds,
   herd: HerdSize = first_herd,
   journal: List<Report> = [],
+  waves: Waves = [1, 1, 1, 1, 1, 1, 1, 1, 1],
 }
 
 pub Game is Json
@@ -107,7 +111,7 @@ fn is_bare_shore(valley: Valley, spot: Spot) -> Bool {
 // Uses a tool on each patch that it suits, until the seeds run out. Returns those that it changed.
 pub fn Game.place(edit self, tool: Tool, spots: [Spot]) -> List<Spot> {
   claim @seeds == old @seeds - result.size * tool.cost
-  claim @herd == old @herd and @journal == old @journal
+  claim @herd == old @herd and @journal == old @journal and @waves == old @waves
 
   // The patches that are paid for are just those that changed.
   claim every index in 0..patch_count {
@@ -151,8 +155,9 @@ spec fn is_changed_if(is_reported: Bool, tool: Tool, before: Patch, after: Patch
 
 pub fn Game.start_season(self) -> Season {
   claim result.browsing.valley == @valley and result.animals.size == @herd
+  claim result.waves == @waves[..@herd]
 
-  Season(@valley, bodies(@herd))
+  Season(@valley, bodies(@herd), @waves[..@herd])
 }
 
 // The valley keeps its scars and regrows. If nobody went hungry, another animal joins.
@@ -166,10 +171,19 @@ pub fn Game.end_season(edit self, season: Season) {
   claim @seeds == old @seeds + seeds_earned(season)
   claim @valley.is_regrown_from(season.browsing.valley)
 
+  // Everyone keeps their wave, and a newcomer is in the first.
+  claim every who in 0..@herd {
+    @waves[who] == if who < old @herd { (old @waves)[who] } else { 1 }
+  }
+
   report = report_on(season)
   @valley = season.browsing.valley
   @valley.regrow()
   @seeds += seeds_earned(season)
-  if report.is_all_fed() and @herd < whole_herd { @herd += 1 }
+  if report.is_all_fed() and @herd < whole_herd {
+    @waves[@herd] = 1
+    @herd += 1
+  }
+
   @journal.push(report)
 }

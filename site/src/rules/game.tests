@@ -1,6 +1,6 @@
 import ./herd { Member }
 import ./hex { offsets_within, spot_at }
-import ./scenes { cleared_game, east_of_middle, middle, starved_game }
+import ./scenes { all_at_once, cleared_game, east_of_middle, middle, starved_game }
 import ./sweep { arc }
 import ./valley { whole }
 import ./wilds { old_grove }
@@ -111,7 +111,7 @@ test "a seedling that was trampled is still gone in the next season" {
   _ = game.place(:fern, [near, far])
 
   // Of these three, only Pip eats ferns.
-  var season = Season(game.valley, [Member.pip, :juniper, :atlas].map(member => member.body()))
+  var season = all_at_once(game.valley, [Member.pip, :juniper, :atlas].map(member => member.body()))
   season.finish()
   game.end_season(season)
   expect game.valley.cover(near) == :nothing and game.valley.cover(far) == whole(:fern)

@@ -21,6 +21,11 @@ pub const whole_herd = 9
 
 pub type HerdSize = Int where first_herd <= it <= whole_herd
 
+// The herd sets out a wave at a time, lowest first.
+pub const last_wave = 3
+
+pub type Wave = Int where 1 <= it <= last_wave
+
 pub fn Member.body(self) -> Body { Body { species: @species, at: spot_at(2, @bed) } }
 
 pub fn bodies(size: HerdSize) -> List<Body> { Member.all[..size].map(member => member.body()) }

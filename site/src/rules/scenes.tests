@@ -1,8 +1,10 @@
 // Valleys for the other tests to use.
 import random
+import ./body { Body }
 import ./game { Game, first_valley }
-import ./herd { Member, beds }
+import ./herd { Member, Wave, beds }
 import ./hex { Spot, spot_at }
+import ./season { Season }
 import ./sweep { arc }
 import ./valley { Cover, Ground, Patch, Plant, Valley, patch_count, rows, spot_of, whole }
 import ./wilds { old_grove }
@@ -92,4 +94,42 @@ pub fn land_of_plenty() -> Valley {
   }
 
   valley
+}
+
+pub fn all_at_once(valley: Valley, herd: [Body]) -> Season {
+  Season(valley, herd, herd.map(_ => Wave(1)))
+}
+
+// The waves are in the list's order, and anyone who's left out keeps theirs.
+pub fn in_waves(take game: Game, waves: [Wave]) -> Game {
+  for who, wave in waves { game.waves[who] = wave }
+
+  game
+}
+
+pub fn season_of(game: Game) -> Season {
+  var season = game.start_season()
+  season.finish()
+  season
+}
+
+// Nothing has been planted in the first valley, and Willow has just joined.
+pub fn second_season() -> Game {
+  var game = Game(first_valley)
+  game.end_season(season_of(game))
+  game
+}
+
+// Juniper's only way round the wall is past Sedge's starting place.
+pub fn fenced_game() -> Game {
+  var game = Game(first_valley)
+  _ = game.place(:boulder, List.filled_by(27, row => spot_at(6, row)))
+  game
+}
+
+// A wild valley, with a herd of any size in any waves.
+pub fn shuffled_game(seed: Int) -> Game {
+  var rng = random.new(seed)
+  game = Game { ..Game(seed), herd: 3 + seed % 7 }
+  in_waves(game, List.filled_by(game.herd, _ => Wave(1 + rng.below(3))))
 }

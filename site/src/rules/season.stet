@@ -2,6 +2,7 @@
 import ./animal { Animal, has_picked_best }
 import ./body { Body }
 import ./browsing { Browsing }
+import ./herd { Wave }
 import ./hex { Spot }
 import ./valley { Valley }
 
@@ -11,13 +12,23 @@ const patience = 8
 pub type Season {
   pub readonly browsing: Browsing,
   pub readonly animals: List<Animal> = [],
+  // Each animal's wave, and the latest one to have set out.
+  pub readonly waves: List<Wave>,
+  pub readonly wave: Wave,
   pub readonly trampled: List<Spot> = [],
   pub readonly beat: Int = 0,
   pub readonly is_over: Bool = false,
 }
-  claim @animals.size == @browsing.bodies.size
+  claim @animals.size == @browsing.bodies.size and @waves.size == @animals.size
   claim every who in 0..@animals.size {
     @animals[who].is_on_course(@browsing.valley, @browsing.bodies[who], @browsing.eaten[who])
+  }
+  // An animal waits just until its wave sets out, and takes no step and no mouthful before then.
+  claim every who in 0..@animals.size {
+    (@animals[who].activity is :waiting) == (@waves[who] > @wave)
+  }
+  claim every who in 0..@animals.size {
+    if @waves[who] > @wave { @animals[who].steps == 0 and @browsing.eaten[who] == 0 }
   }
   // A season doesn't end while a hungry animal could still walk to any food.
   claim if @is_over {
@@ -39,22 +50,33 @@ spec fn Season.has_counted(self, earlier: Season, who: Int) -> Bool {
   @animals[who].has_counted(earlier.animals[who], earlier.browsing.valley, from, to)
 }
 
-pub fn Season.new(valley: Valley, herd: [Body]) -> Season {
+pub fn Season.new(valley: Valley, herd: [Body], waves: [Wave]) -> Season {
+  require waves.size == herd.size
   claim result.browsing.valley == valley and result.browsing.bodies == herd
   claim every mouthfuls in result.browsing.eaten { mouthfuls == 0 }
   claim every animal in result.animals { animal.steps == 0 }
+  claim result.waves == waves and (herd.is_empty() or result.wave == waves.min())
 
-  var season = Season { browsing: Browsing(valley) }
-  for body in herd {
-    if not season.browsing.admit(body) { panic("an animal has no room to start") }
-    season.animals.push(Animal {})
+  wave = waves.min() else 1
+  var browsing = Browsing(valley), animals = List<Animal>()
+  for who, body in herd {
+    if not browsing.admit(body) { panic("an animal has no room to start") }
+    animals.push(Animal { activity: if waves[who] > wave { :waiting } else { :choosing } })
   }
 
-  season
+  Season { browsing, animals, waves, wave }
 }
 
 pub fn Season.advance(edit self) {
   claim every who in 0..@animals.size { @has_counted(old self, who) }
+  claim @waves == old @waves
+
+  // Waves go in order. None sets out while a hungry animal that's out could still walk to food.
+  claim if @wave != old @wave {
+    @wave == (old self).next_wave() and every who in 0..@animals.size {
+      if @waves[who] < @wave { is_done(@browsing, who, @animals[who]) }
+    }
+  }
 
   if @is_over { return }
   is_second_look = @beat % patience == 0
@@ -68,9 +90,9 @@ pub fn Season.advance(edit self) {
     invariant if is_second_look and was_at_rest {
       @browsing.valley == old @browsing.valley
         and @browsing.bodies == old @browsing.bodies
-        and (every i in who..@animals.size { @animals[i].activity is :stuck | :full })
+        and (every i in who..@animals.size { @animals[i].activity is :waiting | :stuck | :full })
         and every i in 0..who {
-          @animals[i].activity is :full or has_picked_best(@browsing, i, @animals[i])
+          @animals[i].activity is :waiting | :full or has_picked_best(@browsing, i, @animals[i])
         }
     }
 
@@ -78,7 +100,10 @@ pub fn Season.advance(edit self) {
     @act(who)
   }
 
-  @is_over = is_second_look and was_at_rest and @is_at_rest()
+  if is_second_look and was_at_rest and @is_at_rest() {
+    if @next_wave() is some(wave) { @send(wave) } else { @is_over = true }
+  }
+
   @beat += 1
 }
 
@@ -86,7 +111,19 @@ pub fn Season.finish(edit self) {
   while not @is_over { @advance() }
 }
 
-fn Season.is_at_rest(self) -> Bool { @animals.all(animal => animal.activity is :stuck | :full) }
+// The lowest wave that has anyone waiting in it.
+pub fn Season.next_wave(self) -> Wave? { @waves.filter(wave => wave > @wave).min() }
+
+fn Season.send(edit self, wave: Wave) {
+  @wave = wave
+  for who in 0..@animals.size {
+    if @waves[who] == wave { @animals[who].activity = :choosing }
+  }
+}
+
+fn Season.is_at_rest(self) -> Bool {
+  @animals.all(animal => animal.activity is :waiting | :stuck | :full)
+}
 
 fn Season.act(edit self, who: Int) {
   trampled = @animals[who].act(edit @browsing, who)

@@ -1,12 +1,14 @@
 import random
 import ./hex { spot_at }
-import ./scenes { cluttered_valley, east_of_middle, middle, valley_with, walled_valley }
+import ./scenes {
+  all_at_once, cluttered_valley, east_of_middle, middle, valley_with, walled_valley,
+}
 import ./species { Species }
 import ./sweep { arc }
 import ./valley { Plant, whole }
 
 fn played(valley: Valley, herd: [Body]) -> Season {
-  var season = Season(valley, herd)
+  var season = all_at_once(valley, herd)
   season.finish()
   season
 }
@@ -51,7 +53,7 @@ test "an animal that finds a gap stopped up goes through once it's clear" {
   }
 
   herd = [east_of_middle(-3), middle].map(at => Body { species: :europasaurus, at })
-  var season = Season(valley, herd)
+  var season = all_at_once(valley, herd)
   season.advance()
   expect season.animals[0].activity is :stuck
   season.finish()
@@ -71,7 +73,7 @@ test "an animal waits behind one that's wading out of its way, and keeps its pic
     valley_with([(east_of_middle(7), whole(:fern)), (east_of_middle(8), whole(:conifer))])
   for edit patch in valley.patches { patch.ground = :marsh }
   leader = Body { species: :europasaurus, at: east_of_middle(2) }
-  var season = Season(valley, [leader, Body { species: :brachiosaurus, at: middle }])
+  var season = all_at_once(valley, [leader, Body { species: :brachiosaurus, at: middle }])
 
   // The follower picks a beat late, once the leader has set off.
   season.animals[1].busy = 1
@@ -93,7 +95,7 @@ test "a crowd that feeds at once keeps every rule on every beat" {
     at: spot_at(16 + i / 3 * 3, 12 + i % 3 * 4),
   })
 
-  var season = Season(valley, crowd.filter(body => body.fits(valley)))
+  var season = all_at_once(valley, crowd.filter(body => body.fits(valley)))
   while not season.is_over {
     before = copy season.browsing.bodies
     season.advance()
@@ -129,7 +131,7 @@ test "a jostling crowd never jams, and its season ends" (seed: u16) {
     _ = huddle.admit(Body { species: Species.all[rng.below(3)], at })
   }
 
-  var season = Season(valley, huddle.bodies), idle_beats = 0
+  var season = all_at_once(valley, huddle.bodies), idle_beats = 0
   while not season.is_over {
     before = effort(season)
     season.advance()

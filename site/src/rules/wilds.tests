@@ -1,5 +1,5 @@
 import ./herd { bodies, first_herd, whole_herd }
-import ./season { Season }
+import ./scenes { all_at_once }
 
 test "a seed always gives the same valley, and another seed gives another" {
   expect wild_valley(1) == wild_valley(1) and wild_valley(1) != wild_valley(2)
@@ -7,14 +7,14 @@ test "a seed always gives the same valley, and another seed gives another" {
 
 test "in any valley the whole herd has room to start, with only shore beneath it" {
   valley = wild_valley(each(0..40))
-  expect Season(valley, bodies(whole_herd)).animals.size == 9
+  expect all_at_once(valley, bodies(whole_herd)).animals.size == 9
   for index, patch in valley.patches {
     if bodies(whole_herd).any(body => body.covers(spot_of(index))) { expect patch.ground == :shore }
   }
 }
 
 test "no wild valley feeds the whole herd without help" {
-  var season = Season(wild_valley(each(0..3)), bodies(whole_herd))
+  var season = all_at_once(wild_valley(each(0..3)), bodies(whole_herd))
   season.finish()
   expect season.animals.any(animal => animal.activity is :stuck)
 }
