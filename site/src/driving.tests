@@ -86,3 +86,11 @@ pub fn pinch(tab: BrowserTab, y: F64, from: (F64, F64), to: (F64, F64)) {
   tab.finger_up()
   tab.finger_up(finger: 2)
 }
+
+pub fn doings(tab: BrowserTab) -> List<Text> { tab.texts(css(".doing")) }
+
+// In a test, a later wave's forecast takes 10 ms.
+pub fn forecasts_shown(tab: BrowserTab) -> List<Text> {
+  wait(20ms)
+  doings(tab)
+}

@@ -1,6 +1,7 @@
 // How each animal is getting on, and who's next to join.
 import ./art/sauropod { hue_of }
 import ./play
+import ./rules/foresight { Forecast }
 import ./rules/game { report_on }
 import ./rules/herd { Member, whole_herd }
 import ./rules/animal { Activity }
@@ -16,7 +17,7 @@ pub view HerdList() {
           member={Member.all[who]}
           eaten={play.shown.browsing.eaten[who]}
           steps={animal.steps}
-          activity={animal.activity}
+          doing={doing(who)}
         />
       }
     </ul>
@@ -42,20 +43,26 @@ table describe(activity: Activity) -> Str {
   :full       => "Full"
 }
 
-fn forecast(activity: Activity) -> Text {
-  :walking(trip) = activity else return "Nothing in range"
-  "Sees {trip.choice.food} in {trip.choice.steps} steps"
+fn foretell(forecast: Forecast) -> Text {
+  match forecast {
+    :thinking => "Thinking"
+    :nothing => "Nothing in range"
+    :sees(trip) => "Sees {trip.choice.food} in {trip.choice.steps} steps"
+  }
 }
 
-view Row(member: Member, eaten: Int, steps: Int, activity: Activity) {
+fn doing(who: Int) -> Text {
+  if play.phase is :planting { return foretell(play.forecasts[who]) }
+  describe(play.shown.animals[who].activity)
+}
+
+view Row(member: Member, eaten: Int, steps: Int, doing: Str) {
   species = member.species
 
   <li style.--hue="{hue_of(species)}">
     <div class="ends">
       <span><b>{member.label}</b> " " <small>{species_name(species)}</small></span>
-      <small class="doing">
-        if play.phase is :planting { {forecast(activity)} } else { {describe(activity)} }
-      </small>
+      <small class="doing">{doing}</small>
     </div>
     <div class="belly"><div style.width="{100 * eaten / species.appetite}%"></div></div>
     <div class="ends figures">

@@ -1,6 +1,8 @@
 // The game that's being played, and the season that's being watched.
 import storage
+import worker
 import extra/undo
+import ./rules/foresight { Foresight, first_beat, forecasts_for, foresee }
 import ./rules/game { Game, first_valley, read_game }
 import ./rules/hex { Spot }
 import ./rules/planting { Tool }
@@ -33,6 +35,9 @@ pub var is_fast = false
 live at_dawn = first_beat(@game)
 pub live shown = @season else @at_dawn
 
+var foresight: Foresight? = none
+pub live forecasts = forecasts_for(@game, @at_dawn, @foresight)
+
 pub live phase: Phase = match @season {
   none => :planting
   some(season) if season.is_over => :over
@@ -41,12 +46,13 @@ pub live phase: Phase = match @season {
 
 pub live tempo = if @is_fast { 3.0 * beats_per_second } else { beats_per_second }
 
-// After one beat every animal has picked a stand and none has moved. That's what the player sees
-// while planting, so the forecast is the very season that will be played.
-fn first_beat(planned: Game) -> Season {
-  var begun = planned.start_season()
-  begun.advance()
-  begun
+// Later waves are foreseen on another core, so that planting never waits for them.
+task look_ahead {
+  restart on @game
+
+  if @at_dawn.next_wave() is none { return }
+  planned = copy @game
+  @foresight = await worker.run(() => foresee(planned)) else foresee(planned)
 }
 
 task keep_time {

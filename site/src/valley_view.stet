@@ -108,7 +108,7 @@ fn draw_season(edit picture: Picture, season: Season, seconds: F64) {
   picture.frame(lens.shot)
   picture.follow(season, play.beat_share, seconds * play.tempo)
   picture.draw_floor(season.browsing.valley)
-  draw_traces(picture.pen, season)
+  draw_traces(picture.pen, season, if play.phase is :planting { play.forecasts } else { [] })
   picture.draw_standing(season)
   for who, pose in picture.poses {
     draw_name_tag(picture.pen, Member.all[who].species, pose, Member.all[who].label)

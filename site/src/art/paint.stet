@@ -69,6 +69,26 @@ pub fn outline(pen: Pen, width: F64, color: Str) {
   pen.stroke()
 }
 
+// Browsers won't set very small type, so text is drawn in twentieths of a meter.
+const font = "600 12px system-ui, sans-serif"
+const font_scale = 0.05
+
+pub fn write(pen: Pen, text: Str, center: Point, color: Str) {
+  pen.save()
+  pen.translate(center.x, center.y)
+  pen.scale(font_scale, font_scale)
+  pen.font = font
+  pen.text_align = :center
+  pen.fill_style = color
+  pen.fill_text(text, 0, 4)
+  pen.restore()
+}
+
+pub fn text_width(pen: Pen, text: Str) -> F64 {
+  pen.font = font
+  pen.measure_text(text).width * font_scale
+}
+
 // A number from 0 to 1 that looks random, but is always the same for a patch.
 pub fn grain(spot: Spot, salt: Int) -> F64 {
   (F64(spot.q * 127 + spot.r * 311 + salt * 74).sin() * 43758.5453).floor_mod(1.0)

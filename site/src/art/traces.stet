@@ -3,21 +3,28 @@
 import browser
 import math { tau }
 import ../rules/body { Body }
+import ../rules/foresight { Forecast }
+import ../rules/herd { Wave }
 import ../rules/point { Point, center_of }
 import ../rules/season { Season }
 import ../rules/species { Species }
 import ../rules/stands { Trip }
 import ../rules/sweep { Stand, widest_swing }
-import ./paint { Pen, disc, line, outline, oval, trace_path }
+import ./paint { Pen, disc, line, outline, oval, raised, text_width, trace_path, write }
 import ./pose { Pose, heading_of }
 import ./sauropod { hue_of }
 
-pub fn draw_traces(pen: Pen, season: Season) {
+// There are forecasts only while the player is planting.
+pub fn draw_traces(pen: Pen, season: Season, forecasts: [Forecast]) {
   for who, animal in season.animals {
     body = season.browsing.bodies[who]
     for stand in animal.stands { draw_crescent(pen, body.species, stand) }
     for print in animal.trail { draw_footprints(pen, body.species, print) }
-    if animal.activity is :walking(trip) { draw_trip(pen, body, trip) }
+    if animal.activity is :walking(trip) {
+      draw_trip(pen, body, trip)
+    } else if forecasts.get(who) is some(:sees(trip)) {
+      draw_later_trip(pen, body, trip, season.waves[who])
+    }
   }
 
   for spot in season.trampled { draw_crushed(pen, center_of(spot)) }
@@ -40,25 +47,38 @@ fn draw_crescent(pen: Pen, species: Species, stand: Stand) {
   pen.fill()
 }
 
-fn draw_reach(pen: Pen, species: Species, stand: Stand, color: Str) {
+fn draw_reach(pen: Pen, species: Species, stand: Stand, width: F64, color: Str) {
   (at, heading) = (center_of(stand.at), heading_of(stand.facing))
   (left, right) = (heading - widest_swing, heading + widest_swing)
   pen.begin_path()
   pen.arc(at.x, at.y, F64(species.far) + 0.5, left, right)
   pen.arc(at.x, at.y, F64(species.near) - 0.5, right, left, counterclockwise: true)
   pen.close_path()
-  outline(pen, 0.11, color)
+  outline(pen, width, color)
 }
 
 fn draw_trip(pen: Pen, body: Body, trip: Trip) {
   color = "hsl({hue_of(body.species)} 55% 42%)"
   pen.set_line_dash([0.25, 0.3])
-  draw_reach(pen, body.species, trip.choice.stand, color)
+  draw_reach(pen, body.species, trip.choice.stand, 0.11, color)
   trace_path(pen, trip.way.map(center_of) + [center_of(body.at)])
   outline(pen, 0.14, color)
   pen.set_line_dash(List<F64>())
   disc(pen, center_of(trip.choice.stand.at), 0.36, "#fffbe9")
   disc(pen, center_of(trip.choice.stand.at), 0.27, color)
+}
+
+// A later wave's lines are dotted, and its stand is a ring with the wave's number in it.
+fn draw_later_trip(pen: Pen, body: Body, trip: Trip, wave: Wave) {
+  (at, color) = (center_of(trip.choice.stand.at), "hsl({hue_of(body.species)} 55% 32%)")
+  pen.set_line_dash([0.01, 0.45])
+  draw_reach(pen, body.species, trip.choice.stand, 0.16, color)
+  trace_path(pen, trip.way.map(center_of) + [center_of(body.at)])
+  outline(pen, 0.2, color)
+  pen.set_line_dash(List<F64>())
+  disc(pen, at, 0.48, color)
+  disc(pen, at, 0.39, "#fffbe9")
+  write(pen, "{wave}", at, color)
 }
 
 fn draw_footprints(pen: Pen, species: Species, print: Stand) {
@@ -79,23 +99,8 @@ fn draw_crushed(pen: Pen, at: Point) {
 // An animal's name, in a pill beside its hind feet.
 pub fn draw_name_tag(pen: Pen, species: Species, pose: Pose, name: Str) {
   eastward = (2.0 * pose.heading.cos()).clamp(-1.0, 1.0)
-  at = pose.at.moved(0.0, -eastward * (1.5 + 0.4 * F64(species.width)))
-
-  // Browsers won't set very small type, so this is drawn in twentieths of a meter.
-  pen.save()
-  pen.translate(at.x, at.y + 0.3)
-  pen.scale(0.05, 0.05)
-  pen.font = "600 12px system-ui, sans-serif"
-  pen.text_align = :center
-  half = pen.measure_text(name).width / 2.0 - 1.0
-  line(
-    pen,
-    Point { x: -half, y: 0.0 },
-    Point { x: half, y: 0.0 },
-    16.0,
-    "hsl({hue_of(species)} 35% 20% / 0.85)",
-  )
-  pen.fill_style = "#fffbe9"
-  pen.fill_text(name, 0, 4)
-  pen.restore()
+  at = raised(pose.at.moved(0.0, -eastward * (1.5 + 0.4 * F64(species.width))), -0.3)
+  half = text_width(pen, name) / 2.0 - 0.05
+  line(pen, at.moved(0.0, -half), at.moved(0.0, half), 0.8, "hsl({hue_of(species)} 35% 20% / 0.85)")
+  write(pen, name, at, "#fffbe9")
 }
