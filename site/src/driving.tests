@@ -2,6 +2,7 @@
 import json
 import test_tabs { BrowserTab, TestColor, css, open_tab, wait }
 import ./rules/game { Game }
+import ./rules/herd { Member }
 import ./rules/hex { Spot, offsets_within, spot_at }
 import ./rules/point { center_of }
 import ./rules/scenes { bare_valley }
@@ -93,4 +94,20 @@ pub fn doings(tab: BrowserTab) -> List<Text> { tab.texts(css(".doing")) }
 pub fn forecasts_shown(tab: BrowserTab) -> List<Text> {
   wait(20ms)
   doings(tab)
+}
+
+pub fn waves_shown(tab: BrowserTab) -> List<Text> {
+  tab.texts(css(`.waves [aria-pressed="true"]`))
+}
+
+pub fn give_waves(tab: BrowserTab, waves: [Int]) {
+  for who, wave in waves { tab.click("{Member.all[who].label} in wave {wave}") }
+}
+
+pub fn play_to_end(tab: BrowserTab) {
+  for button in ["Call the herd", "Skip"] { tab.click(button) }
+}
+
+pub fn steps_shown(tab: BrowserTab) -> List<Int?> {
+  tab.texts(css(".figures small:last-child")).map(text => text.cut(' ').0.to_int())
 }

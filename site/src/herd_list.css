@@ -11,3 +11,19 @@ small { font-size: 0.78rem; color: var(--muted-foreground); font-variant-numeric
 
 .belly { height: 5px; margin: 2px 0; border-radius: 3px; background: var(--groove); }
 .belly div { height: 100%; border-radius: 3px; background: hsl(var(--hue) 55% 62%); }
+
+ul:has(.plan) { gap: 0.3rem; margin-top: 0.5rem; }
+li:has(.plan) { padding-top: 0.15rem; border-top: 1px solid var(--groove); }
+.plan, .waves { display: flex; align-items: center; justify-content: space-between; gap: 0.35rem; }
+.plan > small { line-height: 1.1; }
+.waves { flex: none; }
+.segmented { flex-wrap: nowrap; gap: 0; padding: 0; background: var(--groove); }
+.segmented button { width: 1.65rem; height: 1.5rem; min-height: 0; padding: 0; font-size: 0.8rem; }
+.segmented [aria-pressed="true"] { background: #e9dfb8; color: var(--panel); }
+
+/* These are big enough for a finger. */
+@media (max-width: 60rem), (pointer: coarse) {
+  li:has(.plan) { padding: 0.35rem 0 0.15rem; }
+  .plan { margin-top: 0.25rem; }
+  .segmented button { width: 2.4rem; height: 2.25rem; font-size: 0.95rem; }
+}

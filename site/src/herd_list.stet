@@ -3,7 +3,7 @@ import ./art/sauropod { hue_of }
 import ./play
 import ./rules/foresight { Forecast }
 import ./rules/game { report_on }
-import ./rules/herd { Member, whole_herd }
+import ./rules/herd { Member, last_wave, whole_herd }
 import ./rules/animal { Activity }
 import ./words { diet, species_name }
 
@@ -64,14 +64,34 @@ view Row(member: Member, eaten: Int, steps: Int, doing: Str) {
       <span><b>{member.label}</b> " " <small>{species_name(species)}</small></span>
       <small class="doing">{doing}</small>
     </div>
-    <div class="belly"><div style.width="{100 * eaten / species.appetite}%"></div></div>
-    <div class="ends figures">
-      if play.phase is :planting {
+    if play.phase is :planting {
+      <div class="plan">
         <small>"Wants {species.appetite} mouthfuls of {diet(species)}"</small>
-      } else {
+        <WavePicker member={member}/>
+      </div>
+    } else {
+      <div class="belly"><div style.width="{100 * eaten / species.appetite}%"></div></div>
+      <div class="ends figures">
         <small>"{eaten} of {species.appetite} mouthfuls"</small>
         <small>"{steps} of {species.stamina} steps"</small>
+      </div>
+    }
+  </li>
+}
+
+view WavePicker(member: Member) {
+  <div class="waves" role="group" aria-label="{member.label}'s wave">
+    <small aria-hidden="true">"Wave"</small>
+    <div class="segmented">
+      for wave in 1..=last_wave {
+        <button
+          aria-label="{member.label} in wave {wave}"
+          aria-pressed={play.game.waves[Int(member)] == wave}
+          on.click={play.set_wave(member, wave)}
+        >
+          {wave}
+        </button>
       }
     </div>
-  </li>
+  </div>
 }

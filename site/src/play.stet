@@ -4,6 +4,7 @@ import worker
 import extra/undo
 import ./rules/foresight { Foresight, first_beat, forecasts_for, foresee }
 import ./rules/game { Game, first_valley, read_game }
+import ./rules/herd { Member, Wave }
 import ./rules/hex { Spot }
 import ./rules/planting { Tool }
 import ./rules/season { Season }
@@ -79,6 +80,14 @@ pub fn place(tool: Tool, spots: [Spot]) -> Bool {
   @history.record(@game)
   @saved.set(next)
   true
+}
+
+pub fn set_wave(member: Member, wave: Wave) {
+  var next = copy @game
+  next.waves[Int(member)] = wave
+  if @phase is not :planting or next == @game { return }
+  @history.record(@game)
+  @saved.set(next)
 }
 
 pub fn undo_stroke() {

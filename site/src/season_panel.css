@@ -7,6 +7,7 @@ dd { margin: 0; font-size: 1.55rem; line-height: 1.15; font-variant-numeric: tab
 .score { color: var(--amber); font-weight: 700; }
 
 .verdict p { margin: 0.15rem 0 0.6rem; font-size: 0.85rem; }
+.verdict .wave { font-size: 1rem; font-weight: 600; color: var(--amber); }
 
 .controls { display: flex; gap: 0.4rem; outline: none; }
 .controls button { flex: 1 1 0; min-height: 2.5rem; }

@@ -24,7 +24,12 @@ pub view SeasonPanel() {
       </div>
     </dl>
     <div class="verdict" role="status">
-      if play.phase is :over { <Verdict report={@report}/> }
+      if play.phase is :over {
+        <Verdict report={@report}/>
+      } else if play.phase is not :planting
+          and play.shown.waves.any(wave => wave != play.shown.wave) {
+        <p class="wave">"Wave {play.shown.wave} is out"</p>
+      }
     </div>
     <Controls/>
   </section>

@@ -1,0 +1,116 @@
+import json
+import test_tabs { BrowserTab, becomes_true, css, wait }
+import ./driving {
+  doings, drag, forecasts_shown, give_waves, journal_cells, on_phone, open_game, open_page,
+  play_to_end, saved_game, seeds_shown, steps_shown, waves_shown,
+}
+import ./rules/game { Game, first_valley }
+import ./rules/scenes { east_of_middle, fenced_game, in_waves, middle }
+
+with test_tabs
+
+fn wave_named(tab: BrowserTab) -> List<Text> { tab.texts(css(".verdict .wave")) }
+
+test "with everyone in one wave the season is as it always was, and the panel names no wave" {
+  (tab, wave) = (open_page(), each(1, 3))
+  expect waves_shown(tab) == ["1", "1", "1"]
+  give_waves(tab, [wave, wave, wave])
+  expect doings(tab) == ["Sees 11 in 7 steps", "Sees 62 in 17 steps", "Sees 97 in 15 steps"]
+  tab.click("Call the herd")
+  expect wave_named(tab) == [] and doings(tab) == ["Walking", "Walking", "Walking"]
+  tab.click("Skip")
+  expect tab.texts(css(".tally dd")) == ["160", "139", "1.15"]
+  expect tab.has_text(css(".verdict"), "You earn 106 seeds.")
+}
+
+test "a change of wave is free, changes the forecast, and is undone and redone like a stroke" {
+  tab = open_page()
+  tab.click("Sedge in wave 1")
+  expect tab.is_disabled("Undo")
+  tab.click("Sedge in wave 2")
+  expect seeds_shown(tab) == 100
+  expect doings(tab) == ["Sees 11 in 7 steps", "Thinking", "Sees 97 in 15 steps"]
+  expect forecasts_shown(tab) == ["Sees 11 in 7 steps", "Sees 14 in 7 steps", "Sees 97 in 15 steps"]
+  tab.click("Undo")
+  expect waves_shown(tab) == ["1", "1", "1"] and doings(tab)[1] == "Sees 62 in 17 steps"
+  tab.click("Redo")
+  expect waves_shown(tab) == ["1", "2", "1"] and forecasts_shown(tab)[1] == "Sees 14 in 7 steps"
+
+  drag(tab, middle, east_of_middle(4))
+  tab.click("Pip in wave 3")
+  tab.click("Undo")
+  expect waves_shown(tab) == ["1", "2", "1"] and seeds_shown(tab) != 100
+  tab.click("Undo")
+  expect waves_shown(tab) == ["1", "2", "1"] and seeds_shown(tab) == 100
+}
+
+test "a wave can be given by keyboard or by finger, but only while planting" {
+  tab = on_phone(open_page())
+  tab.press_in("Pip in wave 2", "enter")
+  tab.press("tab")
+  tab.press("space")
+  tab.tap("Juniper in wave 2")
+  expect waves_shown(tab) == ["3", "1", "2"] and saved_game(tab).waves[..3] == [3, 1, 2]
+  tab.press("ctrl+z")
+  expect waves_shown(tab) == ["3", "1", "1"]
+  tab.click("Call the herd")
+  expect tab.count(css(".waves button")) == 0
+}
+
+test "Sedge waits until the others are full, and the panel names each wave as it goes" {
+  set_time_limit(120s)
+  (tab, early) = (open_page(), each(1, 2))
+  give_waves(tab, [early, early + 1, early])
+  expect wave_named(tab) == []
+  for button in ["Call the herd", "Fast"] { tab.click(button) }
+  while doings(tab) != ["Full", "Waiting", "Full"] {
+    expect wave_named(tab) == ["Wave {early} is out"]
+    expect doings(tab)[1] == "Waiting" and steps_shown(tab)[1] == 0
+    wait(250ms)
+  }
+
+  expect steps_shown(tab) == [53, 0, 15]
+  expect becomes_true(1s, () => wave_named(tab) == ["Wave {early + 1} is out"])
+  expect becomes_true(10s, () => tab.is_visible("Next season"))
+  expect steps_shown(tab) == [53, 49, 15] and wave_named(tab) == []
+  expect tab.texts(css(".tally dd")) == ["160", "117", "1.37"]
+  expect tab.has_text(css(".verdict"), "You earn 114 seeds. The herd trampled 14 seedlings.")
+}
+
+test "Skip plays every wave, and the waves last until there's a new valley" {
+  tab = open_page()
+  give_waves(tab, [3, 2, 1])
+  play_to_end(tab)
+  expect steps_shown(tab) == [47, 49, 15] and doings(tab) == ["Full", "Full", "Full"]
+  tab.click("Replan")
+  expect waves_shown(tab) == ["3", "2", "1"]
+  play_to_end(tab)
+  tab.click("Next season")
+  tab.reload()
+  expect seeds_shown(tab) == 217 and waves_shown(tab) == ["3", "2", "1", "1"]
+  for button in ["New valley", "Start over"] { tab.click(button) }
+  expect waves_shown(tab) == ["1", "1", "1"]
+}
+
+test "Juniper follows Sedge out of a pen" {
+  tab = open_game(in_waves(fenced_game(), [1, 2, 1]))
+  play_to_end(tab)
+  expect doings(tab) == ["Full", "Full", "Full"]
+}
+
+test "a game that was saved before there were waves opens with everyone in the first" {
+  set_time_limit(120s)
+  valley = json.encode(Game(first_valley).valley)
+  journal = `[{"herd":8,"fed":8,"mouthfuls":410,"steps":400,"trampled":7}]`
+  tab = open_page()
+  tab.store(
+    :local,
+    "valley",
+    "\{\"valley\":{valley},\"seeds\":231,\"herd\":9,\"journal\":{journal}}",
+  )
+  tab.reload()
+  expect seeds_shown(tab) == 231 and waves_shown(tab) == List.filled(9, Text("1"))
+  play_to_end(tab)
+  expect tab.texts(css(".tally dd")) == ["330", "711", "0.46"]
+  expect journal_cells(tab) == ["1", "8 of 8", "410", "400", "1.02", "7"]
+}
