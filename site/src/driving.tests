@@ -111,3 +111,8 @@ pub fn play_to_end(tab: BrowserTab) {
 pub fn steps_shown(tab: BrowserTab) -> List<Int?> {
   tab.texts(css(".figures small:last-child")).map(text => text.cut(' ').0.to_int())
 }
+
+// Each row's word on waste, which is empty if it has none.
+pub fn waste_shown(tab: BrowserTab) -> List<Text> {
+  List.filled_by(tab.count(css(".doing")), who => tab.texts(css("li:nth-child({who + 1}) .wasted")).join(""))
+}

@@ -7,6 +7,7 @@ li { margin: 0; line-height: 1.25; }
 b { color: hsl(var(--hue) 65% 76%); }
 small { font-size: 0.78rem; color: var(--muted-foreground); font-variant-numeric: tabular-nums; }
 .doing { color: var(--foreground); }
+.wasted { color: var(--amber); }
 .ends { display: flex; justify-content: space-between; align-items: baseline; }
 
 .belly { height: 5px; margin: 2px 0; border-radius: 3px; background: var(--groove); }

@@ -17,6 +17,7 @@ pub view HerdList() {
           member={Member.all[who]}
           eaten={play.shown.browsing.eaten[who]}
           steps={animal.steps}
+          wasted={animal.wasted}
           doing={doing(who)}
         />
       }
@@ -56,7 +57,7 @@ fn doing(who: Int) -> Text {
   describe(play.shown.animals[who].activity)
 }
 
-view Row(member: Member, eaten: Int, steps: Int, doing: Str) {
+view Row(member: Member, eaten: Int, steps: Int, wasted: Int, doing: Str) {
   species = member.species
 
   <li style.--hue="{hue_of(species)}">
@@ -73,6 +74,7 @@ view Row(member: Member, eaten: Int, steps: Int, doing: Str) {
       <div class="belly"><div style.width="{100 * eaten / species.appetite}%"></div></div>
       <div class="ends figures">
         <small>"{eaten} of {species.appetite} mouthfuls"</small>
+        if wasted > 0 { <small class="wasted">"{wasted} wasted"</small> }
         <small>"{steps} of {species.stamina} steps"</small>
       </div>
     }

@@ -1,5 +1,5 @@
-import test_tabs { BrowserTab, css }
-import ./driving { open_game, open_page }
+import test_tabs { BrowserTab, becomes_true, css }
+import ./driving { open_game, open_page, waste_shown }
 import ./rules/game { Game }
 import ./rules/scenes { bare_valley, land_of_plenty }
 
@@ -54,4 +54,12 @@ test "for a herd of any size, the goal is met just while a season is over with e
   expect goal_shown(tab) == if has_food { met } else { unmet }
   tab.click("Replan")
   expect goal_shown(tab) == unmet
+}
+
+test "wasted steps show as soon as a pick is given up" {
+  tab = open_page()
+  tab.click("Call the herd")
+  expect waste_shown(tab) == ["", "", ""]
+  expect becomes_true(10s, () => waste_shown(tab) == ["", "14 wasted", ""])
+  expect tab.is_visible("Pause")
 }

@@ -2,7 +2,7 @@ import json
 import test_tabs { BrowserTab, becomes_true, css, wait }
 import ./driving {
   doings, drag, forecasts_shown, give_waves, journal_cells, on_phone, open_game, open_page,
-  play_to_end, saved_game, seeds_shown, steps_shown, waves_shown,
+  play_to_end, saved_game, seeds_shown, steps_shown, waste_shown, waves_shown,
 }
 import ./rules/game { Game, first_valley }
 import ./rules/scenes { east_of_middle, fenced_game, in_waves, middle }
@@ -21,6 +21,7 @@ test "with everyone in one wave the season is as it always was, and the panel na
   tab.click("Skip")
   expect tab.texts(css(".tally dd")) == ["160", "139", "1.15"]
   expect tab.has_text(css(".verdict"), "You earn 106 seeds.")
+  expect waste_shown(tab) == ["", "14 wasted", ""]
 }
 
 test "a change of wave is free, changes the forecast, and is undone and redone like a stroke" {
@@ -73,6 +74,7 @@ test "Sedge waits until the others are full, and the panel names each wave as it
   expect becomes_true(1s, () => wave_named(tab) == ["Wave {early + 1} is out"])
   expect becomes_true(10s, () => tab.is_visible("Next season"))
   expect steps_shown(tab) == [53, 49, 15] and wave_named(tab) == []
+  expect waste_shown(tab) == ["", "", ""]
   expect tab.texts(css(".tally dd")) == ["160", "117", "1.37"]
   expect tab.has_text(css(".verdict"), "You earn 114 seeds. The herd trampled 14 seedlings.")
 }
@@ -112,5 +114,6 @@ test "a game that was saved before there were waves opens with everyone in the f
   expect seeds_shown(tab) == 231 and waves_shown(tab) == List.filled(9, Text("1"))
   play_to_end(tab)
   expect tab.texts(css(".tally dd")) == ["330", "711", "0.46"]
+  expect waste_shown(tab)[1..3] == ["52 wasted", "36 wasted"]
   expect journal_cells(tab) == ["1", "8 of 8", "410", "400", "1.02", "7"]
 }

@@ -14,6 +14,9 @@ pub data Animal {
   facing: Facing = :east,
   activity: Activity = :choosing,
   steps: Int = 0,
+  // This many of its steps went toward picks that it then gave up.
+  wasted: Int = 0,
+  steps_at_pick: Int = 0,
   // A move takes as many beats as it has steps, and this many of those are still to come.
   busy: Int = 0,
   trail: List<Stand> = [],
@@ -108,6 +111,14 @@ pub fn Animal.act(edit self, edit browsing: Browsing, who: Int) -> List<Spot> {
     @steps == (old self).steps_on_settling(old browsing.valley, trip)
   }
 
+  // Steps are wasted only when a pick is given up, and then all that were taken since it was made.
+  claim @steps_at_pick == if old @activity is :choosing { @steps } else { old @steps_at_pick }
+  claim if old @activity is :walking(_) and @activity is :choosing {
+    @wasted == old @wasted + @steps - @steps_at_pick
+  } else {
+    @wasted == old @wasted
+  }
+
   // It takes a mouthful at most, from the stand that it settled at, and stays while there's more.
   spec here = Stand { at: body.at, facing: old @facing }
   claim browsing.eaten[who] <= old browsing.eaten[who] + 1
@@ -152,6 +163,7 @@ fn Animal.choose(edit self, browsing: Browsing, who: Int) {
 
   (body, others) = (browsing.bodies[who], browsing.others(who))
   pick = plan_trip(Walker { valley: browsing.valley, body, others }, body.species.stamina - @steps)
+  @steps_at_pick = @steps
   @activity = if pick is some(trip) { :walking(trip) } else { :stuck }
 }
 
@@ -163,6 +175,7 @@ fn Animal.walk(edit self, edit browsing: Browsing, who: Int, take trip: Trip) ->
   is_blocked = trip.way.last() is some(ahead) and not walker.can_step(body.at, ahead)
   food_left = reachable_food(browsing.valley, body.species, trip.choice.stand)
   if is_blocked or 2 * food_left < trip.choice.food {
+    @wasted += @steps - @steps_at_pick
     @activity = :choosing
     return []
   }

@@ -71,6 +71,32 @@ test "a wave that finds nothing to eat doesn't hold up the next" {
   expect counted_steps(season) == 290 and seeds_earned(season) == 73
 }
 
+fn waste_in(game: Game) -> List<Int> { season_of(game).animals.map(animal => animal.wasted) }
+
+test "the losers of a race waste steps, and holding them back saves those" {
+  expect waste_in(Game(first_valley)) == [0, 14, 0]
+  expect waste_in(in_waves(Game(first_valley), [1, 2, 1])) == [0, 0, 0]
+  expect waste_in(second_season()) is [33, _, _, 39]
+  expect waste_in(Game { ..Game(first_valley), herd: 9 })[1..3] == [52, 36]
+}
+
+test "every step is either wasted, or is one of those that a kept pick was to take" {
+  set_time_limit(120s)
+  var season = shuffled_game(each(0..7)).start_season()
+  var kept = List.filled(season.animals.size, 0)
+  while not season.is_over {
+    before = copy season.animals
+    season.advance()
+    for who, animal in season.animals {
+      if before[who].activity is :walking(trip) and animal.activity is :feeding(_) {
+        kept[who] += trip.choice.steps
+      }
+
+      if animal.activity is not :walking(_) { expect animal.wasted == animal.steps - kept[who] }
+    }
+  }
+}
+
 test "a save is refused if a wave is missing or isn't 1, 2 or 3" {
   (text, waves) = (json.encode(Game(first_valley)), "[1,1,1,1,1,1,1,1,1]")
   expect text.contains(waves)
