@@ -4,6 +4,7 @@ import ./play
 import ./rules/foresight { Forecast }
 import ./rules/game { report_on }
 import ./rules/herd { Member, last_wave, whole_herd }
+import ./rules/hunger { Hunger, why_hungry }
 import ./rules/animal { Activity }
 import ./words { diet, species_name }
 
@@ -44,6 +45,11 @@ table describe(activity: Activity) -> Str {
   :full       => "Full"
 }
 
+table explain(hunger: Hunger) -> Str {
+  :out_of_steps   => "Out of steps"
+  :no_way_to_food => "No way to food"
+}
+
 fn foretell(forecast: Forecast) -> Text {
   match forecast {
     :thinking => "Thinking"
@@ -54,6 +60,7 @@ fn foretell(forecast: Forecast) -> Text {
 
 fn doing(who: Int) -> Text {
   if play.phase is :planting { return foretell(play.forecasts[who]) }
+  if play.phase is :over and why_hungry(play.shown, who) is some(hunger) { return explain(hunger) }
   describe(play.shown.animals[who].activity)
 }
 

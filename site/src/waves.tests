@@ -5,7 +5,7 @@ import ./driving {
   play_to_end, saved_game, seeds_shown, steps_shown, waste_shown, waves_shown,
 }
 import ./rules/game { Game, first_valley }
-import ./rules/scenes { east_of_middle, fenced_game, in_waves, middle }
+import ./rules/scenes { east_of_middle, fenced_game, in_waves, middle, starved_game }
 
 with test_tabs
 
@@ -94,6 +94,39 @@ test "Skip plays every wave, and the waves last until there's a new valley" {
   expect waves_shown(tab) == ["1", "1", "1"]
 }
 
+test "the two who go hungry in the second season are fed once Willow is held back" {
+  tab = open_page()
+  play_to_end(tab)
+  tab.click("Next season")
+  play_to_end(tab)
+  expect doings(tab) == ["Out of steps", "Full", "Full", "Out of steps"]
+  expect tab.texts(css("li:first-child .figures small"))
+    == ["29 of 30 mouthfuls", "33 wasted", "75 of 80 steps"]
+  expect tab.texts(css("li:last-child .figures small"))
+    == ["28 of 60 mouthfuls", "39 wasted", "99 of 100 steps"]
+  expect tab.has_text(css(".verdict"), "You earn 87 seeds.")
+
+  for button in ["Replan", "Willow in wave 2"] { tab.click(button) }
+  expect forecasts_shown(tab)[3] == "Sees 5 in 10 steps"
+  play_to_end(tab)
+  expect doings(tab) == ["Full", "Full", "Full", "Full"] and steps_shown(tab) == [65, 60, 15, 99]
+  expect tab.has_text(css(".verdict"), "You earn 96 seeds.")
+  expect tab.is_visible("All fed! Moss the Europasaurus joins.")
+}
+
+test "an animal is just hungry while a later wave is out, and gets its reason at the end" {
+  set_time_limit(120s)
+  tab = open_game(in_waves(starved_game(), [2, 1, 3]))
+  for button in ["Call the herd", "Fast"] { tab.click(button) }
+  expect becomes_true(10s, () => wave_named(tab) == ["Wave 3 is out"])
+  expect doings(tab)[..2] == ["Hungry", "Hungry"]
+  tab.click("Skip")
+  expect doings(tab) == ["No way to food", "No way to food", "No way to food"]
+  expect steps_shown(tab) == [0, 17, 56] and tab.texts(css(".tally dd"))[0] == "97"
+  expect tab.has_text(css(".verdict"), "You earn 73 seeds.")
+  expect tab.has_text(css(".verdict"), "makes 290 steps")
+}
+
 test "Juniper follows Sedge out of a pen" {
   tab = open_game(in_waves(fenced_game(), [1, 2, 1]))
   play_to_end(tab)
@@ -115,5 +148,6 @@ test "a game that was saved before there were waves opens with everyone in the f
   play_to_end(tab)
   expect tab.texts(css(".tally dd")) == ["330", "711", "0.46"]
   expect waste_shown(tab)[1..3] == ["52 wasted", "36 wasted"]
+  expect doings(tab)[..3] == ["Full", "Out of steps", "No way to food"]
   expect journal_cells(tab) == ["1", "8 of 8", "410", "400", "1.02", "7"]
 }
