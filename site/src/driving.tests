@@ -54,6 +54,8 @@ pub fn color_over(tab: BrowserTab, spot: Spot, height: F64 = 0.0) -> TestColor {
 
 pub fn is_plum(color: TestColor) -> Bool { color.r > color.b > color.g + 10 }
 
+pub fn is_rust(color: TestColor) -> Bool { color.r > color.g + 60 and color.g > color.b }
+
 pub fn point_to(tab: BrowserTab, spot: Spot) {
   (x, y) = pixel_of(tab, spot)
   tab.point_at(css("#valley"), x, y)
@@ -96,9 +98,7 @@ pub fn forecasts_shown(tab: BrowserTab) -> List<Text> {
   doings(tab)
 }
 
-pub fn waves_shown(tab: BrowserTab) -> List<Text> {
-  tab.texts(css(`.waves [aria-pressed="true"]`))
-}
+pub fn waves_shown(tab: BrowserTab) -> List<Text> { tab.texts(css(`.waves [aria-pressed="true"]`)) }
 
 pub fn give_waves(tab: BrowserTab, waves: [Int]) {
   for who, wave in waves { tab.click("{Member.all[who].label} in wave {wave}") }
@@ -114,5 +114,8 @@ pub fn steps_shown(tab: BrowserTab) -> List<Int?> {
 
 // Each row's word on waste, which is empty if it has none.
 pub fn waste_shown(tab: BrowserTab) -> List<Text> {
-  List.filled_by(tab.count(css(".doing")), who => tab.texts(css("li:nth-child({who + 1}) .wasted")).join(""))
+  List.filled_by(
+    tab.count(css(".doing")),
+    who => tab.texts(css("li:nth-child({who + 1}) .wasted")).join(""),
+  )
 }

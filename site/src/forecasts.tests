@@ -1,5 +1,5 @@
 import test_tabs { TestColor, css }
-import ./driving { color_over, doings, drag, forecasts_shown, open_game, sparse_game }
+import ./driving { color_over, doings, drag, forecasts_shown, is_rust, open_game, sparse_game }
 import ./rules/game { Game, first_valley }
 import ./rules/hex { spot_at }
 import ./rules/scenes { fenced_game, in_waves, starved_game }
@@ -29,8 +29,6 @@ test "a stroke, Undo and the next season each put a later wave's forecast out of
   for button in ["Call the herd", "Skip", "Next season"] { tab.click(button) }
   expect doings(tab)[1] == "Thinking"
 }
-
-fn is_rust(color: TestColor) -> Bool { color.r > color.g + 60 and color.g > color.b }
 
 fn is_chalk(color: TestColor) -> Bool { color.r > 240 and color.g > 235 and color.b > 215 }
 

@@ -10,6 +10,11 @@ small { font-size: 0.78rem; color: var(--muted-foreground); font-variant-numeric
 .wasted { color: var(--amber); }
 .ends { display: flex; justify-content: space-between; align-items: baseline; }
 
+.who button { position: relative; display: inline-block; width: auto; margin-inline: -0.25rem -0.1rem; padding: 0 0.25rem; border-radius: 5px; }
+.who b { text-decoration: underline dotted; text-underline-offset: 0.15em; }
+.who [aria-pressed="true"] { background: hsl(var(--hue) 65% 76%); }
+.who [aria-pressed="true"] b { color: var(--panel); text-decoration: none; }
+
 .belly { height: 5px; margin: 2px 0; border-radius: 3px; background: var(--groove); }
 .belly div { height: 100%; border-radius: 3px; background: hsl(var(--hue) 55% 62%); }
 
@@ -24,6 +29,7 @@ li:has(.plan) { padding-top: 0.15rem; border-top: 1px solid var(--groove); }
 
 /* These are big enough for a finger. */
 @media (max-width: 60rem), (pointer: coarse) {
+  .who button::after { content: ""; position: absolute; inset: -0.55rem -0.75rem; }
   li:has(.plan) { padding: 0.35rem 0 0.15rem; }
   .plan { margin-top: 0.25rem; }
   .segmented button { width: 2.4rem; height: 2.25rem; font-size: 0.95rem; }

@@ -6,6 +6,7 @@ import ./rules/game { report_on }
 import ./rules/herd { Member, last_wave, whole_herd }
 import ./rules/hunger { Hunger, why_hungry }
 import ./rules/animal { Activity }
+import ./spotlight
 import ./words { diet, species_name }
 
 pub view HerdList() {
@@ -69,7 +70,17 @@ view Row(member: Member, eaten: Int, steps: Int, wasted: Int, doing: Str) {
 
   <li style.--hue="{hue_of(species)}">
     <div class="ends">
-      <span><b>{member.label}</b> " " <small>{species_name(species)}</small></span>
+      <span class="who">
+        <button
+          class="plain"
+          aria-pressed={spotlight.picked == Int(member)}
+          on.click={spotlight.toggle(Int(member))}
+        >
+          <b>{member.label}</b>
+        </button>
+        " "
+        <small>{species_name(species)}</small>
+      </span>
       <small class="doing">{doing}</small>
     </div>
     if play.phase is :planting {

@@ -6,6 +6,7 @@ import ./hand
 import ./journal { Journal }
 import ./lens
 import ./play
+import ./spotlight
 
 pub view Menu() {
   <div class="menu">
@@ -28,6 +29,7 @@ fn offer_new_valley() {
     play.start_over(Random.below(1_000_000))
     hand.pull_up_peg()
     lens.show_whole_valley()
+    spotlight.show_everyone()
   }
 }
 

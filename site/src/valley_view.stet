@@ -5,15 +5,17 @@ import ./art/camera { seen_at, within_frame }
 import ./art/guides { draw_cursor, draw_peg, draw_stroke }
 import ./art/paint { Pen, meters_across, meters_down, pixels_per_meter }
 import ./art/picture { Picture, picture_on }
-import ./art/traces { draw_name_tag, draw_traces }
+import ./art/traces { draw_crosses, draw_name_tag, draw_traces }
 import ./hand
 import ./keys
 import ./lens
 import ./play
+import ./rules/foresight { Forecast }
 import ./rules/herd { Member }
 import ./rules/hex { Spot }
 import ./rules/point { Point }
 import ./rules/season { Season }
+import ./spotlight
 
 pub view ValleyView() {
   // Only the pointer that began a drag can steer it or end it.
@@ -108,12 +110,24 @@ fn draw_season(edit picture: Picture, season: Season, seconds: F64) {
   picture.frame(lens.shot)
   picture.follow(season, play.beat_share, seconds * play.tempo)
   picture.draw_floor(season.browsing.valley)
-  draw_traces(picture.pen, season, if play.phase is :planting { play.forecasts } else { [] })
-  picture.draw_standing(season)
+
+  everyone = List.filled_by(season.animals.size, who => who)
+  (shown, faded) =
+    (everyone.filter(who => not spotlight.fades(who)), everyone.filter(who => spotlight.fades(who)))
+  forecasts: [Forecast] = if play.phase is :planting { play.forecasts } else { [] }
+  draw_traces(picture.pen, season, forecasts, shown)
+  if faded.is_empty() { draw_crosses(picture.pen, season, shown) }
+  picture.draw_faded(season, faded, lens.shot)
+  picture.draw_standing(season, shown)
+
+  // When one animal is picked out, nothing hides its crosses, so that they can be counted.
+  if not faded.is_empty() { draw_crosses(picture.pen, season, shown) }
   for who, pose in picture.poses {
+    picture.pen.global_alpha = if faded.has(who) { 0.55 } else { 1.0 }
     draw_name_tag(picture.pen, Member.all[who].species, pose, Member.all[who].label)
   }
 
+  picture.pen.global_alpha = 1.0
   if play.phase is :planting { draw_hand(picture.pen) }
 }
 

@@ -1,10 +1,8 @@
-import test_tabs { TestColor, css }
-import ./driving { color_over, drag, open_game, sparse_game }
+import test_tabs { css }
+import ./driving { color_over, drag, is_rust, open_game, sparse_game }
 import ./rules/hex { spot_at }
 
 with test_tabs
-
-fn is_rust(color: TestColor) -> Bool { color.r > color.g + 60 and color.g > color.b }
 
 test "each animal's first stand is drawn and listed, and follows what's planted" {
   tab = open_game(sparse_game())

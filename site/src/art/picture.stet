@@ -16,6 +16,7 @@ pub type Picture {
   pub readonly pen: Pen,
   pub readonly poses: List<Pose> = [],
   land: HTMLCanvasElement,
+  veil: HTMLCanvasElement,
   grounds: List<Ground> = [],
   stamps: Stamps,
   clock: F64 = 0.0,
@@ -23,7 +24,9 @@ pub type Picture {
 
 pub fn picture_on(canvas: HTMLCanvasElement) -> Picture? {
   pen = try pen_for(canvas, top_left)
-  Picture { pen, land: spare_canvas(meters_across, meters_down), stamps: Stamps() }
+  (land, veil) =
+    (spare_canvas(meters_across, meters_down), spare_canvas(meters_across, meters_down))
+  Picture { pen, land, veil, stamps: Stamps() }
 }
 
 pub fn Picture.frame(self, shot: Zoom) { aim(@pen, corner_of(shot), shot.scale) }
@@ -57,12 +60,31 @@ pub fn Picture.draw_floor(edit self, valley: Valley) {
   }
 }
 
+// An animal is many strokes that overlap. So to fade evenly, it's first drawn whole on the veil.
+pub fn Picture.draw_faded(self, season: Season, faded: [Int], shot: Zoom) {
+  if faded.is_empty() { return }
+  pen = pen_for(@veil, top_left) else return
+  pen.clear_rect(top_left.x, top_left.y, meters_across, meters_down)
+  aim(pen, corner_of(shot), shot.scale)
+  for who in faded.sorted_by(who => @poses[who].at.y) { @draw_animal(pen, season, who) }
+
+  @pen.save()
+  @pen.reset_transform()
+  @pen.global_alpha = 0.35
+  @pen.draw_image(@veil, 0, 0)
+  @pen.restore()
+}
+
+fn Picture.draw_animal(self, pen: Pen, season: Season, who: Int) {
+  draw_sauropod(pen, season.browsing.bodies[who].species, @poses[who], @clock + F64(who))
+}
+
 // Draws trees, boulders and animals from north to south, so that the nearer hide the further.
-pub fn Picture.draw_standing(edit self, season: Season) {
-  var waiting = List.filled_by(@poses.size, who => who).sorted_by(who => -@poses[who].at.y)
+pub fn Picture.draw_standing(edit self, season: Season, shown: [Int]) {
+  var waiting = shown.sorted_by(who => -@poses[who].at.y)
   for index, patch in season.browsing.valley.patches {
     while waiting.last() is some(who) and @poses[who].at.y <= center_of(spot_of(index)).y + 0.01 {
-      draw_sauropod(@pen, season.browsing.bodies[who].species, @poses[who], @clock + F64(who))
+      @draw_animal(@pen, season, who)
       _ = waiting.pop()
     }
 

@@ -14,10 +14,10 @@ import ./paint { Pen, disc, line, outline, oval, raised, text_width, trace_path,
 import ./pose { Pose, heading_of }
 import ./sauropod { hue_of }
 
-// There are forecasts only while the player is planting.
-pub fn draw_traces(pen: Pen, season: Season, forecasts: [Forecast]) {
-  for who, animal in season.animals {
-    body = season.browsing.bodies[who]
+// Draws the marks of the animals in `shown`. There are forecasts only while the player is planting.
+pub fn draw_traces(pen: Pen, season: Season, forecasts: [Forecast], shown: [Int]) {
+  for who in shown {
+    (animal, body) = (season.animals[who], season.browsing.bodies[who])
     for stand in animal.stands { draw_crescent(pen, body.species, stand) }
     for print in animal.trail { draw_footprints(pen, body.species, print) }
     if animal.activity is :walking(trip) {
@@ -26,8 +26,12 @@ pub fn draw_traces(pen: Pen, season: Season, forecasts: [Forecast]) {
       draw_later_trip(pen, body, trip, season.waves[who])
     }
   }
+}
 
-  for spot in season.trampled { draw_crushed(pen, center_of(spot)) }
+pub fn draw_crosses(pen: Pen, season: Season, shown: [Int]) {
+  for who in shown {
+    for spot in season.animals[who].trampled { draw_crushed(pen, center_of(spot)) }
+  }
 }
 
 // The mark of a sweep tapers at its ends, like the stroke of a brush.

@@ -21,6 +21,7 @@ pub data Animal {
   busy: Int = 0,
   trail: List<Stand> = [],
   stands: List<Stand> = [],
+  trampled: List<Spot> = [],
 }
 
 // An animal never walks past its stamina, or eats past its appetite. One that's walking has a way
@@ -74,8 +75,7 @@ pub spec fn has_picked_best(browsing: Browsing, who: Int, animal: Animal) -> Boo
   }
 }
 
-// Returns where it trampled seedlings.
-pub fn Animal.act(edit self, edit browsing: Browsing, who: Int) -> List<Spot> {
+pub fn Animal.act(edit self, edit browsing: Browsing, who: Int) {
   require 0 <= who < browsing.bodies.size
   proved require @is_on_course(browsing.valley, browsing.bodies[who], browsing.eaten[who])
   claim browsing.follows(old browsing)
@@ -140,18 +140,16 @@ pub fn Animal.act(edit self, edit browsing: Browsing, who: Int) -> List<Spot> {
 
   if @busy > 0 {
     @busy -= 1
-    return []
+    return
   }
 
   browsing.finish_step(who)
   match copy @activity {
     :choosing => @choose(browsing, who)
-    :walking(trip) => return @walk(edit browsing, who, trip)
+    :walking(trip) => @walk(edit browsing, who, trip)
     :feeding(_) => @feed(edit browsing, who)
     :waiting | :stuck | :full => {}
   }
-
-  []
 }
 
 fn Animal.choose(edit self, browsing: Browsing, who: Int) {
@@ -169,7 +167,7 @@ fn Animal.choose(edit self, browsing: Browsing, who: Int) {
 
 // An animal picks again if another gets in its way, or eats over half of what it was going for. It
 // waits for one that's already stepping out of its way.
-fn Animal.walk(edit self, edit browsing: Browsing, who: Int, take trip: Trip) -> List<Spot> {
+fn Animal.walk(edit self, edit browsing: Browsing, who: Int, take trip: Trip) {
   (body, others) = (browsing.bodies[who], browsing.others(who))
   walker = Walker { valley: browsing.valley, body, others }
   is_blocked = trip.way.last() is some(ahead) and not walker.can_step(body.at, ahead)
@@ -177,21 +175,21 @@ fn Animal.walk(edit self, edit browsing: Browsing, who: Int, take trip: Trip) ->
   if is_blocked or 2 * food_left < trip.choice.food {
     @wasted += @steps - @steps_at_pick
     @activity = :choosing
-    return []
+    return
   }
 
   next = trip.way.pop() else {
     @settle(trip.choice.stand)
-    return []
+    return
   }
 
   facing = body.at.facing_to(next)
-  trampled = browsing.step(who, facing) else return []
+  trampled = browsing.step(who, facing) else return
   proof wear_changes_no_steps(old browsing.valley, browsing.valley, trip.way)
   @trail.push(Stand { at: next, facing })
+  @trampled.append(trampled)
   @take_steps(browsing.valley.ground(next).steps, facing)
   @activity = :walking(trip)
-  trampled
 }
 
 fn Animal.settle(edit self, stand: Stand) {

@@ -22,7 +22,7 @@ pub fn report_on(season: Season) -> Report {
     fed: u16(season.animals.count(animal => animal.activity is :full)),
     mouthfuls: u16(season.browsing.eaten.sum()),
     steps: u16(season.animals.sum(animal => animal.steps)),
-    trampled: u16(season.trampled.size),
+    trampled: u16(season.animals.sum(animal => animal.trampled.size)),
   }
 }
 

@@ -3,7 +3,6 @@ import ./animal { Animal, has_picked_best }
 import ./body { Body }
 import ./browsing { Browsing }
 import ./herd { Wave }
-import ./hex { Spot }
 import ./valley { Valley }
 
 // An animal that found no stand looks again after this many beats, as others may have moved away.
@@ -15,7 +14,6 @@ pub type Season {
   // Each animal's wave, and the latest one to have set out.
   pub readonly waves: List<Wave>,
   pub readonly wave: Wave,
-  pub readonly trampled: List<Spot> = [],
   pub readonly beat: Int = 0,
   pub readonly is_over: Bool = false,
 }
@@ -126,8 +124,7 @@ fn Season.is_at_rest(self) -> Bool {
 }
 
 fn Season.act(edit self, who: Int) {
-  trampled = @animals[who].act(edit @browsing, who)
-  @trampled.append(trampled)
+  @animals[who].act(edit @browsing, who)
 
   // The others' ways take as many steps as they did.
   prove every other in 0..@animals.size {

@@ -1,5 +1,5 @@
 import random
-import ./hex { spot_at }
+import ./hex { Spot, spot_at }
 import ./scenes {
   all_at_once, cluttered_valley, east_of_middle, middle, valley_with, walled_valley,
 }
@@ -43,7 +43,7 @@ test "an animal that walks on through its own crescent tramples the ferns that i
   valley = valley_with([(east_of_middle(2), whole(:fern)), (east_of_middle(9), whole(:fern))])
   season = played(valley, [Body { species: :europasaurus, at: middle }])
   expect season.browsing.eaten == [2] and season.animals[0].steps == 4 + 5 * 2 + 4
-  expect season.trampled == [east_of_middle(2)]
+  expect season.animals[0].trampled == [east_of_middle(2)]
 }
 
 test "an animal that finds a gap stopped up goes through once it's clear" {

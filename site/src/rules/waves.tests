@@ -55,6 +55,8 @@ test "holding Willow back feeds all four" {
   season = season_of(in_waves(second_season(), [1, 1, 1, 2]))
   expect report_on(season).is_all_fed() and steps_of(season) == [65, 60, 15, 99]
   expect seeds_earned(season) == 96
+  expect season.animals.map(animal => animal.trampled.size) == [0, 0, 0, 34]
+  expect season.animals[2].stands.size == 1 and season.animals[3].stands.size == 5
 }
 
 test "a waiting body is in the way, and the one that it held up goes on once it has left" {
