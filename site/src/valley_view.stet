@@ -5,13 +5,13 @@ import ./art/camera { seen_at, within_frame }
 import ./art/guides { draw_cursor, draw_peg, draw_stroke }
 import ./art/paint { Pen, meters_across, meters_down, pixels_per_meter }
 import ./art/picture { Picture, picture_on }
-import ./art/traces { draw_crosses, draw_name_tag, draw_traces }
+import ./art/tags { draw_name_tags }
+import ./art/traces { draw_crosses, draw_traces }
 import ./hand
 import ./keys
 import ./lens
 import ./play
 import ./rules/foresight { Forecast }
-import ./rules/herd { Member }
 import ./rules/hex { Spot }
 import ./rules/point { Point }
 import ./rules/season { Season }
@@ -122,12 +122,7 @@ fn draw_season(edit picture: Picture, season: Season, seconds: F64) {
 
   // When one animal is picked out, nothing hides its crosses, so that they can be counted.
   if not faded.is_empty() { draw_crosses(picture.pen, season, shown) }
-  for who, pose in picture.poses {
-    picture.pen.global_alpha = if faded.has(who) { 0.55 } else { 1.0 }
-    draw_name_tag(picture.pen, Member.all[who].species, pose, Member.all[who].label)
-  }
-
-  picture.pen.global_alpha = 1.0
+  draw_name_tags(picture.pen, picture.poses, faded)
   if play.phase is :planting { draw_hand(picture.pen) }
 }
 

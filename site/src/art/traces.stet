@@ -10,8 +10,8 @@ import ../rules/season { Season }
 import ../rules/species { Species }
 import ../rules/stands { Trip }
 import ../rules/sweep { Stand, widest_swing }
-import ./paint { Pen, disc, line, outline, oval, raised, text_width, trace_path, write }
-import ./pose { Pose, heading_of }
+import ./paint { Pen, disc, line, outline, oval, trace_path, write }
+import ./pose { heading_of }
 import ./sauropod { hue_of }
 
 // Draws the marks of the animals in `shown`. There are forecasts only while the player is planting.
@@ -98,13 +98,4 @@ fn draw_crushed(pen: Pen, at: Point) {
   for angle in [0.8, -0.8] {
     line(pen, at.moved(angle, -0.22), at.moved(angle, 0.22), 0.12, "#a8341f")
   }
-}
-
-// An animal's name, in a pill beside its hind feet.
-pub fn draw_name_tag(pen: Pen, species: Species, pose: Pose, name: Str) {
-  eastward = (2.0 * pose.heading.cos()).clamp(-1.0, 1.0)
-  at = raised(pose.at.moved(0.0, -eastward * (1.5 + 0.4 * F64(species.width))), -0.3)
-  half = text_width(pen, name) / 2.0 - 0.05
-  line(pen, at.moved(0.0, -half), at.moved(0.0, half), 0.8, "hsl({hue_of(species)} 35% 20% / 0.85)")
-  write(pen, name, at, "#fffbe9")
 }
