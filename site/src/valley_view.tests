@@ -1,6 +1,10 @@
-import test_tabs { css }
-import ./driving { color_over, drag, is_rust, open_game, sparse_game }
-import ./rules/hex { spot_at }
+import test_tabs { BrowserTab, TestColor, css, wait }
+import ./driving { color_over, drag, is_rust, open_game, pixel_of, sparse_game }
+import ./rules/game { Game }
+import ./rules/hex { Facing, spot_at }
+import ./rules/planting { Stroke }
+import ./rules/point { center_of }
+import ./rules/valley { Patch, whole }
 
 with test_tabs
 
@@ -31,4 +35,50 @@ test "a season leaves stubble, a bare trunk, a tinted crescent and a trampled se
 
   // Juniper stood at column 5, so its crescent ends between these two.
   expect color_over(tab, spot_at(11, 20)).b > color_over(tab, spot_at(14, 20)).b + 15
+}
+
+// The colors along a line, about an eighth of a meter apart.
+fn colors_along(tab: BrowserTab, from: Spot, to: Spot) -> List<TestColor> {
+  wait(300ms)
+  ((x, y), (to_x, to_y)) = (pixel_of(tab, from), pixel_of(tab, to))
+  count = 80
+  List.filled_by(count, i => {
+    share = F64(i) / F64(count)
+    tab.color_at(css("#valley"), x + (to_x - x) * share, y + (to_y - y) * share)
+  })
+}
+
+// The ends of a line of patches in each cliff, and the way from there to the valley's floor.
+const cliffs: List<(Spot, Spot, Facing)> = [
+  (spot_at(14, -1), spot_at(24, -1), :southeast),
+  (spot_at(14, 36), spot_at(24, 36), :northwest),
+  (spot_at(48, 4), spot_at(48, 14), :west),
+]
+
+test "dashed arcs and crescents stop at the foot of each cliff" {
+  set_time_limit(120s)
+  (from, to, inward) = each(cliffs)
+
+  // Pip goes to some ferns at the cliff's foot, and then out of the way to a lone one.
+  var valley = sparse_game().valley
+  for edit patch in valley.patches {
+    patch = Patch {
+      ground: :shore,
+      cover: if patch.cover == :boulder { :boulder } else { :nothing },
+    }
+  }
+
+  foot = Stroke(:brush, center_of(from).toward(center_of(to), 0.5).nearest_spot().next(inward))
+  for spot in foot.spots + [spot_at(32, 18)] { valley.set_cover(spot, whole(:fern)) }
+
+  // Juniper has nothing to eat, so picking it out hides every mark.
+  tab = open_game(Game { valley })
+  for buttons in [List<Text>(), ["Call the herd", "Skip"]] {
+    for button in buttons + ["Juniper"] { tab.click(button) }
+    cliff = colors_along(tab, from, to)
+    floor = colors_along(tab, from.next(inward), to.next(inward))
+    tab.click("Juniper")
+    expect colors_along(tab, from, to) == cliff
+    expect colors_along(tab, from.next(inward), to.next(inward)) != floor
+  }
 }

@@ -4,7 +4,10 @@ import ../rules/hex { Facing, Spot, spot_at }
 import ../rules/point { Point, center_of }
 import ../rules/valley { Ground, Valley, columns, index_of, rows, spot_of }
 import ../rules/wilds { swell }
-import ./paint { Pen, disc, grain, line, outline, oval, polygon, raised }
+import ./paint { Pen, disc, grain, line, outline, oval, polygon, raised, top_left, trace_path }
+
+// A cliff reaches this far from the middle of the patches that it stands on.
+const cliff_foot = 0.62
 
 pub fn draw_land(pen: Pen, valley: Valley) {
   draw_soil(pen)
@@ -77,7 +80,7 @@ fn draw_tuft(pen: Pen, at: Point, height: F64, color: Str) {
 
 fn draw_walls(pen: Pen) {
   rock = spots_in_view().filter(spot => index_of(spot) is none and spot.column() >= 0)
-  for spot in rock { disc(pen, center_of(spot), 0.62, "#5d5541") }
+  for spot in rock { disc(pen, center_of(spot), cliff_foot, "#5d5541") }
 
   for spot in rock {
     is_rim = -1 <= spot.r <= rows and spot.column() <= columns
@@ -86,6 +89,20 @@ fn draw_walls(pen: Pen) {
       draw_crag(pen, spot, size)
     }
   }
+}
+
+// Until the pen is restored, it draws nothing on the cliffs. The eastern one steps in and out with
+// the rows.
+pub fn clip_to_floor(pen: Pen) {
+  (north, south) = (center_of(spot_at(0, -1)).y + cliff_foot, center_of(spot_at(0, rows)).y - cliff_foot)
+  var edge: List<Point> = [Point { x: top_left.x, y: south }, Point { x: top_left.x, y: north }]
+  for row in -1..=rows {
+    rock = center_of(spot_at(columns, row))
+    edge.push(Point { x: rock.x - cliff_foot, y: rock.y.clamp(north, south) })
+  }
+
+  trace_path(pen, edge)
+  pen.clip()
 }
 
 fn draw_crag(pen: Pen, spot: Spot, size: F64) {

@@ -10,6 +10,7 @@ import ../rules/season { Season }
 import ../rules/species { Species }
 import ../rules/stands { Trip }
 import ../rules/sweep { Stand, widest_swing }
+import ./land { clip_to_floor }
 import ./paint { Pen, disc, line, outline, oval, trace_path, write }
 import ./pose { heading_of }
 import ./sauropod { hue_of }
@@ -18,7 +19,11 @@ import ./sauropod { hue_of }
 pub fn draw_traces(pen: Pen, season: Season, forecasts: [Forecast], shown: [Int]) {
   for who in shown {
     (animal, body) = (season.animals[who], season.browsing.bodies[who])
+    pen.save()
+    clip_to_floor(pen)
     for stand in animal.stands { draw_crescent(pen, body.species, stand) }
+
+    pen.restore()
     for print in animal.trail { draw_footprints(pen, body.species, print) }
     if animal.activity is :walking(trip) {
       draw_trip(pen, body, trip)
@@ -54,11 +59,14 @@ fn draw_crescent(pen: Pen, species: Species, stand: Stand) {
 fn draw_reach(pen: Pen, species: Species, stand: Stand, width: F64, color: Str) {
   (at, heading) = (center_of(stand.at), heading_of(stand.facing))
   (left, right) = (heading - widest_swing, heading + widest_swing)
+  pen.save()
+  clip_to_floor(pen)
   pen.begin_path()
   pen.arc(at.x, at.y, F64(species.far) + 0.5, left, right)
   pen.arc(at.x, at.y, F64(species.near) - 0.5, right, left, counterclockwise: true)
   pen.close_path()
   outline(pen, width, color)
+  pen.restore()
 }
 
 fn draw_trip(pen: Pen, body: Body, trip: Trip) {
