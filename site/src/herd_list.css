@@ -1,4 +1,13 @@
-section { min-height: 0; overflow-y: auto; }
+section { min-height: 0; overflow-y: auto; scrollbar-width: thin; }
+
+/* While there are more rows to scroll to, the bottom edge glows. */
+section[tabindex] {
+  background:
+    linear-gradient(transparent, var(--panel) 40%) bottom / 100% 4rem no-repeat local,
+    linear-gradient(transparent, #4a6455) bottom / 100% 1.6rem no-repeat scroll,
+    var(--panel);
+}
+
 h2 small { font: 0.85rem var(--font-sans); }
 .goal { margin-top: 0.2rem; font-size: 0.85rem; color: var(--muted-foreground); }
 
@@ -8,9 +17,19 @@ b { color: hsl(var(--hue) 65% 76%); }
 small { font-size: 0.78rem; color: var(--muted-foreground); font-variant-numeric: tabular-nums; }
 .doing { color: var(--foreground); }
 .wasted { color: var(--amber); }
-.ends { display: flex; justify-content: space-between; align-items: baseline; }
+.ends { display: flex; flex-wrap: wrap; justify-content: space-between; align-items: baseline; }
+.ends { column-gap: 0.35rem; }
+.ends > * { white-space: nowrap; }
 
-.who button { position: relative; display: inline-block; width: auto; margin-inline: -0.25rem -0.1rem; padding: 0 0.25rem; border-radius: 5px; }
+.who button {
+  position: relative;
+  display: inline-block;
+  width: auto;
+  margin-inline: -0.25rem -0.1rem;
+  padding: 0 0.25rem;
+  border-radius: 5px;
+}
+
 .who b { text-decoration: underline dotted; text-underline-offset: 0.15em; }
 .who [aria-pressed="true"] { background: hsl(var(--hue) 65% 76%); }
 .who [aria-pressed="true"] b { color: var(--panel); text-decoration: none; }

@@ -1,7 +1,7 @@
-import test_tabs { BrowserTab, becomes_true, css }
-import ./driving { open_game, open_page, waste_shown }
-import ./rules/game { Game }
-import ./rules/scenes { bare_valley, land_of_plenty }
+import test_tabs { BrowserTab, becomes_true, css, wait }
+import ./driving { open_game, open_page, play_to_end, waste_shown }
+import ./rules/game { Game, first_valley }
+import ./rules/scenes { bare_valley, in_waves, land_of_plenty }
 
 with test_tabs
 
@@ -62,4 +62,35 @@ test "wasted steps show as soon as a pick is given up" {
   expect waste_shown(tab) == ["", "", ""]
   expect becomes_true(10s, () => waste_shown(tab) == ["", "14 wasted", ""])
   expect tab.is_visible("Pause")
+}
+
+fn expect_tidy_rows(tab: BrowserTab) {
+  expect not tab.overflows_horizontally(css("html, aside section, aside li"))
+  parts = tab.bounding_boxes(css("aside li :is(button, small)"))
+  for i, part in parts { expect not parts[..i].any(other => other.overlaps(part)) }
+
+  // A row whose words had run on to another line would be taller.
+  heights = tab.bounding_boxes(css("aside ul > li")).map(row => row.height)
+  expect heights.size == 9 and heights.all(height => height.is_near(heights[0], 4.0))
+}
+
+test "all nine rows are tidy and within reach, on a laptop and on a phone" {
+  set_time_limit(120s)
+  tab = open_game(in_waves(Game { ..Game(first_valley), herd: 9 }, [1, 2, 1, 3, 1, 2, 2, 1, 1]))
+  (width, height) = each((1366, 800), (390, 844))
+  tab.resize(width, height)
+  wait(300ms)
+  expect_tidy_rows(tab)
+  tab.click("Sequoia in wave 3")
+  expect tab.attribute("Sequoia in wave 3", "aria-pressed") == "true"
+  play_to_end(tab)
+  expect_tidy_rows(tab)
+  tab.click("Sequoia")
+  expect tab.attribute("Sequoia", "aria-pressed") == "true"
+
+  // The list or the page can be scrolled to the very end of the last row.
+  tab.scroll_by("Sequoia", 0.0, 2000.0)
+  wait(1s)
+  last = tab.bounding_box(css("aside ul > li:last-child"))
+  expect last.y >= 0.0 and last.y + last.height <= F64(height)
 }
