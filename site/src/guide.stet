@@ -75,6 +75,23 @@ pub view Guide() {
       "One fine grove draws everybody, and the latecomers walk for nothing. So plant several."
     </li>
     <li>
+      <b>"Send the herd out in waves. "</b>
+      "While you plant, give each animal wave 1, 2 or 3 in the herd's list. It's free. The lowest "
+      "wave goes first, and the rest wait on the shore, where their bodies are in the way. The next "
+      "sets out once everyone who's out is full or has no pick, and finds what they've left."
+    </li>
+    <li>
+      <b>"Dotted lines are a later wave's. "</b>
+      "They show what an animal will pick after the earlier waves have eaten. It says “Thinking” "
+      "until that's been worked out."
+    </li>
+    <li>
+      <b>"See whom to hold back. "</b>
+      "“14 wasted” means that 14 steps went toward picks that an animal gave up. One that ends "
+      "hungry is “Out of steps” if more stamina would get it to food, and otherwise has “No way to "
+      "food”. Press a name to see only that animal's marks, and press it again to see everyone's."
+    </li>
+    <li>
       <b>"Two fingers zoom and slide the valley, "</b>
       "and never plant. “Whole valley” brings it all back."
     </li>
