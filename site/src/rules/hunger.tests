@@ -2,9 +2,10 @@ import ./body { Body }
 import ./game { Game, first_valley }
 import ./hex { spot_at }
 import ./scenes {
-  all_at_once, east_of_middle, in_waves, middle, season_of, second_season, starved_game,
-  walled_valley,
+  all_at_once, east_of_middle, in_waves, middle, season_of, second_season, shuffled_game,
+  starved_game, walled_valley,
 }
+import ./stands { plan_trip }
 import ./valley { Plant, Valley, columns, rows, whole }
 
 fn reasons(take season: Season) -> List<Hunger?> {
@@ -17,6 +18,15 @@ test "in the first valley, some run out of steps and some have nothing left to w
   expect reasons(season_of(in_waves(starved_game(), [2, 1, 3]))).all(it => it == :no_way_to_food)
   nine = season_of(Game { ..Game(first_valley), herd: 9 })
   expect reasons(nine)[1..3] == [some(Hunger.out_of_steps), some(Hunger.no_way_to_food)]
+}
+
+test "the reason agrees with the search for a pick, when that's given all the steps it can count" {
+  set_time_limit(120s)
+  season = season_of(shuffled_game(each(0..7)))
+  for who, body in season.browsing.bodies {
+    walker = Walker { valley: season.browsing.valley, body, others: season.browsing.others(who) }
+    expect finds_food(walker) == (plan_trip(walker, 999) is not none)
+  }
 }
 
 test "there's no way through a gap that's too narrow, or that another body stops up" {
