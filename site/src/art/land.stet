@@ -94,7 +94,8 @@ fn draw_walls(pen: Pen) {
 // Until the pen is restored, it draws nothing on the cliffs. The eastern one steps in and out with
 // the rows.
 pub fn clip_to_floor(pen: Pen) {
-  (north, south) = (center_of(spot_at(0, -1)).y + cliff_foot, center_of(spot_at(0, rows)).y - cliff_foot)
+  (north, south) =
+    (center_of(spot_at(0, -1)).y + cliff_foot, center_of(spot_at(0, rows)).y - cliff_foot)
   var edge: List<Point> = [Point { x: top_left.x, y: south }, Point { x: top_left.x, y: north }]
   for row in -1..=rows {
     rock = center_of(spot_at(columns, row))

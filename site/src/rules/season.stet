@@ -69,6 +69,11 @@ pub fn Season.advance(edit self) {
   claim every who in 0..@animals.size { @has_counted(old self, who) }
   claim @waves == old @waves
 
+  // An animal that's waiting stays at its starting place.
+  claim every who in 0..@animals.size {
+    if @waves[who] > old @wave { @browsing.bodies[who] == (old @browsing).bodies[who] }
+  }
+
   // Waves go in order. None sets out while a hungry animal that's out could still walk to food.
   claim if @wave != old @wave {
     @wave == (old self).next_wave() and every who in 0..@animals.size {
@@ -110,11 +115,29 @@ pub fn Season.finish(edit self) {
 }
 
 // The lowest wave that has anyone waiting in it.
-pub fn Season.next_wave(self) -> Wave? { @waves.filter(wave => wave > @wave).min() }
+pub fn Season.next_wave(self) -> Wave? {
+  claim if result is some(next) {
+    next > @wave and @waves.has(next) and every wave in @waves { not @wave < wave < next }
+  } else {
+    every wave in @waves { wave <= @wave }
+  }
+
+  @waves.filter(wave => wave > @wave).min()
+}
 
 fn Season.send(edit self, wave: Wave) {
+  proved require @next_wave() == wave
+
   @wave = wave
   for who in 0..@animals.size {
+    invariant every i in 0..@animals.size {
+      if i < who and @waves[i] == wave {
+        @animals[i] == Animal { ..(old @animals)[i], activity: :choosing }
+      } else {
+        @animals[i] == (old @animals)[i]
+      }
+    }
+
     if @waves[who] == wave { @animals[who].activity = :choosing }
   }
 }
