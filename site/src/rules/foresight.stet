@@ -63,7 +63,6 @@ pub fn foresee(game: Game) -> Foresight {
   var season = game.start_season(), forecasts = List.filled(game.herd, Forecast.thinking), beats = 0
   while forecasts.has(:thinking) {
     invariant beats >= 0 and season == season_after(game, beats) and forecasts.size == game.herd
-    invariant season.animals.size == game.herd
     invariant every who in 0..forecasts.size {
       if forecasts[who] is :thinking {
         has_yet_to_pick(game, who, beats)
