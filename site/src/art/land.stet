@@ -4,7 +4,7 @@ import ../rules/hex { Facing, Spot, spot_at }
 import ../rules/point { Point, center_of }
 import ../rules/valley { Ground, Valley, columns, index_of, rows, spot_of }
 import ../rules/wilds { swell }
-import ./paint { Pen, disc, grain, line, outline, oval, polygon, raised, top_left, trace_path }
+import ./paint { Pen, disc, grain, line, outline, oval, polygon, raised, top_left }
 
 // A cliff reaches this far from the middle of the patches that it stands on.
 const cliff_foot = 0.62
@@ -91,18 +91,14 @@ fn draw_walls(pen: Pen) {
   }
 }
 
-// Until the pen is restored, it draws nothing on the cliffs. The eastern one steps in and out with
-// the rows.
+// Until the pen is restored, it draws nothing on the cliffs. A plain box is the quickest to clip
+// to.
 pub fn clip_to_floor(pen: Pen) {
-  (north, south) =
-    (center_of(spot_at(0, -1)).y + cliff_foot, center_of(spot_at(0, rows)).y - cliff_foot)
-  var edge: List<Point> = [Point { x: top_left.x, y: south }, Point { x: top_left.x, y: north }]
-  for row in -1..=rows {
-    rock = center_of(spot_at(columns, row))
-    edge.push(Point { x: rock.x - cliff_foot, y: rock.y.clamp(north, south) })
-  }
-
-  trace_path(pen, edge)
+  north = center_of(spot_at(0, -1)).y + cliff_foot
+  south = center_of(spot_at(0, rows)).y - cliff_foot
+  east = center_of(spot_at(columns, 0)).x - cliff_foot
+  pen.begin_path()
+  pen.rect(top_left.x, north, east - top_left.x, south - north)
   pen.clip()
 }
 

@@ -2,6 +2,7 @@
 // crescents that it swept.
 import browser
 import math { tau }
+import ../rules/animal { Animal }
 import ../rules/body { Body }
 import ../rules/foresight { Forecast }
 import ../rules/herd { Wave }
@@ -15,22 +16,40 @@ import ./paint { Pen, disc, line, outline, oval, trace_path, write }
 import ./pose { heading_of }
 import ./sauropod { hue_of }
 
+// A pick is drawn dashed, and a later wave's forecast is drawn dotted.
+table Lines | dash: F64 | space: F64 | reach_width: F64 | way_width: F64 | lightness: Int {
+  dashed    | 0.25      | 0.3        | 0.11             | 0.14           | 42
+  dotted    | 0.01      | 0.45       | 0.16             | 0.2            | 32
+}
+
+fn Lines.color(self, species: Species) -> Text { "hsl({hue_of(species)} 55% {@lightness}%)" }
+
 // Draws the marks of the animals in `shown`. There are forecasts only while the player is planting.
 pub fn draw_traces(pen: Pen, season: Season, forecasts: [Forecast], shown: [Int]) {
+  // Clipping is slow, so all that could spill over a cliff is drawn in one go.
+  pen.save()
+  clip_to_floor(pen)
   for who in shown {
-    (animal, body) = (season.animals[who], season.browsing.bodies[who])
-    pen.save()
-    clip_to_floor(pen)
-    for stand in animal.stands { draw_crescent(pen, body.species, stand) }
-
-    pen.restore()
-    for print in animal.trail { draw_footprints(pen, body.species, print) }
-    if animal.activity is :walking(trip) {
-      draw_trip(pen, body, trip)
-    } else if forecasts.get(who) is some(:sees(trip)) {
-      draw_later_trip(pen, body, trip, season.waves[who])
+    (animal, species) = (season.animals[who], season.browsing.bodies[who].species)
+    for stand in animal.stands { draw_crescent(pen, species, stand) }
+    if trip_of(animal, forecasts.get(who)) is some((trip, lines)) {
+      draw_reach(pen, species, trip.choice.stand, lines)
     }
   }
+
+  pen.restore()
+  for who in shown {
+    (animal, body) = (season.animals[who], season.browsing.bodies[who])
+    for print in animal.trail { draw_footprints(pen, body.species, print) }
+    if trip_of(animal, forecasts.get(who)) is some((trip, lines)) {
+      draw_way(pen, body, trip, lines, season.waves[who])
+    }
+  }
+}
+
+fn trip_of(animal: Animal, forecast: read Forecast?) -> (Trip, Lines)? {
+  if animal.activity is :walking(trip) { return (trip, :dashed) }
+  if forecast is some(:sees(trip)) { (trip, :dotted) } else { none }
 }
 
 pub fn draw_crosses(pen: Pen, season: Season, shown: [Int]) {
@@ -56,41 +75,35 @@ fn draw_crescent(pen: Pen, species: Species, stand: Stand) {
   pen.fill()
 }
 
-fn draw_reach(pen: Pen, species: Species, stand: Stand, width: F64, color: Str) {
+fn draw_reach(pen: Pen, species: Species, stand: Stand, lines: Lines) {
   (at, heading) = (center_of(stand.at), heading_of(stand.facing))
   (left, right) = (heading - widest_swing, heading + widest_swing)
-  pen.save()
-  clip_to_floor(pen)
   pen.begin_path()
   pen.arc(at.x, at.y, F64(species.far) + 0.5, left, right)
   pen.arc(at.x, at.y, F64(species.near) - 0.5, right, left, counterclockwise: true)
   pen.close_path()
-  outline(pen, width, color)
-  pen.restore()
+  outline_with(pen, lines, lines.reach_width, species)
 }
 
-fn draw_trip(pen: Pen, body: Body, trip: Trip) {
-  color = "hsl({hue_of(body.species)} 55% 42%)"
-  pen.set_line_dash([0.25, 0.3])
-  draw_reach(pen, body.species, trip.choice.stand, 0.11, color)
+// A dashed way ends in a dot, and a dotted one in a ring with its wave's number.
+fn draw_way(pen: Pen, body: Body, trip: Trip, lines: Lines, wave: Wave) {
+  (end, color) = (center_of(trip.choice.stand.at), lines.color(body.species))
   trace_path(pen, trip.way.map(center_of) + [center_of(body.at)])
-  outline(pen, 0.14, color)
-  pen.set_line_dash(List<F64>())
-  disc(pen, center_of(trip.choice.stand.at), 0.36, "#fffbe9")
-  disc(pen, center_of(trip.choice.stand.at), 0.27, color)
+  outline_with(pen, lines, lines.way_width, body.species)
+  if lines is :dashed {
+    disc(pen, end, 0.36, "#fffbe9")
+    disc(pen, end, 0.27, color)
+  } else {
+    disc(pen, end, 0.48, color)
+    disc(pen, end, 0.39, "#fffbe9")
+    write(pen, "{wave}", end, color)
+  }
 }
 
-// A later wave's lines are dotted, and its stand is a ring with the wave's number in it.
-fn draw_later_trip(pen: Pen, body: Body, trip: Trip, wave: Wave) {
-  (at, color) = (center_of(trip.choice.stand.at), "hsl({hue_of(body.species)} 55% 32%)")
-  pen.set_line_dash([0.01, 0.45])
-  draw_reach(pen, body.species, trip.choice.stand, 0.16, color)
-  trace_path(pen, trip.way.map(center_of) + [center_of(body.at)])
-  outline(pen, 0.2, color)
+fn outline_with(pen: Pen, lines: Lines, width: F64, species: Species) {
+  pen.set_line_dash([lines.dash, lines.space])
+  outline(pen, width, lines.color(species))
   pen.set_line_dash(List<F64>())
-  disc(pen, at, 0.48, color)
-  disc(pen, at, 0.39, "#fffbe9")
-  write(pen, "{wave}", at, color)
 }
 
 fn draw_footprints(pen: Pen, species: Species, print: Stand) {
