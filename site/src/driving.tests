@@ -92,9 +92,9 @@ pub fn pinch(tab: BrowserTab, y: F64, from: (F64, F64), to: (F64, F64)) {
 
 pub fn doings(tab: BrowserTab) -> List<Text> { tab.texts(css(".doing")) }
 
-// In a test, a later wave's forecast takes 10 ms.
+// In a test, a later wave's forecast takes 60 ms.
 pub fn forecasts_shown(tab: BrowserTab) -> List<Text> {
-  wait(20ms)
+  wait(100ms)
   doings(tab)
 }
 

@@ -1,5 +1,7 @@
-import test_tabs { TestColor, css }
-import ./driving { color_over, doings, drag, forecasts_shown, is_rust, open_game, sparse_game }
+import test_tabs { TestColor, css, wait }
+import ./driving {
+  color_over, doings, drag, forecasts_shown, is_rust, open_game, open_page, sparse_game,
+}
 import ./rules/game { Game, first_valley }
 import ./rules/hex { spot_at }
 import ./rules/scenes { fenced_game, in_waves, starved_game }
@@ -28,6 +30,17 @@ test "a stroke, Undo and the next season each put a later wave's forecast out of
   expect forecasts_shown(tab)[1] == "Sees 14 in 7 steps"
   for button in ["Call the herd", "Skip", "Next season"] { tab.click(button) }
   expect doings(tab)[1] == "Thinking"
+}
+
+test "a forecast that's still being worked out is dropped when the plan changes again" {
+  tab = open_page()
+  tab.click("Sedge in wave 2")
+  wait(each(0ms, 30ms, 55ms))
+  tab.click("Juniper in wave 3")
+  always(() => doings(tab)[1] != "Sees 14 in 7 steps", () => wait(1s))
+  settled = doings(tab)
+  tab.reload()
+  expect settled == forecasts_shown(tab) and settled.all(text => text.starts_with("Sees"))
 }
 
 fn is_chalk(color: TestColor) -> Bool { color.r > 240 and color.g > 235 and color.b > 215 }

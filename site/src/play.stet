@@ -52,6 +52,9 @@ task look_ahead {
   restart on @game
 
   if @at_dawn.next_wave() is none { return }
+
+  // Even handing the game over takes a while, so the stroke that changed it is shown first.
+  await sleep(50ms)
   planned = copy @game
   @foresight = await worker.run(() => foresee(planned)) else foresee(planned)
 }
