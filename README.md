@@ -105,6 +105,28 @@ whole stamina. The panel, the herd's list and the journal show the steps that we
   is fed.
 - Only tested: the exact number of seeds, and of counted steps when someone goes hungry.
 
+**An animal does nothing before its wave sets out, and no wave sets out too soon.**
+- Proved: until its wave sets out, an animal stays at its starting place, with no steps and no
+  mouthfuls. The lowest wave goes first, and the rest follow in order. None sets out while a hungry
+  animal that's already out could walk to food in the steps that it has left, and the season doesn't
+  end while anyone is waiting. Everyone keeps their wave into the next season, and a newcomer is in
+  wave 1.
+- Only tested: that the next wave does set out, and that with everyone in one wave a season goes as
+  it did before there were waves. That's compared with four seasons that were recorded then.
+
+**The forecast is the first pick that the animal really makes.**
+- Proved: unless it's still "Thinking", the forecast that's worked out for a game is what the animal
+  picks when it first looks, in that game's own season. That includes its way there, and finding
+  nothing. One that was worked out for another valley or other waves is never given.
+- Only tested: that "Thinking" ends, and that the page lists and draws the forecast that it's given.
+
+**A row says what was wasted, and why an animal went hungry.**
+- Proved: an animal's wasted steps grow only when it gives up a pick, and then by all the steps that
+  it has taken since it made that pick.
+- Proved: a hungry animal is "Out of steps" just when some walk, of any length, would take it from
+  where it ended to a stand with food for it, past the other bodies where they ended. This takes the
+  same two definitions as given that picking a stand does.
+
 **A touch with two fingers never changes the valley or the seeds.**
 - Proved: a touch on the valley counts as a pinch just from when its second finger lands until its
   last one lifts.
@@ -130,8 +152,8 @@ that a saved game is valid and has bare shore where all nine will start, and the
 that the compiler couldn't prove safe.
 
 Everything else is only tested. That includes the shapes that a drag lays, which other patches a
-tool suits, saving, and what the page does, shows and draws. One test wins the
-first valley within eight seasons. The valleys from **New valley** are random, and no test plays
+tool suits, saving, where the name tags go, and what the page does, shows and draws. One test wins
+the first valley within eight seasons. The valleys from **New valley** are random, and no test plays
 them through.
 
 ## Settled rules, where the brief was silent
@@ -150,13 +172,21 @@ them through.
   It picks again if its next step is blocked, or if over half of that food goes before it arrives.
 - An animal takes up the whole of a step until it has finished it. One that's behind waits for it,
   which costs no steps.
+- Hungry animals look again once a second, and the next wave sets out after a look that finds nothing.
+  So it can start up to a second after the last mouthful.
+- A pick that's blocked counts as given up, even if the animal then picks the same stand by another
+  way.
+- The panel names a wave only while the herd is out, and not while planting or once the season is over.
+- While one animal is picked out, its crosses are drawn over everything, so that they can be counted.
+- A name tag that's close to another animal has a line to its own.
 
 ## The code
 
 site/src/rules has the game, with no vars or views. Start at season.stet, and then read animal.stet,
-stands.stet and browsing.stet. gaps.stet is all proof. site/src/art draws the game. In site/src,
-play.stet, hand.stet and lens.stet hold the state, and most of the rest are views. Zooming's rules
-are in touch.stet and art/camera.stet.
+stands.stet and browsing.stet. gaps.stet is all proof. foresight.stet has the forecasts, which for
+later waves run in a worker. site/src/art draws the game. In site/src, play.stet, hand.stet,
+lens.stet and spotlight.stet hold the state, and most of the rest are views. Zooming's rules are in
+touch.stet and art/camera.stet.
 
 The page uses Stet's look, icons, dialogs, toasts, tooltips, shortcuts, undo and data table, and
 extra/zoomable's rules for a zoom. It leaves out that package's view, which pans with the drags and

@@ -47,7 +47,8 @@ pub live phase: Phase = match @season {
 
 pub live tempo = if @is_fast { 3.0 * beats_per_second } else { beats_per_second }
 
-// Later waves are foreseen on another core, so that planting never waits for them.
+// Later waves are foreseen on another core, so that planting never waits for them. Only if no
+// worker can be loaded does the page do it itself.
 task look_ahead {
   restart on @game
 
