@@ -14,8 +14,10 @@ const chalk = "#fffbe9"
 // `at` is its middle.
 pub data Tag { at: Point, width: F64 }
 
-fn Tag.covers(self, other: Tag) -> Bool {
-  (@at.x - other.at.x).abs() < (@width + other.width) / 2.0 and (@at.y - other.at.y).abs() < height
+// Tags keep at least half a gap between them, so that their edges don't run together.
+fn Tag.crowds(self, other: Tag) -> Bool {
+  (@at.x - other.at.x).abs() < (@width + other.width + gap) / 2.0
+    and (@at.y - other.at.y).abs() < height + gap / 2.0
 }
 
 // A tag belongs beside its animal's hind feet.
@@ -31,15 +33,16 @@ fn Tag.in_picture(self) -> Tag {
   Tag { ..self, at: Point { x, y } }
 }
 
-// Where it would be if it slid to just above, below or beside another.
-fn Tag.slid_past(self, other: Tag) -> List<Tag> {
-  (across, down) = ((@width + other.width) / 2.0 + gap, height + gap)
-  [
-    Point { x: @at.x, y: other.at.y + down },
-    Point { x: @at.x, y: other.at.y - down },
-    Point { x: other.at.x - across, y: @at.y },
-    Point { x: other.at.x + across, y: @at.y },
-  ].map(at => Tag { ..self, at })
+// The nearest clear place is in line with the tag's own, or else with the edges of the others.
+fn Tag.places_among(self, others: [Tag]) -> List<Tag> {
+  var xs: List<F64> = [@at.x], ys: List<F64> = [@at.y]
+  for other in others {
+    (across, down) = ((@width + other.width) / 2.0 + gap, height + gap)
+    xs.extend([other.at.x - across, other.at.x + across])
+    ys.extend([other.at.y + down, other.at.y - down])
+  }
+
+  xs.flat_map(x => ys.map(y => Tag { ..self, at: Point { x, y } }.in_picture()))
 }
 
 // Each tag takes the nearest place that's clear of those before it. There's always one above or
@@ -47,9 +50,7 @@ fn Tag.slid_past(self, other: Tag) -> List<Tag> {
 fn spread_out(wanted: [Tag]) -> List<Tag> {
   var placed = List<Tag>()
   for tag in wanted {
-    places = [tag][..] + placed.flat_map(other => tag.slid_past(other))
-    clear =
-      places.map(it => it.in_picture()).filter(it => placed.all(other => not it.covers(other)))
+    clear = tag.places_among(placed).filter(it => placed.all(other => not it.crowds(other)))
     placed.push(clear.min_by(it => it.at.distance_to(tag.at)) else panic("a tag has no room"))
   }
 

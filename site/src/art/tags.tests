@@ -45,8 +45,8 @@ test "all through a season with nine, no tag covers another or strays from its a
   expect moved > 0
 }
 
-test "nine tags find room in the tightest huddle, even in a corner" (offsets: [(u8, u8); 9]) {
-  corner = each(Point { x: -3.0, y: 0.0 }, Point { x: 20.0, y: 15.0 }, Point { x: 48.0, y: 29.0 })
+// The offsets are in centimeters.
+fn expect_room_in_huddle(corner: Point, offsets: [(u8, u8)]) {
   wanted = Member.all.map(member => {
     (x, y) = offsets[Int(member)]
     tag_for(member, Point { x: corner.x + F64(x) / 100.0, y: corner.y + F64(y) / 100.0 })
@@ -55,4 +55,21 @@ test "nine tags find room in the tightest huddle, even in a corner" (offsets: [(
   tags = spread_out(wanted)
   expect_readable(tags)
   for who, tag in tags { expect tag.at.distance_to(wanted[who].at) < 7.5 }
+}
+
+test "nine tags find room in the tightest huddle, even in a corner" (offsets: [(u8, u8); 9]) {
+  corner = each(Point { x: -3.0, y: 0.0 }, Point { x: 20.0, y: 15.0 }, Point { x: 48.0, y: 29.0 })
+  expect_room_in_huddle(corner, offsets)
+}
+
+test "two tags that would be exactly edge to edge are parted" {
+  expect_room_in_huddle(Point { x: -3.0, y: 0.0 }, [
+    (131, 0), (0, 108), (0, 0), (0, 0), (101, 0), (0, 0), (0, 0), (0, 0), (0, 0),
+  ])
+}
+
+test "a tag that's boxed into a corner finds a place on the slant" {
+  expect_room_in_huddle(Point { x: 48.0, y: 29.0 }, [
+    (0, 0), (0, 0), (0, 0), (0, 0), (0, 0), (0, 166), (0, 0), (0, 82), (230, 252),
+  ])
 }
