@@ -33,6 +33,21 @@ On a touch screen, one finger plants, and two zoom the valley up to four times a
   off the frame stops at the edge. An arc can still reach out of sight.
 - While the herd is out, one finger on the valley scrolls the page.
 
+### Starting places
+
+To start an animal nearer its food, pick **Move** (key 7) while you're planting. Press on a patch
+under its body, drag to another patch of the shore and let go. That patch is now its starting place.
+- It's free, has no shapes and costs the animal no steps. Undo and Redo treat it like a stroke, and
+  the forecasts follow it. A drag with any other tool moves nobody.
+- With Move in hand, a ring at each animal's feet shows where to press. While you drag, a faint copy
+  shows where it would stand, in a ring that's red if it can't.
+- The whole body has to be on the shore, clear of the cliffs, the lake and the other animals. A move
+  that can't be made changes nothing, and a message says why.
+- Starting places are saved, and last through Replan and Next season. A new valley and an older save
+  have the usual ones.
+- A newcomer joins at its usual place. If that's taken, or would shut out a later newcomer, it has
+  the nearest one that will do. A move that would leave one no room on the whole shore is refused.
+
 ### Waves
 
 Animals that set out together race for the same grove. To hold some back, give each one wave 1, 2 or
@@ -178,7 +193,11 @@ them through.
   way.
 - The panel names a wave only while the herd is out, and not while planting or once the season is over.
 - While one animal is picked out, its crosses are drawn over everything, so that they can be counted.
-- A name tag that's close to another animal has a line to its own.
+- A name tag that's close to another animal has a line to its own. Tags move out of the way of lines.
+- A body can't start partly off the shore, where a boulder or a tree could later be put under it.
+- A press on a patch that's under two bodies takes the one whose middle is nearer, or else the one
+  that's first in the list. The body's middle goes to the patch where you let go, wherever you took
+  hold of it, and a press with no drag moves nobody.
 
 ## The code
 
