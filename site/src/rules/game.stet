@@ -1,7 +1,9 @@
 // A valley's story so far: what's planted, the seeds in hand, and how each season went.
 import json { Json }
-import ./herd { HerdSize, Wave, beds, bodies, first_herd, whole_herd }
+import ./body { Body }
+import ./herd { HerdSize, Wave, first_herd, whole_herd }
 import ./hex { Spot }
+import ./places { Places, bodies_at, has_room_for_all, usual_places }
 import ./planting { Tool }
 import ./season { Season }
 import ./valley { Patch, Valley, index_of, patch_count, spot_of }
@@ -91,6 +93,7 @@ pub data Game {
   herd: HerdSize = first_herd,
   journal: List<Report> = [],
   waves: Waves = [1, 1, 1, 1, 1, 1, 1, 1, 1],
+  places: Places = usual_places,
 }
 
 pub Game is Json
@@ -101,12 +104,11 @@ pub fn Game.new(seed: Int) -> Game { Game { valley: wild_valley(seed) } }
 // start. Bare shore stays bare, since nothing can be planted there.
 pub fn read_game(text: Str) -> Game? {
   game = try json.try_decode<Game>(text)
-  if beds().all(spot => is_bare_shore(game.valley, spot)) { game } else { none }
+  if has_room_for_all(game.valley, game.places) { game } else { none }
 }
 
-fn is_bare_shore(valley: Valley, spot: Spot) -> Bool {
-  valley.ground(spot) == :shore and valley.cover(spot) == :nothing
-}
+// The animals that have joined, at their starting places.
+pub fn Game.bodies(self) -> List<Body> { bodies_at(@places[..@herd]) }
 
 // Uses a tool on each patch that it suits, until the seeds run out. Returns those that it changed.
 pub fn Game.place(edit self, tool: Tool, spots: [Spot]) -> List<Spot> {
@@ -157,7 +159,7 @@ pub fn Game.start_season(self) -> Season {
   claim result.browsing.valley == @valley and result.animals.size == @herd
   claim result.waves == @waves[..@herd]
 
-  Season(@valley, bodies(@herd), @waves[..@herd])
+  Season(@valley, @bodies(), @waves[..@herd])
 }
 
 // The valley keeps its scars and regrows. If nobody went hungry, another animal joins.

@@ -132,7 +132,7 @@ test "any save that's accepted leaves the whole herd room to start, whatever is 
   var game = read_game(json.encode(damaged)) else return
   _ = game.place(tool, bed)
   game.valley.regrow()
-  expect bodies(whole_herd).all(body => body.fits(game.valley))
+  expect bodies_at(game.places).all(body => body.fits(game.valley))
 }
 
 test "a game that was played is read back as it was, whatever was planted" {

@@ -3,7 +3,7 @@ import ./body { Body }
 import ./hex { Spot, spot_at }
 import ./species { Species }
 
-// Each animal starts every season at its own place on the lake shore, in row `bed`.
+// Until it's moved, each animal starts at its usual place on the lake shore, in row `bed`.
 pub table Member | label: Str | species: Species | bed: Int {
   pip            | "Pip"      | :europasaurus    | 10
   sedge          | "Sedge"    | :diplodocus      | 22
@@ -27,8 +27,3 @@ pub const last_wave = 3
 pub type Wave = Int where 1 <= it <= last_wave
 
 pub fn Member.body(self) -> Body { Body { species: @species, at: spot_at(2, @bed) } }
-
-pub fn bodies(size: HerdSize) -> List<Body> { Member.all[..size].map(member => member.body()) }
-
-// The patches that the animals start on, including those that are yet to join.
-pub fn beds() -> List<Spot> { bodies(whole_herd).flat_map(body => body.footprint()) }

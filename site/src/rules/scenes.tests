@@ -2,7 +2,7 @@
 import random
 import ./body { Body }
 import ./game { Game, first_valley }
-import ./herd { Member, Wave, beds }
+import ./herd { Member, Wave }
 import ./hex { Spot, spot_at }
 import ./season { Season }
 import ./sweep { arc }
@@ -16,7 +16,9 @@ pub fn east_of_middle(meters: Int) -> Spot { spot_at(20 + meters, 18) }
 // It's all soil, apart from the shore that a saved game must have under each animal.
 pub fn bare_valley() -> Valley {
   var valley = Valley()
-  for spot in beds() { valley.set_ground(spot, :shore) }
+  for member in Member.all {
+    for spot in member.body().footprint() { valley.set_ground(spot, :shore) }
+  }
 
   valley
 }
