@@ -1,7 +1,7 @@
 import json
-import ./game { Game, first_valley, read_game, report_on, seeds_earned }
+import ./game { Game, first_valley, read_game }
 import ./hex { spot_at }
-import ./scenes { season_of }
+import ./scenes { packed_shore, season_of }
 
 fn with_pip_at(place: Spot) -> Game {
   var game = Game(first_valley)
@@ -38,4 +38,29 @@ test "a save is refused if a place is off the shore, or is in the way of any of 
 test "a save is refused if a place is missing" {
   (text, pip) = (json.encode(Game(first_valley)), `{"q":-3,"r":10},`)
   expect text.contains(pip) and read_game(text.replace(pip, "")) is none
+}
+
+fn places_after(game: Game) -> Places? { with_newcomers(game.valley, game.bodies()) }
+
+test "while nobody is in their way, newcomers have their usual places" {
+  expect places_after(Game { ..Game(each(0..5)), herd: each(3..=9) }) == usual_places
+}
+
+test "a newcomer whose place is taken has the nearest that's free" {
+  places = places_after(with_pip_at(spot_at(2, 14))) else panic("there's no room")
+  expect places[3] == spot_at(2, 12) and places[4..] == usual_places[4..]
+}
+
+test "a newcomer gives up its usual place if a later one has no other" {
+  game = Game { ..packed_shore(), herd: 7 }
+  places = places_after(game) else panic("there's no room")
+  expect has_room_for_all(game.valley, places) and places[8].r < 5
+  expect places[7].distance_squared(usual_places[7]) == 1
+}
+
+test "a shore can be too full for the last newcomer" {
+  var game = packed_shore()
+  expect places_after(game) == game.places
+  game.places[7] = spot_at(2, 2)
+  expect places_after(game) is none
 }

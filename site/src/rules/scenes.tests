@@ -129,6 +129,16 @@ pub fn fenced_game() -> Game {
   game
 }
 
+// Eight stand so evenly along the shore that Sequoia has room only at its north end.
+pub fn packed_shore() -> Game {
+  places = [(2, 6), (2, 10), (2, 16), (2, 25), (4, 4), (2, 31), (3, 20), (0, 0), (1, 3)]
+  Game {
+    ..Game(first_valley),
+    herd: 8,
+    places: places.map(((column, row)) => spot_at(column, row)),
+  }
+}
+
 // A wild valley, with a herd of any size in any waves.
 pub fn shuffled_game(seed: Int) -> Game {
   var rng = random.new(seed)
