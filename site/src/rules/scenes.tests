@@ -4,6 +4,7 @@ import ./body { Body }
 import ./game { Game, first_valley }
 import ./herd { Member, Wave }
 import ./hex { Spot, spot_at }
+import ./moving { move_animal }
 import ./season { Season }
 import ./sweep { arc }
 import ./valley { Cover, Ground, Patch, Plant, Valley, patch_count, rows, spot_of, whole }
@@ -106,6 +107,12 @@ pub fn all_at_once(valley: Valley, herd: [Body]) -> Season {
 pub fn in_waves(take game: Game, waves: [Wave]) -> Game {
   for who, wave in waves { game.waves[who] = wave }
 
+  game
+}
+
+pub fn with_move(take game: Game, member: Member, to: Spot) -> Game {
+  from = game.places[Int(member)]
+  _ = move_animal(edit game, from, to) catch _ { panic("the move was refused") }
   game
 }
 
