@@ -8,6 +8,7 @@ import ./rules/hex { Spot }
 import ./rules/planting { Shape, Stroke, Tool }
 import ./rules/point { Point }
 import ./touch { Touch }
+import ./words { why_not_moved }
 
 pub var tool = Tool.fern
 pub var cursor: Spot? = none
@@ -17,17 +18,18 @@ var touch = Touch()
 // The center of the last arc. A press near it snaps to it, so that tiers are easy to line up.
 pub var peg: Spot? = none
 
-// Each tool remembers its own shape.
+// Each tool remembers its own shape, apart from Move, which has none.
 var shapes = Tool.all.map(usual_shape)
 pub live shape = @shapes[Int(@tool)]
 
 // The patches that would change if the drag ended now.
 pub live pending = would_change(play.game, @tool, @stroke)
 
-table usual_shape(chosen: Tool) -> Shape {
+table usual_shape(chosen: Tool) -> Shape? {
   :fern or :tree_fern or :conifer => :arc
   :boulder or :firm_ground        => :line
   :clear                          => :brush
+  :move                           => none
 }
 
 fn would_change(take game: Game, chosen: Tool, drag: Stroke?) -> List<Spot> {
@@ -64,7 +66,9 @@ pub fn lift_finger(finger: Int) {
 
 pub fn pick_tool(chosen: Tool) { @tool = chosen }
 
-pub fn pick_shape(chosen: Shape) { @shapes[Int(@tool)] = chosen }
+pub fn pick_shape(chosen: Shape) {
+  if @shape is not none { @shapes[Int(@tool)] = chosen }
+}
 
 pub fn point_at(spot: Spot) {
   if @cursor == spot or @touch.is_pinch { return }
@@ -75,8 +79,9 @@ pub fn point_at(spot: Spot) {
 pub fn press(spot: Spot) {
   if play.phase is not :planting or @touch.is_pinch { return }
   @cursor = spot
-  if @shape is not :arc {
-    @stroke = Stroke(@shape, spot)
+  if @shape != :arc {
+    // A move goes straight from one end of its drag to the other.
+    @stroke = Stroke(@shape else :line, spot)
     return
   }
 
@@ -86,7 +91,11 @@ pub fn press(spot: Spot) {
 
 pub fn release() {
   finished = @stroke.take() else return
-  if play.place(@tool, finished.spots) {
+  if @tool is :move {
+    _ = play.move(finished.from, finished.to) catch refusal {
+      toasts.show(why_not_moved(refusal), duration: 3s)
+    }
+  } else if play.place(@tool, finished.spots) {
     if finished.shape is :arc { @peg = finished.from }
   } else {
     toasts.show(why_nothing_changed(finished), duration: 3s)
@@ -112,5 +121,6 @@ fn why_nothing_changed(finished: Stroke) -> Str {
     :clear => "There's nothing there to clear."
     :boulder | :firm_ground => "That needs open ground, off the shore."
     :fern | :tree_fern | :conifer => "Plants need open soil."
+    :move => panic("a move has reasons of its own")
   }
 }

@@ -17,6 +17,7 @@ pub const commands: List<Command<Order>> = [
   Command { id: :tool(:boulder), label: "Boulder", keys: "4" },
   Command { id: :tool(:firm_ground), label: "Firm ground", keys: "5" },
   Command { id: :tool(:clear), label: "Clear", keys: "6" },
+  Command { id: :tool(:move), label: "Move", keys: "7" },
   Command { id: :shape(:arc), label: "Arc", keys: "a" },
   Command { id: :shape(:line), label: "Line", keys: "l" },
   Command { id: :shape(:brush), label: "Brush", keys: "b" },

@@ -6,6 +6,7 @@ import ./rules/foresight { Foresight, first_beat, forecasts_for, foresee }
 import ./rules/game { Game, first_valley, read_game }
 import ./rules/herd { Member, Wave }
 import ./rules/hex { Spot }
+import ./rules/moving { move_animal }
 import ./rules/planting { Tool }
 import ./rules/season { Season }
 
@@ -84,6 +85,15 @@ pub fn place(tool: Tool, spots: [Spot]) -> Bool {
   @history.record(@game)
   @saved.set(next)
   true
+}
+
+// Fails with the reason if the move can't be made.
+pub fn move(from: Spot, to: Spot) {
+  if @phase is not :planting { return }
+  var next = copy @game
+  move_animal(edit next, from, to)
+  @history.record(@game)
+  @saved.set(next)
 }
 
 pub fn set_wave(member: Member, wave: Wave) {

@@ -37,14 +37,25 @@ button[aria-pressed="true"], button[aria-pressed="true"]:hover { background: #e9
 
 .hint { min-height: 2.6em; padding: 0 0.5rem; font-size: 0.875rem; line-height: 1.3; color: #d9d6bf; }
 
+/* Seven tools and their names only just fit on a laptop. */
+@container (width < 64rem) {
+  .tools { gap: 0.1rem; }
+  .tools button { padding: 0 0.3rem; gap: 0.25rem; font-size: 0.8rem; }
+  .tools canvas { width: 1.45rem; }
+}
+
 /* Where all the names won't fit in one row, only the chosen tool shows its own. */
-@container (39rem < width < 57.5rem) {
+@container (40rem < width < 57.5rem) {
   .tools button[aria-pressed="false"] span { display: none; }
 }
 
-@container (width <= 39rem) {
-  fieldset { justify-content: space-between; }
-  .tools { display: grid; grid-template-columns: repeat(3, 1fr); flex-basis: 100%; order: -1; }
-  .tools button { justify-content: start; font-size: 0.78rem; }
+@container (width <= 40rem) {
+  fieldset { justify-content: space-between; column-gap: 0.1rem; }
+  .tools { display: grid; grid-template-columns: repeat(12, 1fr); flex-basis: 100%; order: -1; }
+  /* Four tools share the first row, and three the second. */
+  .tools button { grid-column: span 3; justify-content: start; font-size: min(0.78rem, 3.5cqw); }
+  .tools button:nth-child(n + 5) { grid-column: span 4; }
+  .tools small { font-size: inherit; }
+  .tools canvas { width: min(1.75rem, 6.2cqw); }
   .hint { min-height: 3.9em; }
 }

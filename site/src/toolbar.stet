@@ -15,7 +15,11 @@ pub view Toolbar() {
     </div>
     <div class="options" role="group" aria-label="Shape">
       for shape in Shape.all {
-        <button aria-pressed={hand.shape == shape} on.click={hand.pick_shape(shape)}>
+        <button
+          aria-pressed={hand.shape == shape}
+          disabled={hand.shape is none}
+          on.click={hand.pick_shape(shape)}
+        >
           <Icon name={shape_icon(shape)}/>{shape_name(shape)}
         </button>
       }
@@ -69,7 +73,8 @@ fn hint() -> Text {
     return "Each animal picks the stand with the most food in reach for each step that it takes to get there."
   }
 
-  stroke = hand.stroke else return "{tool_hint(hand.tool)} {shape_hint(hand.shape)}"
+  shape = hand.shape else return tool_hint(hand.tool)
+  stroke = hand.stroke else return "{tool_hint(hand.tool)} {shape_hint(shape)}"
   (count, cost) = (hand.pending.size, hand.pending.size * hand.tool.cost)
   bill = "{count.with_noun("patch", "patches")} for {cost.with_noun("seed", "seeds")}"
   if stroke.shape is :arc { "{bill}, {stroke.radius()} m out." } else { "{bill}." }

@@ -78,3 +78,20 @@ test "nothing can be planted while the herd is out" {
   drag(tab, middle, east_of_middle(4))
   expect seeds_shown(tab) == 100 and tab.is_disabled("Fern")
 }
+
+test "the seven tools keep their names and fill their rows, on a laptop and on a phone" {
+  tab = open_bare_valley()
+  (width, height, rows) = each((1366, 800, 1), (390, 844, 3), (320, 640, 3))
+  tab.resize(width, height)
+  expect tab.texts(css(".tools small"))
+    == ["1 seed", "2 seeds", "3 seeds", "1 seed", "1 seed", "free", "free"]
+  expect not tab.overflows_horizontally(css("html, fieldset, fieldset button"))
+  buttons = tab.bounding_boxes(css("fieldset button"))
+  for i, button in buttons { expect not buttons[..i].any(other => other.overlaps(button)) }
+
+  expect Set.of(buttons.map(button => button.y.to_fixed(0))).size == rows
+
+  // A name that had run on to another line would be taller.
+  names = tab.bounding_boxes(css(".tools span"))
+  expect names.size == 7 and names.all(name => name.height.is_near(names[0].height, 1.0))
+}

@@ -77,10 +77,10 @@ fn place_of(event: PointerEvent) -> Point {
   Point { x: event.x * scale, y: event.y * scale }
 }
 
-// Zooming hides patches beyond the frame, so a line or a brush stops at its edge. An arc's drag
-// only sets a radius, and may need the room.
+// Zooming hides patches beyond the frame, so a line, a brush or a move stops at its edge. An arc's
+// drag only sets a radius, and may need the room.
 fn spot_under(event: PointerEvent) -> Spot {
-  stops_at_edge = lens.is_zoomed and hand.shape is not :arc
+  stops_at_edge = lens.is_zoomed and hand.shape != :arc
   place = if stops_at_edge { within_frame(place_of(event)) } else { place_of(event) }
   seen_at(lens.shot, place).nearest_spot()
 }
@@ -129,11 +129,11 @@ fn draw_season(edit picture: Picture, season: Season, seconds: F64) {
 fn draw_hand(pen: Pen) {
   if hand.stroke is some(stroke) {
     draw_stroke(pen, stroke, hand.pending)
-  } else if hand.shape is :arc and hand.peg is some(peg) {
+  } else if hand.shape == :arc and hand.peg is some(peg) {
     draw_peg(pen, peg)
   }
 
   if hand.cursor is some(spot) {
-    draw_cursor(pen, spot, if hand.shape is :brush { 1.5 } else { 0.5 })
+    draw_cursor(pen, spot, if hand.shape == :brush { 1.5 } else { 0.5 })
   }
 }

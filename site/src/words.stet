@@ -1,4 +1,5 @@
 // What the page calls things.
+import ./rules/moving { Refusal }
 import ./rules/planting { Shape, Tool }
 import ./rules/species { Species }
 
@@ -21,6 +22,7 @@ pub table tool_name(tool: Tool) -> Str {
   :boulder     => "Boulder"
   :firm_ground => "Firm ground"
   :clear       => "Clear"
+  :move        => "Move"
 }
 
 pub table tool_hint(tool: Tool) -> Str {
@@ -30,6 +32,16 @@ pub table tool_hint(tool: Tool) -> Str {
   :boulder     => "Boulders stop bodies but not necks. Fence in seedlings, or leave a gap that only the small fit through."
   :firm_ground => "A meter is 1 step on firm ground, 2 on soil and 4 in marsh. Lay a trail, and the herd will follow it."
   :clear       => "Clear away plants, boulders and firm ground, to open a path or a view."
+  :move        => "To choose where an animal starts, press at its feet and drag it to another patch of the shore."
+}
+
+pub table why_not_moved(refusal: Refusal) -> Str {
+  :no_animal       => "There's no animal there. Press at an animal's feet, and drag."
+  :same_place      => "Drag the animal to another patch of the shore."
+  :off_shore       => "An animal has to start on the shore."
+  :over_edge       => "That's too near the edge. Its whole body has to be on the shore."
+  :taken           => "Another animal is in the way."
+  :no_room_to_join => "That would leave no room on the shore for those who are yet to join."
 }
 
 pub table shape_name(shape: Shape) -> Str {

@@ -59,7 +59,14 @@ pub fn draw_sample(canvas: HTMLCanvasElement, tool: Tool) {
     :clear => for angle in [0.8, -0.8] {
       line(pen, root.moved(angle, -0.5), root.moved(angle, 0.5), 0.18, "#6b4a2e")
     }
+    :move => for quarter in 0..4 { draw_arrow(pen, F64(quarter) * tau / 4.0) }
   }
+}
+
+fn draw_arrow(pen: Pen, angle: F64) {
+  line(pen, root, root.moved(angle, 0.4), 0.12, "#6b4a2e")
+  corners = [root.moved(angle - 0.55, 0.4), root.moved(angle, 0.62), root.moved(angle + 0.55, 0.4)]
+  polygon(pen, corners, "#6b4a2e")
 }
 
 fn draw_cover(pen: Pen, cover: Cover) {

@@ -11,6 +11,7 @@ pub table Tool | cost: Size {
   boulder      | 1
   firm_ground  | 1
   clear        | 0
+  move         | 0
 }
 
 // What a patch becomes, or none if the tool can't change it.
@@ -23,8 +24,8 @@ pub fn Tool.applied_to(self, patch: Patch) -> Patch? {
     result is none
   }
 
-  // Bare soil takes anything, and the player gets what they paid for.
-  claim if patch == Patch { ground: :soil } and self != :clear { result is not none }
+  // Bare soil takes anything, and the player gets what they paid for. Move changes no patch.
+  claim if patch == Patch { ground: :soil } and self is not :clear | :move { result is not none }
   claim if result is some(after) {
     match self {
       :fern => after.cover is :grown(:fern, 1)
@@ -33,6 +34,7 @@ pub fn Tool.applied_to(self, patch: Patch) -> Patch? {
       :boulder => after.cover is :boulder
       :firm_ground => after.ground == :firm
       :clear => after.cover is :nothing
+      :move => false
     }
   }
 
@@ -46,6 +48,7 @@ pub fn Tool.applied_to(self, patch: Patch) -> Patch? {
     :boulder => Patch { ..patch, cover: :boulder }
     :firm_ground => Patch { ground: :firm }
     :clear => cleared(patch)
+    :move => return none
   }
 
   if changed == patch { none } else { changed }

@@ -15,7 +15,8 @@ test "plants need soil, and only ferns can be built over" {
   expect tools_for(Patch {}) == [:fern, :tree_fern, :conifer, :boulder, :firm_ground]
   expect tools_for(Patch { ground: :marsh }) == [:boulder, :firm_ground]
   expect tools_for(Patch { ground: :firm }) == [:boulder, :clear]
-  expect tools_for(Patch { cover: whole(:fern) }) == Tool.all[1..]
+  expect tools_for(Patch { cover: whole(:fern) })
+    == [:tree_fern, :conifer, :boulder, :firm_ground, :clear]
   expect tools_for(Patch { cover: :seedling(:conifer) }) == [:clear]
 }
 
