@@ -75,6 +75,13 @@ pub view Guide() {
       "One fine grove draws everybody, and the latecomers walk for nothing. So plant several."
     </li>
     <li>
+      <b>"Choose where each animal starts. "</b>
+      "While you plant, pick Move, press in the ring at an animal's feet, and drag it to another "
+      "patch of the shore. It's free, and costs no steps. Its whole body has to be on the shore, "
+      "clear of the others. It starts there every season, and if that's a newcomer's usual place, "
+      "the newcomer joins at the nearest one with room."
+    </li>
+    <li>
       <b>"Send the herd out in waves. "</b>
       "While you plant, give each animal wave 1, 2 or 3 in the herd's list. It's free. The lowest "
       "wave goes first, and the rest wait on the shore, where their bodies are in the way. The next "

@@ -5,6 +5,7 @@ import ./lens
 import ./play
 import ./rules/game { Game }
 import ./rules/hex { Spot }
+import ./rules/moving { Refusal, animal_at, refusal_of }
 import ./rules/planting { Shape, Stroke, Tool }
 import ./rules/point { Point }
 import ./touch { Touch }
@@ -25,6 +26,11 @@ pub live shape = @shapes[Int(@tool)]
 // The patches that would change if the drag ended now.
 pub live pending = would_change(play.game, @tool, @stroke)
 
+// The animal that's being moved, where it would stand if the drag ended now, and why it couldn't.
+pub data Carried { who: Int, at: Spot, refusal: Refusal? }
+
+pub live carried = if @tool is :move { would_move(play.game, @stroke) } else { none }
+
 table usual_shape(chosen: Tool) -> Shape? {
   :fern or :tree_fern or :conifer => :arc
   :boulder or :firm_ground        => :line
@@ -34,6 +40,16 @@ table usual_shape(chosen: Tool) -> Shape? {
 
 fn would_change(take game: Game, chosen: Tool, drag: Stroke?) -> List<Spot> {
   if drag is some(it) { game.place(chosen, it.spots) } else { [] }
+}
+
+fn would_move(game: Game, drag: Stroke?) -> Carried? {
+  Stroke { from, to, .. } = try drag
+  who = try animal_at(game, from)
+  refusal = refusal_of(game, from, to)
+
+  // An animal that's been taken hold of, but not yet dragged, is fine where it is.
+  if refusal == :same_place { return Carried { who, at: game.places[who], refusal: none } }
+  Carried { who, at: to, refusal }
 }
 
 task drop_interrupted_stroke {

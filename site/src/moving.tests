@@ -50,6 +50,35 @@ test "a move is free, changes the forecast, is undone and redone, and lasts thro
   expect is_pip_drawn(tab, place) and saved_game(tab).places[0] == place
 }
 
+test "with Move in hand, each animal has a ring at its feet" {
+  tab = open_page()
+  sand = color_over(tab, spot_at(2, 19))
+  tab.click("Move")
+  expect color_over(tab, spot_at(2, 19)).b > sand.b + 20
+  tab.click("Fern")
+  expect color_over(tab, spot_at(2, 19)) == sand
+}
+
+test "a drag shows where the animal would stand and whether it can, and moves nothing yet" {
+  set_time_limit(120s)
+  (tab, shore, soil) = (open_with_move(), spot_at(2, 30), spot_at(10, 12))
+  point_to(tab, spot_at(3, 18))
+  tab.pointer_down()
+  point_to(tab, shore)
+  expect tab.texts(css(".hint")) == ["Juniper would start here."]
+  expect is_plum(color_over(tab, shore, height: 1.5))
+  expect not is_rust(color_over(tab, shore, height: -1.2))
+
+  point_to(tab, soil)
+  expect tab.texts(css(".hint")) == ["An animal has to start on the shore."]
+  expect not is_plum(color_over(tab, shore, height: 1.5))
+  expect is_rust(color_over(tab, soil, height: -1.2))
+  expect is_plum(color_over(tab, juniper, height: 1.5)) and is_untouched(tab)
+
+  tab.press("escape")
+  expect not is_rust(color_over(tab, soil, height: -1.2))
+}
+
 // Pip has been moved, and Willow has just joined.
 fn open_second_season() -> BrowserTab {
   tab = open_with_move()

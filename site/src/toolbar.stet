@@ -4,8 +4,9 @@ import icons { Drawing, Icon }
 import ./art/flora { draw_sample }
 import ./hand
 import ./play
+import ./rules/herd { Member }
 import ./rules/planting { Shape, Tool }
-import ./words { shape_hint, shape_name, tool_hint, tool_name }
+import ./words { shape_hint, shape_name, tool_hint, tool_name, why_not_moved }
 
 pub view Toolbar() {
   <fieldset aria-label="Planting" disabled={play.phase is not :planting}>
@@ -71,6 +72,11 @@ fn hint() -> Text {
 
   if play.phase is not :planting {
     return "Each animal picks the stand with the most food in reach for each step that it takes to get there."
+  }
+
+  if hand.carried is some(carried) {
+    refusal = carried.refusal else return "{Member.all[carried.who].label} would start here."
+    return why_not_moved(refusal)
   }
 
   shape = hand.shape else return tool_hint(hand.tool)

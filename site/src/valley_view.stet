@@ -2,7 +2,7 @@
 import browser
 import icons { Icon }
 import ./art/camera { seen_at, within_frame }
-import ./art/guides { draw_cursor, draw_peg, draw_stroke }
+import ./art/guides { draw_cursor, draw_peg, draw_ring, draw_stroke }
 import ./art/paint { Pen, meters_across, meters_down, pixels_per_meter }
 import ./art/picture { Picture, picture_on }
 import ./art/tags { draw_name_tags }
@@ -11,6 +11,7 @@ import ./hand
 import ./keys
 import ./lens
 import ./play
+import ./rules/body { Body }
 import ./rules/foresight { Forecast }
 import ./rules/hex { Spot }
 import ./rules/point { Point }
@@ -115,6 +116,10 @@ fn draw_season(edit picture: Picture, season: Season, seconds: F64) {
   (shown, faded) =
     (everyone.filter(who => not spotlight.fades(who)), everyone.filter(who => spotlight.fades(who)))
   forecasts: [Forecast] = if play.phase is :planting { play.forecasts } else { [] }
+  if play.phase is :planting and hand.tool is :move {
+    for body in season.browsing.bodies { draw_ring(picture.pen, body) }
+  }
+
   draw_traces(picture.pen, season, forecasts, shown)
   if faded.is_empty() { draw_crosses(picture.pen, season, shown) }
   picture.draw_faded(season, faded, lens.shot)
@@ -123,11 +128,16 @@ fn draw_season(edit picture: Picture, season: Season, seconds: F64) {
   // When one animal is picked out, nothing hides its crosses, so that they can be counted.
   if not faded.is_empty() { draw_crosses(picture.pen, season, shown) }
   draw_name_tags(picture.pen, picture.poses, faded)
-  if play.phase is :planting { draw_hand(picture.pen) }
+  if play.phase is :planting { draw_hand(picture, season) }
 }
 
-fn draw_hand(pen: Pen) {
-  if hand.stroke is some(stroke) {
+fn draw_hand(picture: Picture, season: Season) {
+  pen = picture.pen
+  if hand.carried is some(carried) {
+    body = Body { ..season.browsing.bodies[carried.who], at: carried.at }
+    draw_ring(pen, body, is_refused: carried.refusal is not none)
+    picture.draw_copy(body, lens.shot)
+  } else if hand.stroke is some(stroke) and hand.tool is not :move {
     draw_stroke(pen, stroke, hand.pending)
   } else if hand.shape == :arc and hand.peg is some(peg) {
     draw_peg(pen, peg)

@@ -1,6 +1,7 @@
 // What's drawn to help with planting: the cursor, the peg, and the drag that's under way.
 import browser
 import math { tau }
+import ../rules/body { Body }
 import ../rules/hex { Spot }
 import ../rules/planting { Stroke }
 import ../rules/point { center_of }
@@ -19,6 +20,15 @@ pub fn draw_cursor(pen: Pen, spot: Spot, radius: F64) {
   pen.arc(at.x, at.y, radius, 0, tau)
   outline(pen, 0.2, ink)
   outline(pen, 0.1, chalk)
+}
+
+// Rings the patches that are under a body.
+pub fn draw_ring(pen: Pen, body: Body, is_refused: Bool = false) {
+  radius = 0.65 * F64(body.species.width)
+  wash = if is_refused { "rgb(226 60 50 / 0.55)" } else { "rgb(255 251 233 / 0.45)" }
+  disc(pen, center_of(body.at), radius, wash)
+  outline(pen, 0.2, ink)
+  outline(pen, 0.1, if is_refused { "#e23c32" } else { chalk })
 }
 
 pub fn draw_peg(pen: Pen, spot: Spot) {

@@ -1,6 +1,7 @@
 // Puts the whole picture together.
 import browser
 import extra/zoomable/zoom { Zoom }
+import ../rules/body { Body }
 import ../rules/point { center_of }
 import ../rules/season { Season }
 import ../rules/valley { Ground, Valley, spot_of }
@@ -60,17 +61,28 @@ pub fn Picture.draw_floor(edit self, valley: Valley) {
   }
 }
 
-// An animal is many strokes that overlap. So to fade evenly, it's first drawn whole on the veil.
 pub fn Picture.draw_faded(self, season: Season, faded: [Int], shot: Zoom) {
   if faded.is_empty() { return }
+  @draw_veiled(shot, 0.35, pen => {
+    for who in faded.sorted_by(who => @poses[who].at.y) { @draw_animal(pen, season, who) }
+  })
+}
+
+// A faint copy of an animal, where it would stand if it were moved.
+pub fn Picture.draw_copy(self, body: Body, shot: Zoom) {
+  @draw_veiled(shot, 0.65, pen => draw_sauropod(pen, body.species, Pose(body), @clock))
+}
+
+// An animal is many strokes that overlap. So to fade evenly, it's first drawn whole on the veil.
+fn Picture.draw_veiled(self, shot: Zoom, strength: F64, draw: fn(Pen)) {
   pen = pen_for(@veil, top_left) else return
   pen.clear_rect(top_left.x, top_left.y, meters_across, meters_down)
   aim(pen, corner_of(shot), shot.scale)
-  for who in faded.sorted_by(who => @poses[who].at.y) { @draw_animal(pen, season, who) }
+  draw(pen)
 
   @pen.save()
   @pen.reset_transform()
-  @pen.global_alpha = 0.35
+  @pen.global_alpha = strength
   @pen.draw_image(@veil, 0, 0)
   @pen.restore()
 }
