@@ -1,7 +1,8 @@
 // The animals' name tags, and how they keep out of each other's way.
 import browser
 import ../rules/herd { Member }
-import ../rules/point { Point }
+import ../rules/hex { offsets_within }
+import ../rules/point { Point, center_of }
 import ../rules/species { Species }
 import ./paint { Pen, disc, line, meters_across, meters_down, raised, text_width, top_left, write }
 import ./pose { Pose }
@@ -9,6 +10,7 @@ import ./sauropod { hue_of }
 
 const height = 0.8
 const gap = 0.1
+const clearance = 0.2
 const chalk = "#fffbe9"
 
 // `at` is its middle.
@@ -57,19 +59,97 @@ fn spread_out(wanted: [Tag]) -> List<Tag> {
   placed
 }
 
+// Where a tag's line ends.
+fn back_of(species: Species, pose: Pose) -> Point {
+  raised(pose.at, 0.3 + 0.45 * F64(species.width))
+}
+
+// Whether a line runs under the tag, or so near that it could seem to.
+fn Tag.is_over(self, from: Point, to: Point) -> Bool {
+  (across, down) = (@width / 2.0 + clearance, height / 2.0 + clearance)
+  (middle, east, south) = (from.toward(to, 0.5), to.x - from.x, to.y - from.y)
+
+  // A line that misses a box is to one side of it, or above or below it, or passes a corner.
+  (middle.x - @at.x).abs() <= across + east.abs() / 2.0
+    and (middle.y - @at.y).abs() <= down + south.abs() / 2.0
+    and side_of(from, to, @at).abs() <= across * south.abs() + down * east.abs()
+}
+
+// Its sign says which side of a line a point is on.
+fn side_of(from: Point, to: Point, at: Point) -> F64 {
+  (to.x - from.x) * (at.y - from.y) - (to.y - from.y) * (at.x - from.x)
+}
+
+fn lines_cross(a: Point, b: Point, c: Point, d: Point) -> Bool {
+  side_of(a, b, c) * side_of(a, b, d) < 0.0 and side_of(c, d, a) * side_of(c, d, b) < 0.0
+}
+
+// How badly `who`'s tag would be mixed up with the others. A line that runs under the wrong tag is
+// worse than two that cross, and a tag that hides the end of any line, even its own, is worst.
+fn tangle(tag: Tag, who: Int, tags: [Tag], backs: [Point]) -> Int {
+  var total = 4 * backs.count(back => tag.is_over(back, back))
+  for other, theirs in tags {
+    if other == who { continue }
+    if tag.is_over(theirs.at, backs[other]) { total += 3 }
+    if theirs.is_over(tag.at, backs[who]) { total += 3 }
+    if lines_cross(tag.at, backs[who], theirs.at, backs[other]) { total += 1 }
+  }
+
+  total
+}
+
+// The ways that a tag can be shifted from where it belongs, shortest first.
+const shifts: List<Point> = offsets_within(18)
+  .sorted_by(offset => offset.length_squared())
+  .map(offset => Point { x: 0.3 * center_of(offset).x, y: 0.3 * center_of(offset).y })
+
+// Moves one tag at a time to the nearest place where it's least tangled. Each move leaves less
+// tangle in all, so this ends.
+fn untangle(edit tags: List<Tag>, wanted: [Tag], backs: [Point]) {
+  var has_moved = true
+  while has_moved {
+    has_moved = false
+    for who, home in wanted {
+      var least = tangle(tags[who], who, tags, backs)
+      for shift in shifts {
+        if least == 0 { break }
+        tag = Tag {
+          ..home,
+          at: Point { x: home.at.x + shift.x, y: home.at.y + shift.y },
+        }.in_picture()
+
+        if tags[..who].any(it => tag.crowds(it)) or tags[who + 1..].any(it => tag.crowds(it)) {
+          continue
+        }
+
+        here = tangle(tag, who, tags, backs)
+        if here < least {
+          tags[who] = tag
+          least = here
+          has_moved = true
+        }
+      }
+    }
+  }
+}
+
 pub fn draw_name_tags(pen: Pen, poses: [Pose], faded: [Int]) {
   wanted = List.filled_by(poses.size, who => Tag {
     at: usual_place(Member.all[who].species, poses[who]),
     width: text_width(pen, Member.all[who].label) + 0.7,
   })
 
-  tags = spread_out(wanted)
+  backs = List.filled_by(poses.size, who => back_of(Member.all[who].species, poses[who]))
+  var tags = spread_out(wanted)
+  untangle(edit tags, wanted, backs)
   pen.save()
 
   // A tag that could be taken for another's is tied to its own animal's back.
   for who, tag in tags {
-    if poses.any(other => other.at != poses[who].at and other.at.distance_to(tag.at) < 3.3) {
-      back = raised(poses[who].at, 0.3 + 0.45 * F64(Member.all[who].species.width))
+    is_astray = tag.at.distance_to(wanted[who].at) > height
+    if is_astray
+        or poses.any(other => other.at != poses[who].at and other.at.distance_to(tag.at) < 3.3) {
+      back = backs[who]
       pen.global_alpha = strength(faded, who)
       line(pen, tag.at, back, 0.15, ink(who))
       line(pen, tag.at, back, 0.06, chalk)

@@ -1,5 +1,10 @@
+import random
 import ../rules/game { Game, first_valley }
+import ../rules/hex { spot_at }
+import ../rules/moving { move_animal }
 import ../rules/point { center_of }
+import ../rules/scenes { season_of }
+import ../rules/season { Season }
 import ./pose { heading_of }
 
 // This is a little wider than the name is drawn.
@@ -72,4 +77,90 @@ test "a tag that's boxed into a corner finds a place on the slant" {
   expect_room_in_huddle(Point { x: 48.0, y: 29.0 }, [
     (0, 0), (0, 0), (0, 0), (0, 0), (0, 0), (0, 166), (0, 0), (0, 82), (230, 252),
   ])
+}
+
+fn poses_in(season: Season) -> List<Pose> {
+  List.filled_by(season.animals.size, who => Pose {
+    ..Pose(season.browsing.bodies[who]),
+    heading: heading_of(season.animals[who].facing),
+  })
+}
+
+fn wanted_for(poses: [Pose]) -> List<Tag> {
+  Member.all.map(member => tag_for(member, usual_place(member.species, poses[Int(member)])))
+}
+
+// Each animal's tag, and the other end of its line.
+fn laid_out(poses: [Pose]) -> (List<Tag>, List<Point>) {
+  wanted = wanted_for(poses)
+  backs = Member.all.map(member => back_of(member.species, poses[Int(member)]))
+  var tags = spread_out(wanted)
+  untangle(edit tags, wanted, backs)
+  (tags, backs)
+}
+
+// Walks along each line, and lists the others' tags that it comes within a hand's breadth of.
+fn strayed_under(tags: [Tag], backs: [Point]) -> List<(Member, Member)> {
+  var found = List<(Member, Member)>()
+  for who, tag in tags {
+    along = List.filled_by(101, i => tag.at.toward(backs[who], F64(i) / 100.0))
+    for other, it in tags {
+      is_under = along.any(
+        at => (at.x - it.at.x).abs() < it.width / 2.0 + 0.1 and (at.y - it.at.y).abs() < 0.5
+      )
+      if other != who and is_under { found.push((Member.all[who], Member.all[other])) }
+    }
+  }
+
+  found
+}
+
+test "at the end of the first valley's season with nine, Atlas's line is clear of Juniper's tag" {
+  poses = poses_in(season_of(Game { ..Game(first_valley), herd: 9 }))
+  (tags, backs) = laid_out(poses)
+  expect strayed_under(spread_out(wanted_for(poses)), backs).has((:atlas, :juniper))
+  expect strayed_under(tags, backs) == []
+  for who, tag in tags {
+    for other in 0..who {
+      expect not lines_cross(tag.at, backs[who], tags[other].at, backs[other])
+    }
+  }
+}
+
+fn expect_easy_to_follow(poses: [Pose]) {
+  (tags, backs) = laid_out(poses)
+  expect_readable(tags)
+  expect strayed_under(tags, backs) == []
+  for who, home in wanted_for(poses) {
+    (tag, back) = (tags[who], backs[who])
+    expect tag.at.distance_to(home.at) < 5.6
+    expect (tag.at.x - back.x).abs() > tag.width / 2.0 or (tag.at.y - back.y).abs() > 0.4
+  }
+}
+
+test "all through a season with nine, no line runs under another animal's tag" {
+  set_time_limit(120s)
+  var season = Game { ..Game(each(first_valley, 2, 11)), herd: 9 }.start_season()
+  while not season.is_over {
+    season.advance()
+    expect_easy_to_follow(poses_in(season))
+  }
+}
+
+test "no line runs under another's tag when the herd is moved into a huddle on the shore" {
+  seed = each(0..20)
+  var rng = random.new(seed), game = Game { ..Game(seed), herd: 9 }
+  for _ in 0..300 {
+    from = game.places[rng.below(9)]
+    _ = move_animal(edit game, from, spot_at(rng.below(6), rng.below(max(from.r, 1)))) catch _ {
+      continue
+    }
+
+    expect_easy_to_follow(game.bodies().map(body => Pose(body)))
+  }
+}
+
+test "at their usual places, no tag is moved for a line" {
+  poses = Member.all.map(member => Pose(member.body()))
+  expect laid_out(poses).0 == spread_out(wanted_for(poses))
 }
