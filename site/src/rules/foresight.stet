@@ -2,6 +2,7 @@
 // that the player will watch.
 import ./animal { Activity }
 import ./game { Game }
+import ./places { body_at }
 import ./season { Season }
 import ./stands { Trip }
 
@@ -50,6 +51,11 @@ spec fn picks_first_on(game: Game, who: Int, forecast: Forecast, beat: Int) -> B
 // After one beat the first wave has picked its stands, and nobody has moved.
 pub fn first_beat(game: Game) -> Season {
   claim result == season_after(game, 1)
+
+  // This is what's drawn while the player plants, and the season goes on from it.
+  claim result.browsing.bodies.size == game.herd
+  claim every who, body in result.browsing.bodies { body == body_at(who, game.places[who]) }
+  claim every animal in result.animals { animal.steps == 0 }
 
   var begun = game.start_season()
   begun.advance()

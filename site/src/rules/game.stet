@@ -3,7 +3,7 @@ import json { Json }
 import ./body { Body }
 import ./herd { HerdSize, Wave, first_herd, whole_herd }
 import ./hex { Spot }
-import ./places { Places, bodies_at, has_room_for_all, usual_places }
+import ./places { Places, all_have_room, bodies_at, body_at, has_room_for_all, usual_places }
 import ./planting { Tool }
 import ./season { Season }
 import ./valley { Patch, Valley, index_of, patch_count, spot_of }
@@ -103,9 +103,13 @@ pub fn Game.new(seed: Int) -> Game { Game { valley: wild_valley(seed) } }
 // This is none for text that isn't a game, or is one in which an animal could ever lack room to
 // start. Bare shore stays bare, since nothing can be planted there.
 pub fn read_game(text: Str) -> Game? {
+  claim if result is some(saved) { saved.has_room() }
+
   game = try json.try_decode<Game>(text)
   if has_room_for_all(game.valley, game.places) { game } else { none }
 }
+
+pub spec fn Game.has_room(self) -> Bool { all_have_room(@valley, @places) }
 
 // The animals that have joined, at their starting places.
 pub fn Game.bodies(self) -> List<Body> { bodies_at(@places[..@herd]) }
@@ -114,6 +118,8 @@ pub fn Game.bodies(self) -> List<Body> { bodies_at(@places[..@herd]) }
 pub fn Game.place(edit self, tool: Tool, spots: [Spot]) -> List<Spot> {
   claim @seeds == old @seeds - result.size * tool.cost
   claim @herd == old @herd and @journal == old @journal and @waves == old @waves
+  claim @places == old @places
+  claim if (old self).has_room() { @has_room() }
 
   // The patches that are paid for are just those that changed.
   claim every index in 0..patch_count {
@@ -158,6 +164,8 @@ spec fn is_changed_if(is_reported: Bool, tool: Tool, before: Patch, after: Patch
 pub fn Game.start_season(self) -> Season {
   claim result.browsing.valley == @valley and result.animals.size == @herd
   claim result.waves == @waves[..@herd]
+  claim every who, body in result.browsing.bodies { body == body_at(who, @places[who]) }
+  claim every animal in result.animals { animal.steps == 0 }
 
   Season(@valley, @bodies(), @waves[..@herd])
 }
@@ -172,6 +180,12 @@ pub fn Game.end_season(edit self, season: Season) {
   claim @seeds >= old @seeds + seeds_each_season
   claim @seeds == old @seeds + seeds_earned(season)
   claim @valley.is_regrown_from(season.browsing.valley)
+
+  // Everyone keeps their place, and a newcomer has the one that was kept for it.
+  claim @places == old @places
+  claim if (old self).has_room() and season.browsing.valley.is_worn_from(old @valley) {
+    @has_room()
+  }
 
   // Everyone keeps their wave, and a newcomer is in the first.
   claim every who in 0..@herd {

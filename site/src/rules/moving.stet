@@ -1,13 +1,21 @@
 // Moving an animal to another starting place.
 import ./game { Game }
 import ./hex { Spot }
-import ./places { is_bare_shore, is_on_shore, with_newcomers }
+import ./places {
+  Places, all_have_room, body_at, is_ashore, is_bare_shore, is_on_shore, with_newcomers,
+}
 
 // Why a move can't be made.
 pub type Refusal = no_animal | same_place | off_shore | over_edge | taken | no_room_to_join
 
 // Two bodies that are side by side can share a patch, which then goes to the nearer.
 pub fn animal_at(game: Game, spot: Spot) -> Int? {
+  claim if result is some(who) {
+    0 <= who < game.herd and body_at(who, game.places[who]).covers(spot)
+  } else {
+    every who in 0..game.herd { not body_at(who, game.places[who]).covers(spot) }
+  }
+
   herd = game.bodies()
   List
     .filled_by(herd.size, who => who)
@@ -17,6 +25,32 @@ pub fn animal_at(game: Game, spot: Spot) -> Int? {
 
 // Makes `to` the starting place of the animal that's over `from`.
 pub fn move_animal(edit game: Game, from: Spot, to: Spot) {
+  // A move never changes the valley or the seeds, and one that's refused changes nothing at all.
+  claim game == Game { ..old game, places: game.places }
+  claim if fails { game == old game }
+
+  // The animal that was pressed is where it was let go, and the rest of the herd is where it was.
+  claim if succeeds {
+    animal_at(old game, from) is some(moved) and every who in 0..game.herd {
+      game.places[who] == if who == moved { to } else { (old game).places[who] }
+    }
+  }
+
+  // A drag that would move an animal is refused only if there's then no way to fit in all nine.
+  claim if fails
+      and animal_at(old game, from) is some(moved)
+      and to != from
+      and to != game.places[moved] {
+    every places: Places {
+      not all_have_room(game.valley, places) or any who in 0..game.herd {
+        places[who] != if who == moved { to } else { game.places[who] }
+      }
+    }
+  }
+
+  // No move leaves anyone without room to start, now or when they join.
+  claim if (old game).has_room() { game.has_room() }
+
   who = animal_at(game, from) else fail Refusal.no_animal
   var herd = game.bodies()
   if to == from or to == herd[who].at { fail Refusal.same_place }

@@ -52,7 +52,10 @@ pub fn Season.new(valley: Valley, herd: [Body], waves: [Wave]) -> Season {
   require waves.size == herd.size
   claim result.browsing.valley == valley and result.browsing.bodies == herd
   claim every mouthfuls in result.browsing.eaten { mouthfuls == 0 }
-  claim every animal in result.animals { animal.steps == 0 }
+  claim every animal in result.animals {
+    animal.steps == 0 and animal.activity is :waiting | :choosing
+  }
+
   claim result.waves == waves and (herd.is_empty() or result.wave == waves.min())
 
   wave = waves.min() else 1
@@ -68,6 +71,12 @@ pub fn Season.new(valley: Valley, herd: [Body], waves: [Wave]) -> Season {
 pub fn Season.advance(edit self) {
   claim every who in 0..@animals.size { @has_counted(old self, who) }
   claim @waves == old @waves
+
+  // Only an animal that already has a pick takes a step.
+  claim every who in 0..@animals.size {
+    (old @animals)[who].activity is :walking(_)
+      or @browsing.bodies[who] == (old @browsing).bodies[who]
+  }
 
   // An animal that's waiting stays at its starting place.
   claim every who in 0..@animals.size {

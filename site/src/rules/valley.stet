@@ -85,11 +85,13 @@ pub fn Valley.set_ground(edit self, spot: Spot, ground: Ground) {
 pub fn Valley.food(self) -> Int { @patches.sum(patch => Int(patch.cover.food())) }
 
 // Feeding leaves the ground and the obstacles as they were, and adds no food to any patch.
+// A bare patch stays bare.
 pub spec fn Valley.is_worn_from(self, earlier: Valley) -> Bool {
   every spot: Spot {
     @ground(spot) == earlier.ground(spot)
       and @cover(spot).is_solid() == earlier.cover(spot).is_solid()
       and @cover(spot).food() <= earlier.cover(spot).food()
+      and (earlier.cover(spot) is not :nothing or @cover(spot) is :nothing)
   }
 }
 
