@@ -159,7 +159,6 @@ fn trample_under(edit valley: Valley, body: Body) -> List<Spot> {
   var trampled = List<Spot>()
   under = body.footprint()
   for done, spot in under {
-    invariant valley.is_worn_from(old valley)
     invariant every it: Spot {
       trampled.has(it) == (under[..done].has(it) and (old valley).cover(it) is :seedling(_))
         and valley.cover(it)
