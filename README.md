@@ -29,8 +29,8 @@ On a touch screen, one finger plants, and two zoom the valley up to four times a
 - The place between the fingers stays there, until an edge of the picture reaches the frame's.
 - Zooming works in every phase, and the view is kept from one to the next. It isn't saved, and Undo
   leaves it alone. **Whole valley** and **New valley** bring it all back.
-- When it's zoomed in, the view follows the keyboard's cursor, and a line or a brush that's dragged
-  off the frame stops at the edge. An arc can still reach out of sight.
+- When it's zoomed in, the view follows the keyboard's cursor, and a line, a brush or a move that's
+  dragged off the frame stops at the edge. An arc can still reach out of sight.
 - While the herd is out, one finger on the valley scrolls the page.
 
 ### Starting places
@@ -129,6 +129,23 @@ whole stamina. The panel, the herd's list and the journal show the steps that we
 - Only tested: that the next wave does set out, and that with everyone in one wave a season goes as
   it did before there were waves. That's compared with four seasons that were recorded then.
 
+**Each animal starts the season from the place where you saw it while planting.**
+- Proved: a move that's made puts the animal that was pressed on the patch where it was let go, and
+  leaves the rest of the herd where it was. The season's first beat has each body at its saved place,
+  with no steps taken. Planting and Next season change no place.
+- Proved: in a save that's accepted, all nine have places on bare shore, clear of each other. That
+  includes those who are yet to join, and moves, planting and seasons all keep it so. A drag from an
+  animal to a new patch is refused only if there'd then be no way for all nine to have such places.
+- Only tested: that the page draws that first beat while you plant and goes on from it, and what it
+  shows during a drag. So are which of two bodies a press takes, which reason is given for a refusal,
+  that a newcomer's place is the nearest, and that a new valley has room at the usual places.
+
+**A move never changes the valley or the seeds.**
+- Proved: a move changes nothing in the game but its starting places, and one that's refused changes
+  nothing at all.
+- Only tested: that with nobody moved a game goes as it did before. The four recorded seasons and the
+  other tests' figures are unchanged.
+
 **The forecast is the first pick that the animal really makes.**
 - Proved: unless it's still "Thinking", the forecast that's worked out for a game is what the animal
   picks when it first looks, in that game's own season. That includes its way there, and finding
@@ -156,7 +173,7 @@ whole stamina. The panel, the herd's list and the journal show the steps that we
 
 It's also proved that planting costs exactly its price for each patch that it reports, that just
 those patches change, and that it passes over no bare soil while the seeds last. Each tool places
-what it says. No tool works on the shore, and only Clear works on a tree, a seedling or a boulder.
+what it says. No tool changes the shore, and only Clear works on a tree, a seedling or a boulder.
 The next season's valley is the last one's, with each plant made whole and nothing else changed.
 The herd grows by one, up to nine, just when everyone has eaten their fill, and a season earns at
 least 60 seeds.
@@ -193,7 +210,8 @@ them through.
   way.
 - The panel names a wave only while the herd is out, and not while planting or once the season is over.
 - While one animal is picked out, its crosses are drawn over everything, so that they can be counted.
-- A name tag that's close to another animal has a line to its own. Tags move out of the way of lines.
+- A name tag that's close to another animal, or has been pushed aside, has a line to its own. A tag
+  moves up to about 5.5 m to keep lines from running under the wrong tag, or crossing.
 - A body can't start partly off the shore, where a boulder or a tree could later be put under it.
 - A press on a patch that's under two bodies takes the one whose middle is nearer, or else the one
   that's first in the list. The body's middle goes to the patch where you let go, wherever you took
@@ -202,8 +220,9 @@ them through.
 ## The code
 
 site/src/rules has the game, with no vars or views. Start at season.stet, and then read animal.stet,
-stands.stet and browsing.stet. gaps.stet is all proof. foresight.stet has the forecasts, which for
-later waves run in a worker. site/src/art draws the game. In site/src, play.stet, hand.stet,
+stands.stet and browsing.stet. gaps.stet is all proof. places.stet and moving.stet have the starting
+places, and foresight.stet has the forecasts, which for later waves run in a worker.
+site/src/art draws the game. In site/src, play.stet, hand.stet,
 lens.stet and spotlight.stet hold the state, and most of the rest are views. Zooming's rules are in
 touch.stet and art/camera.stet.
 

@@ -1,8 +1,9 @@
 import json
-import test_tabs { BrowserTab, becomes_true, css, wait }
+import test_tabs { BrowserTab, css, wait }
 import ./driving {
-  color_over, doings, drag, forecasts_shown, is_plum, is_rust, on_phone, open_game, open_page,
-  pinch, pixel_of, play_to_end, point_to, saved_game, seeds_shown, steps_shown, waste_shown,
+  color_over, doings, drag, forecasts_shown, is_plum, is_rust, journal_cells, on_phone, open_game,
+  open_page, pinch, pixel_of, play_to_end, point_to, saved_game, seeds_shown, steps_shown,
+  waste_shown, waves_shown,
 }
 import ./rules/game { Game, first_valley }
 import ./rules/hex { Spot, spot_at }
@@ -246,4 +247,21 @@ test "calling the herd drops a move that's under way, and nobody can be moved wh
   tab.click("Skip")
   expect tab.texts(css(".tally dd"))[..2] == ["160", "139"] and tab.count(css(".toast")) == 0
   expect tab.has_text(css(".verdict"), "You earn 106 seeds.") and is_untouched(tab)
+}
+
+test "a game that was saved before there was Move opens as it was, at the usual places" {
+  set_time_limit(120s)
+  valley = json.encode(Game(first_valley).valley)
+  journal = `[{"herd":8,"fed":8,"mouthfuls":410,"steps":400,"trampled":7}]`
+  rest = `"seeds":231,"herd":9,"waves":[1,2,1,1,1,1,1,1,3]`
+  tab = open_page()
+  tab.store(:local, "valley", "\{\"valley\":{valley},\"journal\":{journal},{rest}}")
+  tab.reload()
+  expect seeds_shown(tab) == 231 and waves_shown(tab).join("") == "121111113"
+  expect is_pip_drawn(tab, pip)
+  for button in ["Sedge in wave 1", "Sequoia in wave 1"] { tab.click(button) }
+  expect saved_game(tab).places == usual_places
+  play_to_end(tab)
+  expect tab.texts(css(".tally dd"))[..2] == ["330", "711"]
+  expect journal_cells(tab) == ["1", "8 of 8", "410", "400", "1.02", "7"]
 }
