@@ -1,9 +1,7 @@
 // Moving an animal to another starting place.
 import ./game { Game }
 import ./hex { Spot }
-import ./places {
-  Places, all_have_room, body_at, is_ashore, is_bare_shore, is_on_shore, with_newcomers,
-}
+import ./places { Places, all_have_room, body_at, is_bare_shore, is_on_shore, with_newcomers }
 
 // Why a move can't be made.
 pub type Refusal = no_animal | same_place | off_shore | over_edge | taken | no_room_to_join

@@ -29,7 +29,7 @@ pub fn is_bare_shore(valley: Valley, spot: Spot) -> Bool {
 }
 
 // Nothing can be planted on the shore, so a body that's wholly on it will always have room.
-pub spec fn is_ashore(valley: Valley, body: Body) -> Bool {
+spec fn is_ashore(valley: Valley, body: Body) -> Bool {
   every spot: Spot {
     if body.covers(spot) { is_bare_shore(valley, spot) }
   }
