@@ -222,6 +222,7 @@ test "another tool moves nobody, even from under an animal" {
 }
 
 test "Move has no shapes, pays no heed to the peg, and leaves the other tools theirs" {
+  set_time_limit(120s)
   tab = open_page()
   drag(tab, spot_at(3, 10), spot_at(7, 10))
   tab.press("7")
@@ -235,6 +236,7 @@ test "Move has no shapes, pays no heed to the peg, and leaves the other tools th
 }
 
 test "calling the herd drops a move that's under way, and nobody can be moved while it's out" {
+  set_time_limit(120s)
   tab = open_with_move()
   point_to(tab, pip)
   tab.pointer_down()

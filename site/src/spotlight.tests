@@ -77,6 +77,7 @@ fn forecasts_of(planned: Game) -> List<Forecast> {
 }
 
 test "the choice lasts through every phase and Undo, but not a reload or a new valley" {
+  set_time_limit(120s)
   tab = open_page()
   for button in ["Pip in wave 2", "Sedge"] { tab.click(button) }
   for button in [

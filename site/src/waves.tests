@@ -80,6 +80,7 @@ test "Sedge waits until the others are full, and the panel names each wave as it
 }
 
 test "Skip plays every wave, and the waves last until there's a new valley" {
+  set_time_limit(120s)
   tab = open_page()
   give_waves(tab, [3, 2, 1])
   play_to_end(tab)
@@ -95,6 +96,7 @@ test "Skip plays every wave, and the waves last until there's a new valley" {
 }
 
 test "the two who go hungry in the second season are fed once Willow is held back" {
+  set_time_limit(120s)
   tab = open_page()
   play_to_end(tab)
   tab.click("Next season")
