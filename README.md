@@ -77,40 +77,45 @@ Animals that set out together race for the same grove. To hold some back, give e
 
 ## The rules, and how each is checked
 
-**Each animal picks its next stand by the most reachable food per step walked.**
-- Proved: whenever an animal picks, no walk that it could take gives more food per step. That's
-  from its own place, with the steps that it has left, the other bodies and the food that remains.
-  There's always a pick if such a walk leads to food, and a season doesn't end while a hungry
+The proofs cover the game's rules, and not the page. That the page hands your drags to those rules,
+saves the result and shows it rightly is only tested. The proofs also have these limits:
+- They don't show that the game never hangs or stops with an error. Indexes and sums that couldn't be
+  proved safe are checked as it runs.
+- They take the game's facts as given: who eats what, what's solid, what counts as bare shore, and
+  each size and price.
+- Where they speak of a walk or of the food at a stand, they go by the game's own account of which
+  steps have room, and of what a neck can reach. Those are tested against real lengths and angles.
+
+**Each animal picks its next stand by the most reachable food per step walked.** That counts all the
+food in reach, even past its appetite, and four steps for settling.
+- Proved: when an animal picks, no other walk gives more food per step, given the steps that it has
+  left, the food that remains and where the others are. One that's in mid-step counts as being at
+  that step's end.
+- Proved: there's always a pick if such a walk leads to food, and a season doesn't end while a hungry
   animal has one.
-- Proved: the picked walk is unbroken, has room all along when it's picked, and takes just the steps
-  that were counted. An animal that settles does so at its pick, in that many steps. Every meter is
-  counted, even on a walk that's given up, and none walks past its stamina.
-- Where it stops: a walk goes from patch to patch, with each other animal taken to be at the end of
-  its step. The proofs take two definitions as given, which are tested against separate versions
-  that measure lengths and angles: which steps have room (`can_step`), and the total of food at a
-  stand (`reachable_food`). For that total it's proved which patches an arc has, and which plants
-  are behind a trunk. That the built-in table holds those arcs is tested, for all 18 entries.
+- Proved: the picked walk is unbroken, and has room all along when it's picked. An animal that
+  settles does so at its pick, in just the steps that it expected. Every meter is counted, even on a
+  walk that's given up, and no animal walks past its stamina.
 - Only tested: that a walker keeps going, when it gives up a pick, and that a season ends.
 
-**A body never crosses a gap narrower than itself.**
-- Proved: at no point of a step does a body overlap a trunk, a boulder, the valley's wall or another
-  body, however far that one has got through a step of its own. Whenever it's between two of those,
-  the gap is at least as wide as it is. The wall counts as a row of boulders.
-- Proved: a step moves one body by one patch, and a step that the search allows is held up only
-  while some animal is in mid-step.
-- Only tested: that a body does get through a wide gap, and that the page draws each body on the
-  step that the rules hold for it. Bodies step from patch to patch, so a gap that's only just wide
-  enough may still be refused.
+**A body never crosses a gap narrower than itself.** A body is a disc at the animal's feet, without
+its neck or tail. The cliffs and the lake count as rows of boulders.
+- Proved: at no point of a step does a body overlap a trunk, a boulder or another body, even one
+  that's moving. Whenever it passes between two of those, the gap is at least as wide as it is.
+- Proved: a step moves one body by one patch. A step that has room is held up only while some animal
+  is in mid-step.
+- Only tested: that a body does get through a wide gap. Bodies step from patch to patch, so a gap
+  that's only just wide enough may still be refused.
 
 **A mouthful is eaten only once, even where two necks can reach it.**
 - Proved: from a season's first beat to its last, the mouthfuls on the plants and those in stomachs
   add up to what the valley began with. No plant gains one, no stomach loses one, and nobody eats
   past their appetite.
 - Proved: a bite moves one mouthful from one plant to one animal, and changes no other. That plant
-  is in reach of the stand that the animal settled at, is its food, and isn't behind a trunk. A
-  hungry animal leaves a stand only once its arc has nothing left to bite. A step crushes just the
-  seedlings under the place where it ends, and leaves every other patch alone.
-- Only tested: that the whole-number rules for "in reach" and "behind" match real angles.
+  is its food, is in reach of the stand that it settled at, and isn't behind a trunk. A hungry animal
+  leaves a stand only once there's nothing left there to bite.
+- Proved: a step crushes just the seedlings under the place where it ends, and leaves every other
+  patch alone.
 
 **Going hungry is never thrifty.** A season earns 60 seeds, plus 40 times the mouthfuls divided by
 the counted steps, rounded down. A full animal counts the steps that it took, and a hungry one its
@@ -130,15 +135,17 @@ whole stamina. The panel, the herd's list and the journal show the steps that we
   it did before there were waves. That's compared with four seasons that were recorded then.
 
 **Each animal starts the season from the place where you saw it while planting.**
-- Proved: a move that's made puts the animal that was pressed on the patch where it was let go, and
-  leaves the rest of the herd where it was. The season's first beat has each body at its saved place,
-  with no steps taken. Planting and Next season change no place.
-- Proved: in a save that's accepted, all nine have places on bare shore, clear of each other. That
-  includes those who are yet to join, and moves, planting and seasons all keep it so. A drag from an
-  animal to a new patch is refused only if there'd then be no way for all nine to have such places.
-- Only tested: that the page draws that first beat while you plant and goes on from it, and what it
-  shows during a drag. So are which of two bodies a press takes, which reason is given for a refusal,
-  that a newcomer's place is the nearest, and that a new valley has room at the usual places.
+- Proved: a move that's made puts the animal on the patch where it was let go, and leaves the rest of
+  the herd where it was. A season begins with each animal at its saved place, with no steps taken.
+  Planting and Next season change no place.
+- Proved: moves, planting and seasons always leave all nine with places on bare shore, clear of each
+  other. That includes those who are yet to join. A save is checked for this whenever it's opened.
+- Proved: a drag from an animal's patch to a new one is refused only if there'd then be no such
+  places for all nine, without moving someone else in the herd.
+- Only tested: that you see those places while you plant, what's shown during a drag, which of two
+  bodies a press takes, and the reason that's given for a refusal. It's also only tested that a
+  newcomer's place is the nearest, that a new valley has room at the usual places, and that a good
+  save is accepted.
 
 **A move never changes the valley or the seeds.**
 - Proved: a move changes nothing in the game but its starting places, and one that's refused changes
@@ -147,46 +154,46 @@ whole stamina. The panel, the herd's list and the journal show the steps that we
   other tests' figures are unchanged.
 
 **The forecast is the first pick that the animal really makes.**
-- Proved: unless it's still "Thinking", the forecast that's worked out for a game is what the animal
-  picks when it first looks, in that game's own season. That includes its way there, and finding
-  nothing. One that was worked out for another valley or other waves is never given.
-- Only tested: that "Thinking" ends, and that the page lists and draws the forecast that it's given.
+- Proved: unless it's still "Thinking", a forecast is the pick that the animal makes when its wave
+  sets out. That includes its way there, and finding nothing. A forecast for another valley, other
+  waves or other starting places is never given.
+- Only tested: that "Thinking" ends.
 
 **A row says what was wasted, and why an animal went hungry.**
 - Proved: an animal's wasted steps grow only when it gives up a pick, and then by all the steps that
   it has taken since it made that pick.
 - Proved: a hungry animal is "Out of steps" just when some walk, of any length, would take it from
-  where it ended to a stand with food for it, past the other bodies where they ended. This takes the
-  same two definitions as given that picking a stand does.
+  where it ended to a stand with food for it, past the other bodies where they ended.
 
 **A touch with two fingers never changes the valley or the seeds.**
 - Proved: a touch on the valley counts as a pinch just from when its second finger lands until its
   last one lifts.
-- Only tested: that the page drops the drag and starts no other during a pinch, and that a finger
-  beside the valley drops it too. Touch is tested in Chromium, and not on a real phone.
+- Only tested: that a pinch drops the drag and changes nothing, and that a finger beside the valley
+  drops it too. Touch is tested in Chromium, and not on a real phone.
 
-**At any zoom, you plant on the patch that you see under your finger.**
-- Proved: the sums for picking and for drawing agree, to a millionth of a meter, anywhere in the
-  frame. A pinch leaves the scale between one and four.
+**At any zoom, you plant on the patch that you see under your finger.** The exception is an arc
+that's begun next to the last one's center. It snaps to that center, so that tiers line up.
+- Proved: the sums for where you press and for where things are drawn agree, to a millionth of a
+  meter, anywhere in the frame. A pinch leaves the zoom between one and four times.
 - Only tested: that the canvas draws by those sums, that the nearest patch is the one planted, that
   the valley fills its frame, and how the view follows the fingers and the cursor.
 
-It's also proved that planting costs exactly its price for each patch that it reports, that just
-those patches change, and that it passes over no bare soil while the seeds last. Each tool places
-what it says. No tool changes the shore, and only Clear works on a tree, a seedling or a boulder.
-The next season's valley is the last one's, with each plant made whole and nothing else changed.
-The herd grows by one, up to nine, just when everyone has eaten their fill, and a season earns at
-least 60 seeds.
+**You get what you pay for.**
+- Proved: a stroke costs exactly the tool's price for each patch that it changes, and changes none
+  outside its shape. While the seeds last, planting passes over no bare soil in that shape.
+- Proved: each tool places what it says. No tool changes the shore, and only Clear works on a tree, a
+  seedling or a boulder.
+- Only tested: the shape that a drag lays, and what a tool does on ferns, marsh and firm ground.
 
-The proofs are about calls that return, and take the game's tables as given: who eats what, what's
-solid, and each size and price. These are checked as the game runs: that the herd has room to start,
-that a saved game is valid and has bare shore where all nine will start, and the indexes and sums
-that the compiler couldn't prove safe.
+**The valley grows back between seasons.**
+- Proved: the next season's valley is as the herd left it, with each surviving plant made whole and
+  nothing else changed. So a trampled seedling doesn't come back.
+- Proved: the herd grows by one, up to nine, just when everyone has eaten their fill. A season earns
+  at least 60 seeds.
 
-Everything else is only tested. That includes the shapes that a drag lays, which other patches a
-tool suits, saving, where the name tags go, and what the page does, shows and draws. One test wins
-the first valley within eight seasons. The valleys from **New valley** are random, and no test plays
-them through.
+Everything else is only tested, including where the name tags go. One test wins the first valley
+within eight seasons. The valleys from **New valley** are random, and no test shows that they can be
+won.
 
 ## Settled rules, where the brief was silent
 
