@@ -1,5 +1,59 @@
 # Reviews
 
+## 2027-01-08, a second review, at 5ba65f1
+
+Two bugs, both in what the page shows. I found no lost data, panic or wrong figure. I looked where
+the first review, below, didn't. The code hasn't changed since then, so its bug is still open.
+
+### Bugs
+
+**1. If the browser's graphics are reset, the valley vanishes until the page is reloaded.** A browser
+can do that by itself, as when a graphics driver restarts. I forced it, so I can't say how often
+players would meet it.
+- Input: open a new game in Chromium, with its canvas on the GPU. Headless, that takes
+  `--enable-gpu --ignore-gpu-blocklist --use-angle=swiftshader --enable-unsafe-swiftshader`. Send the
+  DevTools command `Browser.crashGpuProcess`, and wait. The canvas gets `contextlost`, and then
+  `contextrestored`.
+- Right answer: the valley is drawn as before. The browser has given the canvas back, and the game
+  goes on taking drags, so the player has to see what they're planting on.
+- What it did: the ground, plants, boulders and the tools' pictures were gone, with no message. The
+  animals stood on a dark background, and smeared across it when they moved. An arc of ferns still
+  cost 12 seeds. Next season didn't mend it. Laying firm ground brought back the ground alone, so the
+  valley then looked bare, and so did the one from New valley. A reload mends it, and keeps the game.
+
+**2. The journal leaves out a season that's over, and says that it wouldn't.** This one is small.
+- Input: in a new game, press Call the herd and Skip. The panel says "All fed!" Open Journal.
+- Right answer: a row for season 1, with 160 mouthfuls in 139 steps, or else words that say when it
+  will come. The journal itself says "Each season is written here once it's over."
+- What it did: it showed that sentence, and no row. The row came only after Next season.
+
+### For the owner to decide
+
+- **On a tablet, a new game's list shows only Pip.** At 1024 by 768 with touch, Sedge and Juniper have
+  to be scrolled to inside the list. It's as short at 1024 by 1366, with over half the screen empty.
+- **"Thinking" can go on and on,** and README.md says that its ending is only tested. If the request
+  for the worker's script hangs, later waves still had no forecast after 20 seconds. If that request
+  fails, the page works them out itself, as it should.
+- **Undo goes back 200 changes,** and a change of wave counts as one. Neither README.md nor How to play
+  gives the limit.
+
+### What I tried
+
+It was on the built page in headless Chromium, and not on a real phone or tablet.
+- 900 random strokes, Escapes, wave changes, Undos and Redos, with the six tools that change the valley
+  and all three shapes. The patches changed, the bill in the hint, the seeds and the save all agreed
+  with a separate model.
+- How to play's gaps, in slanting walls. Nine walls on the page agreed with it, and so did 816 places
+  for a gap in a model.
+- Going Back to a page that the browser had kept, after playing on in a newer one. It took up the
+  newer game, and didn't save over it. With storage forbidden, the game plays on and says so.
+- A season of nine in three waves, watched with Fast and pauses, ended just as it did with Skip.
+- 30 valleys from New valley, each reopened with a herd of nine and played to the end.
+- The worker's script missing, replaced by a web page and cut off, and 40 quick strokes with waves.
+- A journal of 1,200 seasons, sorted and scrolled, in English, German and Arabic locales.
+- 15 window sizes from 320 to 2560 wide, and double taps on the season's buttons at three phone sizes.
+- Shortcuts after the focused button is disabled, a pen, and a right click or H in mid-drag.
+
 ## 2027-01-08, at b8674aa
 
 One small bug, in Move. I found no lost data, panic or wrong figure. A patch is (column, row).
