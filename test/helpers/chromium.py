@@ -99,6 +99,18 @@ class Tab:
         self.send("Input.dispatchMouseEvent", type="mouseMoved", x=0, y=0)
         self.wait_for_frame()
 
+    def zoom_in(self):
+        for kind, rows in [("touchStart", [14, 18]), ("touchMove", [12, 20]), ("touchEnd", [])]:
+            fingers = [{"id": id, **self.pixel_of(10, row)} for id, row in enumerate(rows)]
+            self.send("Input.dispatchTouchEvent", type=kind, touchPoints=fingers)
+        self.wait_until("document.querySelector('.whole-valley')")
+
+    def reload(self):
+        self.run("window.isStale = true")
+        self.send("Page.reload")
+        self.wait_until("window.valley && !window.isStale")
+        self.wait_for_frame()
+
     # A digest of each canvas that's on the page, which is 0 for a blank one.
     def pictures(self):
         return self.run("[...document.querySelectorAll('canvas')].map(it => digestOf(pixelsOf(it)))")
@@ -108,10 +120,11 @@ class Tab:
         return self.run("pixelsOf(valley).some((part, i) => i % 4 == 3 && part < 255)")
 
     # Returns two seconds after the browser has begun to give the canvases back.
-    def reset_graphics(self):
+    def reset_graphics(self, meanwhile=lambda: None):
         self.run("window.isLost = window.isRestored = false")
         self.send("Browser.crashGpuProcess")
         self.wait_until("isLost")
+        meanwhile()
         self.wait_until("isRestored")
         time.sleep(2)
         self.wait_for_frame()

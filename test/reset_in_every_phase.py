@@ -1,0 +1,56 @@
+#!/usr/bin/env -S python3 -B
+"""A reset of the graphics changes nothing in the game, and leaves nothing undrawn.
+
+It compares every canvas that's on the page, so a new one is covered too.
+"""
+import time
+
+from helpers.chromium import open_page
+
+
+def everything(tab):
+    return {
+        "pictures": tab.pictures(),
+        "markup": tab.run("document.body.innerHTML"),
+        "storage": tab.run("JSON.stringify(localStorage)"),
+    }
+
+
+def expect_reset_to_change_nothing(tab, phase):
+    # The animals ease into their poses.
+    time.sleep(2)
+    tab.wait_for_frame()
+    before = everything(tab)
+    tab.reset_graphics()
+    changed = [part for part, now in everything(tab).items() if now != before[part]]
+    assert not changed and 0 not in before["pictures"], f"{phase}, a reset changed the {changed}"
+
+
+with open_page() as tab:
+    # New ground and a new kind of plant are first drawn while the graphics are away.
+    def plant():
+        for tool, row in [("Firm ground", 4), ("Conifer", 8)]:
+            tab.click(tool)
+            tab.drag((8, row), (12, row))
+        tab.click("Move")
+
+    tab.reset_graphics(meanwhile=plant)
+    planted = tab.pictures()
+    tab.reload()
+    tab.click("Move")
+    assert tab.pictures() == planted, "what was planted during a reset isn't drawn as a reload draws it"
+
+    tab.drag((2, 10), (3, 28))
+    tab.zoom_in()
+    tab.click("Sedge")
+    expect_reset_to_change_nothing(tab, "while planting")
+
+    tab.click("Call the herd")
+    tab.click("Fast")
+    tab.click("Pause")
+    tab.click("How to play")
+    expect_reset_to_change_nothing(tab, "while paused")
+
+    tab.click("Close")
+    tab.click("Skip")
+    expect_reset_to_change_nothing(tab, "when the season was over")
