@@ -16,10 +16,14 @@ def everything(tab):
     }
 
 
-def expect_reset_to_change_nothing(tab, phase):
-    # The animals ease into their poses.
-    time.sleep(2)
+# They ease into their poses, which takes five seconds, or two with Fast.
+def let_animals_settle(tab, seconds):
+    time.sleep(seconds)
     tab.wait_for_frame()
+
+
+def expect_reset_to_change_nothing(tab, phase):
+    let_animals_settle(tab, 2)
     before = everything(tab)
     tab.reset_graphics()
     changed = [part for part, now in everything(tab).items() if now != before[part]]
@@ -28,16 +32,16 @@ def expect_reset_to_change_nothing(tab, phase):
 
 with open_page() as tab:
     # New ground and a new kind of plant are first drawn while the graphics are away.
-    def plant():
-        for tool, row in [("Firm ground", 4), ("Conifer", 8)]:
-            tab.click(tool)
-            tab.drag((8, row), (12, row))
-        tab.click("Move")
-
-    tab.reset_graphics(meanwhile=plant)
+    drag = ["Enter"] + ["ArrowUp"] * 5 + ["Enter"]
+    tab.reset_graphics(keys=["5", *drag, "3", *drag])
+    assert tab.text(".seeds b") == "56"
+    tab.click("Move")
+    tab.point_away()
+    let_animals_settle(tab, 2)
     planted = tab.pictures()
     tab.reload()
     tab.click("Move")
+    let_animals_settle(tab, 5)
     assert tab.pictures() == planted, "what was planted during a reset isn't drawn as a reload draws it"
 
     tab.drag((2, 10), (3, 28))

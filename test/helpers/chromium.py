@@ -19,11 +19,6 @@ FLAGS = [
     "--force-prefers-reduced-motion",
 ]
 
-WATCH_CANVASES = """
-  addEventListener("contextlost", () => window.isLost = true, true)
-  addEventListener("contextrestored", () => window.isRestored = true, true)
-"""
-
 # Reads a copy, since Chromium takes a canvas off the GPU if it's often read.
 READ_PIXELS = """
   function pixelsOf(canvas, left = 0) {
@@ -44,7 +39,7 @@ class Tab:
         target = self.send("Target.createTarget", url="about:blank")["targetId"]
         self.session = self.send("Target.attachToTarget", targetId=target, flatten=True)["sessionId"]
         self.send("Page.enable")
-        self.send("Page.addScriptToEvaluateOnNewDocument", source=WATCH_CANVASES + READ_PIXELS)
+        self.send("Page.addScriptToEvaluateOnNewDocument", source=READ_PIXELS)
 
     def send(self, method, **params):
         self.sent += 1
@@ -96,7 +91,12 @@ class Tab:
     def drag(self, start, end):
         for kind, patch in [("mousePressed", start), ("mouseMoved", end), ("mouseReleased", end)]:
             self.send("Input.dispatchMouseEvent", type=kind, button="left", **self.pixel_of(*patch))
-        self.send("Input.dispatchMouseEvent", type="mouseMoved", x=0, y=0)
+        self.point_away()
+
+    # The cursor goes when the pointer leaves the valley.
+    def point_away(self):
+        for place in [self.pixel_of(0, 0), {"x": 0, "y": 0}]:
+            self.send("Input.dispatchMouseEvent", type="mouseMoved", **place)
         self.wait_for_frame()
 
     def zoom_in(self):
@@ -119,12 +119,16 @@ class Tab:
     def can_smear(self):
         return self.run("pixelsOf(valley).some((part, i) => i % 4 == 3 && part < 255)")
 
-    # Returns two seconds after the browser has begun to give the canvases back.
-    def reset_graphics(self, meanwhile=lambda: None):
-        self.run("window.isLost = window.isRestored = false")
+    # The keys are pressed on the valley while its canvas is lost. This returns two seconds after
+    # the browser has given it back.
+    def reset_graphics(self, keys=()):
+        self.run(f"""
+          window.isRestored = false
+          valley.oncontextrestored = () => isRestored = true
+          valley.oncontextlost = () => {json.dumps(keys)}.forEach(key =>
+            valley.dispatchEvent(new KeyboardEvent("keydown", {{key, bubbles: true}})))
+        """)
         self.send("Browser.crashGpuProcess")
-        self.wait_until("isLost")
-        meanwhile()
         self.wait_until("isRestored")
         time.sleep(2)
         self.wait_for_frame()
