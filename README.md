@@ -6,6 +6,7 @@ It's a web page, drawn on a 2D canvas and written in Stet, whose pages are exper
 
     stet run --watch    # serves the page, and prints its address
     stet test           # runs the tests, which need Node 22.15 or later, and Chromium
+    stet test --scripts # also resets Chromium's graphics under the built page, which needs Python 3
     stet prove          # proves the claims
 
 ## Playing
@@ -22,6 +23,9 @@ starts again, and the old text is put aside in the browser's storage, as `valley
 
 While a season is over with everyone fed, the herd's list says who joins next, or after a triumph
 to try it in fewer steps. Replan and Next season both bring back the usual goal.
+
+If the browser's graphics are reset, everything is drawn again as soon as they're back. The zoom,
+Undo and a season that's under way are kept.
 
 On a touch screen, one finger plants, and two zoom the valley up to four times and slide it.
 - A second finger drops the drag that's under way, even if it lands beside the valley. Nothing is
@@ -191,6 +195,9 @@ that's begun next to the last one's center. It snaps to that center, so that tie
 - Proved: the herd grows by one, up to nine, just when everyone has eaten their fill. A season earns
   at least 60 seeds.
 
+**A reset of the graphics changes nothing in the game, and leaves nothing undrawn.**
+- Only tested, by the scripts in test/, which crash Chromium's GPU process in each phase.
+
 Everything else is only tested, including where the name tags go. One test wins the first valley
 within eight seasons. The valleys from **New valley** are random, and no test shows that they can be
 won.
@@ -229,9 +236,9 @@ won.
 site/src/rules has the game, with no vars or views. Start at season.stet, and then read animal.stet,
 stands.stet and browsing.stet. gaps.stet is all proof. places.stet and moving.stet have the starting
 places, and foresight.stet has the forecasts, which for later waves run in a worker.
-site/src/art draws the game. In site/src, play.stet, hand.stet,
-lens.stet and spotlight.stet hold the state, and most of the rest are views. Zooming's rules are in
-touch.stet and art/camera.stet.
+site/src/art draws the game. The browser can wipe any canvas, so a picture that's drawn just once
+goes through `keep_drawn`. In site/src, play.stet, hand.stet, lens.stet and spotlight.stet hold the
+state, and most of the rest are views. Zooming's rules are in touch.stet and art/camera.stet.
 
 The page uses Stet's look, icons, dialogs, toasts, tooltips, shortcuts, undo and data table, and
 extra/zoomable's rules for a zoom. It leaves out that package's view, which pans with the drags and

@@ -1,7 +1,7 @@
 // How to play.
 import browser
 import widgets/shortcuts
-import ./art/paint { pen_for }
+import ./art/paint { keep_drawn }
 import ./art/pose { Pose }
 import ./art/sauropod { draw_sauropod }
 import ./keys
@@ -127,6 +127,6 @@ view Portrait(species: Species) {
 }
 
 fn draw_portrait(canvas: HTMLCanvasElement, species: Species) {
-  pen = pen_for(canvas, Point { x: -5.4, y: -4.75 }) else return
-  draw_sauropod(pen, species, Pose(Body { species, at: spot_at(0, 0) }), 0.0)
+  pose = Pose(Body { species, at: spot_at(0, 0) })
+  keep_drawn(canvas, Point { x: -5.4, y: -4.75 }, pen => draw_sauropod(pen, species, pose, 0.0))
 }

@@ -6,7 +6,7 @@ import ../rules/planting { Tool }
 import ../rules/point { Point, center_of }
 import ../rules/valley { Cover, Plant, whole }
 import ./land { draw_slab }
-import ./paint { Pen, disc, grain, line, oval, pen_for, polygon, raised, spare_canvas }
+import ./paint { Pen, disc, grain, keep_drawn, line, oval, polygon, raised, spare_canvas }
 
 const root = Point { x: 0.0, y: 0.0 }
 
@@ -36,7 +36,7 @@ pub fn Stamps.stamp(edit self, pen: Pen, spot: Spot, cover: Cover) {
 fn make_stamp(cover: Cover) -> HTMLCanvasElement {
   canvas = spare_canvas(stamp_width, stamp_height(cover))
   corner = Point { x: -stamp_width / 2.0, y: stamp_width / 2.0 - stamp_height(cover) }
-  if pen_for(canvas, corner) is some(pen) { draw_cover(pen, cover) }
+  keep_drawn(canvas, corner, pen => draw_cover(pen, cover))
   canvas
 }
 
@@ -48,8 +48,13 @@ pub fn draw_sample(canvas: HTMLCanvasElement, tool: Tool) {
     else => (1.5, 1.65)
   }
 
-  pen = pen_for(canvas, Point { x: -1.0, y: -depth }) else return
-  pen.scale(scale, scale)
+  keep_drawn(canvas, Point { x: -1.0, y: -depth }, pen => {
+    pen.scale(scale, scale)
+    draw_tool(pen, tool)
+  })
+}
+
+fn draw_tool(pen: Pen, tool: Tool) {
   match tool {
     :fern => draw_fern(pen)
     :tree_fern => draw_cover(pen, whole(:tree_fern))

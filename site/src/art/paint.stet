@@ -16,12 +16,20 @@ pub const pixels_per_meter = 32.0
 pub fn pen_for(canvas: HTMLCanvasElement, corner: Point) -> Pen? {
   pen = try canvas.get_context("2d")
   aim(pen, corner, 1.0)
-  pen.line_cap = :round
-  pen.line_join = :round
   pen
 }
 
+// This is for a picture that never changes. A browser wipes every canvas when its graphics are
+// reset, so the picture is then drawn again.
+pub fn keep_drawn(canvas: HTMLCanvasElement, corner: Point, draw: later nonblocking fn(Pen)) {
+  if pen_for(canvas, corner) is some(pen) { draw(pen) }
+  canvas.on_contextrestored(_ => if pen_for(canvas, corner) is some(pen) { draw(pen) })
+}
+
+// A reset of the graphics resets the pen too, so this sets all that the strokes rely on.
 pub fn aim(pen: Pen, corner: Point, scale: F64) {
+  pen.line_cap = :round
+  pen.line_join = :round
   pen.reset_transform()
   pen.scale(scale * pixels_per_meter, scale * pixels_per_meter)
   pen.translate(-corner.x, -corner.y)

@@ -12,13 +12,15 @@ import ./paint { Pen, aim, meters_across, meters_down, pen_for, spare_canvas, to
 import ./pose { Pose, position, wanted_neck }
 import ./sauropod { draw_sauropod }
 
-// The land is slow to draw, so it's kept on a canvas of its own until the ground changes.
+// The land is slow to draw, so it's kept on a canvas of its own. This is the ground that's drawn
+// there, and is empty while that canvas is new, or has been wiped by a reset of the graphics.
+var drawn_grounds: List<Ground> = []
+
 pub type Picture {
   pub readonly pen: Pen,
   pub readonly poses: List<Pose> = [],
   land: HTMLCanvasElement,
   veil: HTMLCanvasElement,
-  grounds: List<Ground> = [],
   stamps: Stamps,
   clock: F64 = 0.0,
 }
@@ -27,6 +29,8 @@ pub fn picture_on(canvas: HTMLCanvasElement) -> Picture? {
   pen = try pen_for(canvas, top_left)
   (land, veil) =
     (spare_canvas(meters_across, meters_down), spare_canvas(meters_across, meters_down))
+  @drawn_grounds = []
+  land.on_contextrestored(_ => @drawn_grounds = [])
   Picture { pen, land, veil, stamps: Stamps() }
 }
 
@@ -47,14 +51,17 @@ pub fn Picture.follow(edit self, season: Season, beat_share: F64, beats: F64) {
   }
 }
 
+fn update_land(land: HTMLCanvasElement, valley: Valley) {
+  grounds = valley.patches.map(patch => patch.ground)
+  if grounds != @drawn_grounds and pen_for(land, top_left) is some(pen) {
+    draw_land(pen, valley)
+    @drawn_grounds = grounds
+  }
+}
+
 // Draws the ground, and whatever is low enough to walk over.
 pub fn Picture.draw_floor(edit self, valley: Valley) {
-  grounds = valley.patches.map(patch => patch.ground)
-  if grounds != @grounds and pen_for(@land, top_left) is some(pen) {
-    draw_land(pen, valley)
-    @grounds = grounds
-  }
-
+  update_land(@land, valley)
   @pen.draw_image(@land, top_left.x, top_left.y, meters_across, meters_down)
   for index, patch in valley.patches {
     if not patch.cover.is_solid() { @stamps.stamp(@pen, spot_of(index), patch.cover) }
