@@ -1,9 +1,12 @@
 // Which animal a press with Move takes.
-import test_tabs { BrowserTab, css }
+import random
+import test_tabs { BrowserTab, TestColor, css, wait }
 import ./driving { on_phone, open_game, pinch, pixel_of, point_to, saved_game }
 import ./rules/game { Game, first_valley }
 import ./rules/herd { Member }
 import ./rules/hex { spot_at }
+import ./rules/point { Point, center_of }
+import ./rules/species { Species }
 import ./rules/scenes { with_move }
 
 with test_tabs
@@ -101,4 +104,111 @@ test "a press on an animal's back, with no drag, moves nobody" {
   Press { member: :pip, up: 0.8 }.begin(tab)
   tab.pointer_up()
   expect is_untouched(tab) and tab.is_visible("Drag the animal to another patch of the shore.")
+}
+
+// Pip's torso is partly behind Juniper's. Sedge's and Willow's are side by side, and overlap too.
+fn huddle() -> Game {
+  var game = Game { ..Game(first_valley), herd: 4 }
+  for (member, column, row) in [(Member.pip, 3, 16), (:sedge, 1, 21), (:willow, 3, 21)] {
+    game = with_move(game, member, spot_at(column, row))
+  }
+
+  game
+}
+
+// These were measured for the test. A torso is all that's within `radius` of a backbone, which runs
+// from `length` west of the animal's middle to as far east, and from one height to another.
+data Measures { length: F64, west: F64, east: F64, radius: F64, ring: F64 }
+
+table measures_of(species: Species) -> Measures {
+  :europasaurus  => Measures { length: 0.22, west: 0.72, east: 0.78, radius: 0.47, ring: 0.65 }
+  :diplodocus    => Measures { length: 0.37, west: 1.18, east: 1.12, radius: 0.76, ring: 1.3 }
+  :brachiosaurus => Measures { length: 0.53, west: 1.53, east: 1.87, radius: 1.06, ring: 1.95 }
+}
+
+// How far a point is from an animal's middle, and how far outside its torso and its ring.
+data Sighting { who: Int, row: Int, from_middle: F64, off_torso: F64, off_ring: F64 }
+
+fn sighting_of(game: Game, who: Int, at: Point) -> Sighting {
+  (middle, it) = (center_of(game.places[who]), measures_of(Member.all[who].species))
+  west = Point { x: middle.x - it.length, y: middle.y - it.west }
+  east = Point { x: middle.x + it.length, y: middle.y - it.east }
+  along = List.filled_by(21, i => west.toward(east, F64(i) / 20.0).distance_to(at))
+  Sighting {
+    who,
+    row: game.places[who].r,
+    from_middle: middle.distance_to(at),
+    off_torso: (along.min() else panic("it has 21 points")) - it.radius,
+    off_ring: middle.distance_to(at) - it.ring,
+  }
+}
+
+// A pixel either way could change the answer here.
+fn is_borderline(herd: [Sighting]) -> Bool {
+  in_rings_of = herd.filter(it => it.off_ring < 0.0).map(it => it.from_middle).sorted()
+  herd.any(it => it.off_torso.abs() < 0.08 or it.off_ring.abs() < 0.08)
+    or (in_rings_of is [nearest, next, ..] and next - nearest < 0.1)
+}
+
+// The one that's picked out is drawn in front, and after that the further south the nearer.
+fn should_take(herd: [Sighting], picked: Int?) -> Int? {
+  on_torsos = herd.filter(it => it.off_torso < 0.0)
+  if on_torsos.any(it => it.who == picked) { return picked }
+  if on_torsos.min_by(it => -it.row) is some(front) { return front.who }
+  herd.filter(it => it.off_ring < 0.0).min_by(it => it.from_middle)?.who
+}
+
+// This is none for the ground, an outline, a name tag or an animal that's faded.
+fn whose_hide(color: TestColor) -> Species? {
+  match (color.r, color.g, color.b) {
+    (154, 98, 76) | (203, 139, 114) => :europasaurus
+    (76, 117, 154) | (114, 161, 203) => :diplodocus
+    (154, 76, 138) | (203, 114, 185) => :brachiosaurus
+    else => none
+  }
+}
+
+// The drag is dropped again, so nobody moves.
+fn taken_at(tab: BrowserTab, pixel: (F64, F64)) -> Int? {
+  tab.point_at(css("#valley"), pixel.0, pixel.1)
+  tab.pointer_down()
+  hint = tab.texts(css(".hint"))[0]
+  tab.press("escape")
+  tab.pointer_up()
+  Member.all.find_where(member => hint == "{member.label} would start here.")
+}
+
+test "wherever a press lands in a huddle, it takes the animal that's seen there" {
+  set_time_limit(180s)
+  (game, picked) = (huddle(), each(none, some(Int(Member.pip))))
+  tab = open_with_move(game: game)
+  if picked is some(who) { tab.click(Member.all[who].label) }
+  wait(300ms)
+  scale = tab.bounding_box(css("#valley")).width / 53.0
+
+  // Half of the presses are near the two places where torsos overlap.
+  areas = [(2.5, 16.0, 4.0), (2.8, 13.2, 0.7), (2.5, 16.0, 4.0), (2.5, 17.0, 0.3)]
+  var rng = random.new(1), overlaps = 0, hides = 0, answers = Set<Int?>()
+  for i in 0..120 {
+    (x, y, spread) = areas[i % 4]
+    at = Point { x, y }.moved(6.3 * rng.float(), spread * rng.float().sqrt())
+    herd = List.filled_by(game.herd, who => sighting_of(game, who, at))
+    if is_borderline(herd) { continue }
+    pixel = ((at.x + 3.5) * scale, (at.y + 3.0) * scale)
+    taken = taken_at(tab, pixel)
+    expect taken == should_take(herd, picked)
+
+    // The picture has to agree, unless it shows someone else's neck or tail.
+    seen = whose_hide(tab.color_at(css("#valley"), pixel.0, pixel.1))
+    torsos = herd.filter(it => it.off_torso < 0.0)
+    if torsos.any(it => Member.all[it.who].species == seen) {
+      expect taken.map(who => Member.all[who].species) == seen
+      hides += 1
+    }
+
+    if torsos.size > 1 { overlaps += 1 }
+    answers.add(taken)
+  }
+
+  expect overlaps >= 5 and hides >= 5 and answers.size == game.herd + 1
 }
