@@ -5,7 +5,7 @@ import ./lens
 import ./play
 import ./rules/game { Game }
 import ./rules/hex { Spot }
-import ./rules/moving { Refusal, animal_at, refusal_of }
+import ./rules/moving { Refusal, refusal_of }
 import ./rules/planting { Shape, Stroke, Tool }
 import ./rules/point { Point }
 import ./touch { Touch }
@@ -15,6 +15,9 @@ pub var tool = Tool.fern
 pub var cursor: Spot? = none
 pub var stroke: Stroke? = none
 var touch = Touch()
+
+// The animal that the last press was on, which is the one that Move drags.
+var held: Int? = none
 
 // The center of the last arc. A press near it snaps to it, so that tiers are easy to line up.
 pub var peg: Spot? = none
@@ -29,7 +32,7 @@ pub live pending = would_change(play.game, @tool, @stroke)
 // The animal that's being moved, where it would stand if the drag ended now, and why it couldn't.
 pub data Carried { who: Int, at: Spot, refusal: Refusal? }
 
-pub live carried = if @tool is :move { would_move(play.game, @stroke) } else { none }
+pub live carried = if @tool is :move { would_move(play.game, @held, @stroke) } else { none }
 
 table usual_shape(chosen: Tool) -> Shape? {
   :fern or :tree_fern or :conifer => :arc
@@ -42,10 +45,11 @@ fn would_change(take game: Game, chosen: Tool, drag: Stroke?) -> List<Spot> {
   if drag is some(it) { game.place(chosen, it.spots) } else { [] }
 }
 
-fn would_move(game: Game, drag: Stroke?) -> Carried? {
+fn would_move(game: Game, animal: Int?, drag: Stroke?) -> Carried? {
   Stroke { from, to, .. } = try drag
-  who = try animal_at(game, from)
-  refusal = refusal_of(game, from, to)
+  who = try animal
+  refusal = refusal_of(game, who, from, to)
+  if refusal == :no_animal { return none }
 
   // An animal that's been taken hold of, but not yet dragged, is fine where it is.
   if refusal == :same_place { return Carried { who, at: game.places[who], refusal: none } }
@@ -92,9 +96,10 @@ pub fn point_at(spot: Spot) {
   if edit @stroke is some(stroke) { stroke.drag_to(spot) }
 }
 
-pub fn press(spot: Spot) {
+pub fn press(spot: Spot, animal: Int?) {
   if play.phase is not :planting or @touch.is_pinch { return }
   @cursor = spot
+  @held = animal
   if @shape != :arc {
     // A move goes straight from one end of its drag to the other.
     @stroke = Stroke(@shape else :line, spot)
@@ -108,7 +113,7 @@ pub fn press(spot: Spot) {
 pub fn release() {
   finished = @stroke.take() else return
   if @tool is :move {
-    _ = play.move(finished.from, finished.to) catch refusal {
+    _ = play.move(@held, finished.from, finished.to) catch refusal {
       toasts.show(why_not_moved(refusal), duration: 3s)
     }
   } else if play.place(@tool, finished.spots) {

@@ -4,6 +4,7 @@ import ./hand
 import ./lens
 import ./play
 import ./rules/hex { spot_at }
+import ./rules/moving { animal_at }
 import ./rules/planting { Shape, Tool }
 import ./rules/valley { columns, rows }
 import ./rules/wilds { old_grove }
@@ -64,5 +65,6 @@ fn move_cursor(east: Int, south: Int) {
 }
 
 fn press_or_release() {
-  if hand.stroke is none { hand.press(hand.cursor else old_grove) } else { hand.release() }
+  spot = hand.cursor else old_grove
+  if hand.stroke is none { hand.press(spot, animal_at(play.game, spot)) } else { hand.release() }
 }

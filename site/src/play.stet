@@ -88,10 +88,10 @@ pub fn place(tool: Tool, spots: [Spot]) -> Bool {
 }
 
 // Fails with the reason if the move can't be made.
-pub fn move(from: Spot, to: Spot) {
+pub fn move(held: Int?, from: Spot, to: Spot) {
   if @phase is not :planting { return }
   var next = copy @game
-  move_animal(edit next, from, to)
+  move_animal(edit next, held, from, to)
   @history.record(@game)
   @saved.set(next)
 }

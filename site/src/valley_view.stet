@@ -14,6 +14,7 @@ import ./play
 import ./rules/body { Body }
 import ./rules/foresight { Forecast }
 import ./rules/hex { Spot }
+import ./rules/moving { animal_at }
 import ./rules/point { Point }
 import ./rules/season { Season }
 import ./spotlight
@@ -40,7 +41,7 @@ pub view ValleyView() {
       if event.touch { hand.land_finger(event.id, place_of(event)) }
       if event.button != 0 or not is_in_charge(event) { return }
       @dragger = event.id
-      hand.press(spot_under(event))
+      hand.press(spot_under(event), animal_at(play.game, spot_under(event)))
     }
     on.pointermove={
       if event.touch { hand.move_finger(event.id, place_of(event)) }

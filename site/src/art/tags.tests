@@ -151,10 +151,10 @@ test "no line runs under another's tag when the herd is moved into a huddle on t
   seed = each(0..20)
   var rng = random.new(seed), game = Game { ..Game(seed), herd: 9 }
   for _ in 0..300 {
-    from = game.places[rng.below(9)]
-    _ = move_animal(edit game, from, spot_at(rng.below(6), rng.below(max(from.r, 1)))) catch _ {
-      continue
-    }
+    who = rng.below(9)
+    from = game.places[who]
+    to = spot_at(rng.below(6), rng.below(max(from.r, 1)))
+    _ = move_animal(edit game, who, from, to) catch _ { continue }
 
     expect_easy_to_follow(game.bodies().map(body => Pose(body)))
   }

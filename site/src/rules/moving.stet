@@ -6,7 +6,8 @@ import ./places { Places, all_have_room, body_at, is_bare_shore, is_on_shore, wi
 // Why a move can't be made.
 pub type Refusal = no_animal | same_place | off_shore | over_edge | taken | no_room_to_join
 
-// Two bodies that are side by side can share a patch, which then goes to the nearer.
+// The keyboard takes the animal that's over its cursor. Two bodies that are side by side can share
+// a patch, which then goes to the nearer.
 pub fn animal_at(game: Game, spot: Spot) -> Int? {
   claim if result is some(who) {
     0 <= who < game.herd and body_at(who, game.places[who]).covers(spot)
@@ -21,22 +22,26 @@ pub fn animal_at(game: Game, spot: Spot) -> Int? {
     .min_by(who => herd[who].at.distance_squared(spot))
 }
 
-// Makes `to` the starting place of the animal that's over `from`.
-pub fn move_animal(edit game: Game, from: Spot, to: Spot) {
+// Makes `to` the starting place of the animal that a press on `from` took hold of, if it took one.
+pub fn move_animal(edit game: Game, held: Int?, from: Spot, to: Spot) {
   // A move never changes the valley or the seeds, and one that's refused changes nothing at all.
   claim game == Game { ..old game, places: game.places }
   claim if fails { game == old game }
 
+  // A press with no drag moves nobody.
+  claim if to == from { fails }
+
   // The animal that was pressed is where it was let go, and the rest of the herd is where it was.
   claim if succeeds {
-    animal_at(old game, from) is some(moved) and every who in 0..game.herd {
+    held is some(moved) and 0 <= moved < game.herd and every who in 0..game.herd {
       game.places[who] == if who == moved { to } else { (old game).places[who] }
     }
   }
 
   // A drag that would move an animal is refused only if there's then no way to fit in all nine.
   claim if fails
-      and animal_at(old game, from) is some(moved)
+      and held is some(moved)
+      and 0 <= moved < game.herd
       and to != from
       and to != game.places[moved] {
     every places: Places {
@@ -49,7 +54,10 @@ pub fn move_animal(edit game: Game, from: Spot, to: Spot) {
   // No move leaves anyone without room to start, now or when they join.
   claim if (old game).has_room() { game.has_room() }
 
-  who = animal_at(game, from) else fail Refusal.no_animal
+  who = held else fail Refusal.no_animal
+
+  // Another tab can start a new valley in mid-drag, and its herd may be smaller.
+  if not (0 <= who < game.herd) { fail Refusal.no_animal }
   var herd = game.bodies()
   if to == from or to == herd[who].at { fail Refusal.same_place }
   herd[who].at = to
@@ -63,7 +71,7 @@ pub fn move_animal(edit game: Game, from: Spot, to: Spot) {
 }
 
 // This is none if the move can be made.
-pub fn refusal_of(take game: Game, from: Spot, to: Spot) -> Refusal? {
-  _ = move_animal(edit game, from, to) catch refusal { return refusal }
+pub fn refusal_of(take game: Game, held: Int?, from: Spot, to: Spot) -> Refusal? {
+  _ = move_animal(edit game, held, from, to) catch refusal { return refusal }
   none
 }

@@ -71,7 +71,7 @@ test "an animal can be taken by any patch under its body, and by no other" {
   expect animal_at(game, spot_at(2, 14)) is none
 
   var moved = copy game
-  move_animal(edit moved, spot_at(3, 18), spot_at(2, 4))
+  move_animal(edit moved, animal_at(game, spot_at(3, 18)), spot_at(3, 18), spot_at(2, 4))
   expect moved.places[..3] == [spot_at(2, 10), spot_at(2, 22), spot_at(2, 4)]
 }
 
@@ -81,24 +81,29 @@ test "a patch that's under two bodies goes to the nearer, or else to the first" 
   expect animal_at(with_move(game, :willow, spot_at(2, 15)), spot_at(2, 16)) == 3
 }
 
+fn refusal_by_keys(game: Game, from: Spot, to: Spot) -> Refusal? {
+  refusal_of(game, animal_at(game, from), from, to)
+}
+
 test "each move that can't be made has its reason" {
   game = Game(first_valley)
   (pip, sedge, juniper) = (spot_at(2, 10), spot_at(2, 22), spot_at(2, 18))
-  expect refusal_of(game, spot_at(2, 28), spot_at(2, 30)) == :no_animal
-  expect refusal_of(game, pip, pip) == :same_place
-  expect refusal_of(game, spot_at(3, 18), each(spot_at(3, 18), juniper)) == :same_place
+  expect refusal_by_keys(game, spot_at(2, 28), spot_at(2, 30)) == :no_animal
+  expect refusal_of(game, Int(Member.willow), spot_at(2, 14), spot_at(2, 30)) == :no_animal
+  expect refusal_by_keys(game, pip, pip) == :same_place
+  expect refusal_by_keys(game, spot_at(3, 18), each(spot_at(3, 18), juniper)) == :same_place
   for to in [spot_at(9, 10), spot_at(-1, 10), spot_at(2, 36), Spot { q: 1000, r: 1000 }] {
-    expect refusal_of(game, pip, to) == :off_shore
+    expect refusal_by_keys(game, pip, to) == :off_shore
   }
 
   for to in [spot_at(0, 28), spot_at(4, 28), spot_at(2, 0)] {
-    expect refusal_of(game, pip, to) is none and refusal_of(game, sedge, to) == :over_edge
+    expect refusal_by_keys(game, pip, to) is none and refusal_by_keys(game, sedge, to) == :over_edge
   }
 
-  expect refusal_of(game, pip, spot_at(2, 16)) == :taken
-  expect refusal_of(game, pip, spot_at(4, 18)) is none
-  expect refusal_of(game, juniper, spot_at(3, 18)) is none
-  expect refusal_of(packed_shore(), spot_at(0, 0), spot_at(2, 2)) == :no_room_to_join
+  expect refusal_by_keys(game, pip, spot_at(2, 16)) == :taken
+  expect refusal_by_keys(game, pip, spot_at(4, 18)) is none
+  expect refusal_by_keys(game, juniper, spot_at(3, 18)) is none
+  expect refusal_by_keys(packed_shore(), spot_at(0, 0), spot_at(2, 2)) == :no_room_to_join
 }
 
 test "a newcomer has its usual place again once that's been left" {
@@ -135,7 +140,7 @@ test "however the herd is moved about as it grows, and whatever is planted, all 
     for _ in 0..30 {
       (who, to) = (rng.below(herd), spot_at(rng.below(8) - 1, rng.below(38) - 1))
       before = copy game
-      _ = move_animal(edit game, before.places[who], to) catch _ {
+      _ = move_animal(edit game, who, before.places[who], to) catch _ {
         expect game == before
         continue
       }

@@ -112,7 +112,7 @@ pub fn in_waves(take game: Game, waves: [Wave]) -> Game {
 
 pub fn with_move(take game: Game, member: Member, to: Spot) -> Game {
   from = game.places[Int(member)]
-  _ = move_animal(edit game, from, to) catch _ { panic("the move was refused") }
+  _ = move_animal(edit game, Int(member), from, to) catch _ { panic("the move was refused") }
   game
 }
 
