@@ -39,12 +39,18 @@ On a touch screen, one finger plants, and two zoom the valley up to four times a
 
 ### Starting places
 
-To start an animal nearer its food, pick **Move** (key 7) while you're planting. Press on a patch
-under its body, drag to another patch of the shore and let go. That patch is now its starting place.
+To start an animal nearer its food, pick **Move** (key 7) while you're planting. Press on its torso
+or in the ring at its feet, drag to another patch of the shore and let go. That patch is now its
+starting place.
+- A press on a torso, as it's drawn, takes that animal, even over another's ring. Where two overlap,
+  it takes the one in front. Necks, tails and name tags don't count.
+- A press that's on no torso takes the animal whose ring it's in. In two rings, it takes the one whose
+  middle is nearer, or else the first in the list. A press anywhere else takes nobody.
+- The keyboard takes the animal whose body is over the cursor's patch.
 - It's free, has no shapes and costs the animal no steps. Undo and Redo treat it like a stroke, and
   the forecasts follow it. A drag with any other tool moves nobody.
-- With Move in hand, a ring at each animal's feet shows where to press. While you drag, a faint copy
-  shows where it would stand, in a ring that's red if it can't.
+- The rings show while Move is in hand. While you drag, a faint copy shows where the animal would
+  stand, in a ring that's red if it can't.
 - The whole body has to be on the shore, clear of the cliffs, the lake and the other animals. A move
   that can't be made changes nothing, and a message says why.
 - Starting places are saved, and last through Replan and Next season. A new valley and an older save
@@ -139,17 +145,23 @@ whole stamina. The panel, the herd's list and the journal show the steps that we
   it did before there were waves. That's compared with four seasons that were recorded then.
 
 **Each animal starts the season from the place where you saw it while planting.**
-- Proved: a move that's made puts the animal on the patch where it was let go, and leaves the rest of
-  the herd where it was. A season begins with each animal at its saved place, with no steps taken.
-  Planting and Next season change no place.
+- Proved: a move that's made puts the animal that was taken on the patch where it was let go, and
+  leaves the rest of the herd where it was. Letting go on the patch that was pressed moves nobody. A
+  season begins with each animal at its saved place, with no steps taken. Planting and Next season
+  change no place.
 - Proved: moves, planting and seasons always leave all nine with places on bare shore, clear of each
   other. That includes those who are yet to join. A save is checked for this whenever it's opened.
-- Proved: a drag from an animal's patch to a new one is refused only if there'd then be no such
-  places for all nine, without moving someone else in the herd.
-- Only tested: that you see those places while you plant, what's shown during a drag, which of two
-  bodies a press takes, and the reason that's given for a refusal. It's also only tested that a
-  newcomer's place is the nearest, that a new valley has room at the usual places, and that a good
-  save is accepted.
+- Proved: dragging an animal to a new patch, other than the one that was pressed, is refused only if
+  there'd then be no such places for all nine, without moving someone else in the herd.
+- Only tested: that you see those places while you plant, what's shown during a drag, and the reason
+  that's given for a refusal. It's also only tested that a newcomer's place is the nearest, that a
+  new valley has room at the usual places, and that a good save is accepted.
+
+**Move takes the animal that you see where you press, and never another.**
+- Proved: a press that's on any torso takes an animal whose torso is there. Otherwise it takes one
+  whose ring it's in, and it takes nobody only if it's on no torso and in no ring.
+- Only tested: that those torsos and rings are the ones that are drawn, and which of two animals is
+  taken, by pointer or by keyboard.
 
 **A move never changes the valley or the seeds.**
 - Proved: a move changes nothing in the game but its starting places, and one that's refused changes
@@ -227,9 +239,12 @@ won.
 - A name tag that's close to another animal, or has been pushed aside, has a line to its own. A tag
   moves up to about 5.5 m to keep lines from running under the wrong tag, or crossing.
 - A body can't start partly off the shore, where a boulder or a tree could later be put under it.
-- A press on a patch that's under two bodies takes the one whose middle is nearer, or else the one
-  that's first in the list. The body's middle goes to the patch where you let go, wherever you took
-  hold of it, and a press with no drag moves nobody.
+- An animal that's picked out is drawn in front of the rest. Otherwise the further south is in front,
+  or else the first in the list. A torso includes its outline, and a ring ends at its white line.
+- On a patch that's under two bodies, the keyboard takes the one whose middle is nearer, or else the
+  one that's first in the list.
+- A body's middle goes to the patch where you let go, wherever you took hold of it. Letting go on the
+  patch where you pressed moves nobody.
 
 ## The code
 
@@ -238,7 +253,8 @@ stands.stet and browsing.stet. gaps.stet is all proof. places.stet and moving.st
 places, and foresight.stet has the forecasts, which for later waves run in a worker.
 site/src/art draws the game. The browser can wipe any canvas, so a picture that's drawn just once
 goes through `keep_drawn`. In site/src, play.stet, hand.stet, lens.stet and spotlight.stet hold the
-state, and most of the rest are views. Zooming's rules are in touch.stet and art/camera.stet.
+state, and most of the rest are views. Zooming's rules are in touch.stet and art/camera.stet, and
+art/grip.stet says which animal a pointer takes.
 
 The page uses Stet's look, icons, dialogs, toasts, tooltips, shortcuts, undo and data table, and
 extra/zoomable's rules for a zoom. It leaves out that package's view, which pans with the drags and

@@ -1,7 +1,9 @@
 // Which animal a press with Move takes.
 import random
 import test_tabs { BrowserTab, TestColor, css, wait }
-import ./driving { on_phone, open_game, pinch, pixel_of, point_to, saved_game }
+import ./art/grip { animal_under }
+import ./art/pose { Pose }
+import ./driving { on_phone, open_game, pinch, pixel_of, play_to_end, point_to, saved_game }
 import ./rules/game { Game, first_valley }
 import ./rules/herd { Member }
 import ./rules/hex { spot_at }
@@ -143,6 +145,10 @@ fn sighting_of(game: Game, who: Int, at: Point) -> Sighting {
   }
 }
 
+fn sightings(game: Game, at: Point) -> List<Sighting> {
+  List.filled_by(game.herd, who => sighting_of(game, who, at))
+}
+
 // A pixel either way could change the answer here.
 fn is_borderline(herd: [Sighting]) -> Bool {
   in_rings_of = herd.filter(it => it.off_ring < 0.0).map(it => it.from_middle).sorted()
@@ -168,47 +174,78 @@ fn whose_hide(color: TestColor) -> Species? {
   }
 }
 
-// The drag is dropped again, so nobody moves.
+// There's no drag, so nobody moves.
 fn taken_at(tab: BrowserTab, pixel: (F64, F64)) -> Int? {
   tab.point_at(css("#valley"), pixel.0, pixel.1)
   tab.pointer_down()
   hint = tab.texts(css(".hint"))[0]
-  tab.press("escape")
   tab.pointer_up()
   Member.all.find_where(member => hint == "{member.label} would start here.")
 }
 
+// Half of them are near the two places where torsos overlap.
+fn points_in_huddle(count: Int) -> List<Point> {
+  areas = [(2.5, 16.0, 4.0), (2.8, 13.2, 0.7), (2.5, 16.0, 4.0), (2.5, 17.0, 0.3)]
+  var rng = random.new(1)
+  List.filled_by(count, i => {
+    (x, y, spread) = areas[i % 4]
+    Point { x, y }.moved(6.3 * rng.float(), spread * rng.float().sqrt())
+  })
+}
+
 test "wherever a press lands in a huddle, it takes the animal that's seen there" {
-  set_time_limit(180s)
+  set_time_limit(300s)
   (game, picked) = (huddle(), each(none, some(Int(Member.pip))))
   tab = open_with_move(game: game)
   if picked is some(who) { tab.click(Member.all[who].label) }
   wait(300ms)
   scale = tab.bounding_box(css("#valley")).width / 53.0
+  points = points_in_huddle(120).filter(at => not is_borderline(sightings(game, at)))
+  pixels = points.map(at => ((at.x + 3.5) * scale, (at.y + 3.0) * scale))
 
-  // Half of the presses are near the two places where torsos overlap.
-  areas = [(2.5, 16.0, 4.0), (2.8, 13.2, 0.7), (2.5, 16.0, 4.0), (2.5, 17.0, 0.3)]
-  var rng = random.new(1), overlaps = 0, hides = 0, answers = Set<Int?>()
-  for i in 0..120 {
-    (x, y, spread) = areas[i % 4]
-    at = Point { x, y }.moved(6.3 * rng.float(), spread * rng.float().sqrt())
-    herd = List.filled_by(game.herd, who => sighting_of(game, who, at))
-    if is_borderline(herd) { continue }
-    pixel = ((at.x + 3.5) * scale, (at.y + 3.0) * scale)
-    taken = taken_at(tab, pixel)
+  // These are read first, since the cursor would cover them.
+  hides = pixels.map(((x, y)) => whose_hide(tab.color_at(css("#valley"), x, y)))
+  var overlaps = 0, hides_seen = 0, answers = Set<Int?>()
+  for i, at in points {
+    (herd, taken) = (sightings(game, at), taken_at(tab, pixels[i]))
     expect taken == should_take(herd, picked)
 
     // The picture has to agree, unless it shows someone else's neck or tail.
-    seen = whose_hide(tab.color_at(css("#valley"), pixel.0, pixel.1))
     torsos = herd.filter(it => it.off_torso < 0.0)
-    if torsos.any(it => Member.all[it.who].species == seen) {
-      expect taken.map(who => Member.all[who].species) == seen
-      hides += 1
+    if torsos.any(it => Member.all[it.who].species == hides[i]) {
+      expect taken.map(who => Member.all[who].species) == hides[i]
+      hides_seen += 1
     }
 
     if torsos.size > 1 { overlaps += 1 }
     answers.add(taken)
   }
 
-  expect overlaps >= 5 and hides >= 5 and answers.size == game.herd + 1
+  expect overlaps >= 5 and hides_seen >= 5 and answers.size == game.herd + 1
+}
+
+test "the rule agrees with the measurements at many more points, whoever is picked out" {
+  (game, picked) = (huddle(), each(none, some(0), some(1), some(2), some(3)))
+  poses = game.bodies().map(body => Pose(body))
+  faded = [0, 1, 2, 3].filter(who => picked is not none and picked != who)
+  for at in points_in_huddle(4000) {
+    herd = sightings(game, at)
+    expect is_borderline(herd) or animal_under(poses, faded, at) == should_take(herd, picked)
+  }
+}
+
+test "a torso that's still turning back after Replan is taken where it's drawn" {
+  set_time_limit(120s)
+  tab = open_with_move()
+  play_to_end(tab)
+  wait(2s)
+
+  // Sedge ends the season facing southwest, which raises its rump over Juniper's ring.
+  rump = Press { member: :sedge, east: 0.2, up: 2.1 }.pixel(tab)
+  tab.set_frame_rate(120)
+  tab.click("Replan")
+  expect taken_at(tab, rump) == Int(Member.sedge)
+  tab.set_frame_rate(4)
+  wait(2s)
+  expect taken_at(tab, rump) == Int(Member.juniper)
 }

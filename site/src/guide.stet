@@ -76,10 +76,11 @@ pub view Guide() {
     </li>
     <li>
       <b>"Choose where each animal starts. "</b>
-      "While you plant, pick Move, press in the ring at an animal's feet, and drag it to another "
-      "patch of the shore. It's free, and costs no steps. Its whole body has to be on the shore, "
-      "clear of the others. It starts there every season, and if that's a newcomer's usual place, "
-      "the newcomer joins at the nearest one with room."
+      "While you plant, pick Move, press in the ring at an animal's feet or on its body, and drag "
+      "it to another patch of the shore. A neck or a tail won't do. Moving is free, and costs no "
+      "steps. The whole body has to be on the shore, clear of the others. It starts there every "
+      "season, and if that's a newcomer's usual place, the newcomer joins at the nearest one with "
+      "room."
     </li>
     <li>
       <b>"Send the herd out in waves. "</b>

@@ -57,7 +57,10 @@ test "the guide describes each species, and shortcuts don't reach past it" {
   expect tab.has_text(css("dialog"), "A full animal stays where it finished, even in a gap.")
   expect tab.has_text(css("dialog"), "Firm ground that's cleared becomes soil, even in the marsh.")
   expect tab.has_text(css("dialog"), "give each animal wave 1, 2 or 3 in the herd's list")
-  expect tab.has_text(css("dialog"), "pick Move, press in the ring at an animal's feet")
+  expect tab.has_text(
+    css("dialog"),
+    "pick Move, press in the ring at an animal's feet or on its body",
+  )
   tab.press("h")
   tab.press("escape")
   expect tab.count(css("figcaption")) == 0 and tab.is_visible("Call the herd")

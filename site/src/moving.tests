@@ -193,7 +193,11 @@ test "one finger moves an animal in a zoomed valley, unless a second finger land
 
 const refused: List<(Spot, Spot, Text)> = [
   (pip, spot_at(9, 10), "An animal has to start on the shore."),
-  (spot_at(2, 28), spot_at(2, 30), "There's no animal there. Press at an animal's feet, and drag."),
+  (
+    spot_at(2, 28),
+    spot_at(2, 30),
+    "There's no animal there. Press on an animal's body or in its ring, and drag.",
+  ),
   (pip, spot_at(3, 18), "Another animal is in the way."),
   (sedge, spot_at(4, 28), "That's too near the edge. Its whole body has to be on the shore."),
   (spot_at(3, 18), spot_at(3, 18), "Drag the animal to another patch of the shore."),

@@ -2,9 +2,11 @@
 import browser
 import icons { Icon }
 import ./art/camera { seen_at, within_frame }
+import ./art/grip { animal_under }
 import ./art/guides { draw_cursor, draw_peg, draw_ring, draw_stroke }
 import ./art/paint { Pen, meters_across, meters_down, pixels_per_meter }
 import ./art/picture { Picture, picture_on }
+import ./art/pose { Pose }
 import ./art/tags { draw_name_tags }
 import ./art/traces { draw_crosses, draw_traces }
 import ./hand
@@ -14,10 +16,12 @@ import ./play
 import ./rules/body { Body }
 import ./rules/foresight { Forecast }
 import ./rules/hex { Spot }
-import ./rules/moving { animal_at }
 import ./rules/point { Point }
 import ./rules/season { Season }
 import ./spotlight
+
+// The way that each animal faced in the last frame. After Replan, it takes a moment to turn back.
+var headings: List<F64> = []
 
 pub view ValleyView() {
   // Only the pointer that began a drag can steer it or end it.
@@ -41,7 +45,7 @@ pub view ValleyView() {
       if event.touch { hand.land_finger(event.id, place_of(event)) }
       if event.button != 0 or not is_in_charge(event) { return }
       @dragger = event.id
-      hand.press(spot_under(event), animal_at(play.game, spot_under(event)))
+      hand.press(spot_under(event), animal_pressed(event))
     }
     on.pointermove={
       if event.touch { hand.move_finger(event.id, place_of(event)) }
@@ -87,6 +91,14 @@ fn spot_under(event: PointerEvent) -> Spot {
   seen_at(lens.shot, place).nearest_spot()
 }
 
+fn animal_pressed(event: PointerEvent) -> Int? {
+  var poses = play.game.bodies().map(body => Pose(body))
+  for who in 0..min(poses.size, @headings.size) { poses[who].heading = @headings[who] }
+
+  faded = List.filled_by(poses.size, who => who).filter(who => spotlight.fades(who))
+  animal_under(poses, faded, seen_at(lens.shot, place_of(event)))
+}
+
 // Where one finger may scroll the page, a browser may let two scroll it as well.
 fn keep_pinches(canvas: HTMLCanvasElement) {
   canvas.on_touchmove(
@@ -102,6 +114,7 @@ fn animate(canvas: HTMLCanvasElement) {
   loop {
     if not is_calm { picture.sway(seconds) }
     draw_season(edit picture, play.shown, seconds)
+    @headings = picture.poses.map(pose => pose.heading)
     now = await Window.next_frame()
     seconds = (now - last_frame) / 1000.0
     last_frame = now

@@ -32,11 +32,11 @@ pub table tool_hint(tool: Tool) -> Str {
   :boulder     => "Boulders stop bodies but not necks. Fence in seedlings, or leave a gap that only the small fit through."
   :firm_ground => "A meter is 1 step on firm ground, 2 on soil and 4 in marsh. Lay a trail, and the herd will follow it."
   :clear       => "Clear away plants, boulders and firm ground, to open a path or a view."
-  :move        => "To choose where an animal starts, press at its feet and drag it to another patch of the shore."
+  :move        => "To choose where an animal starts, drag it by its body or its ring to another patch of the shore."
 }
 
 pub table why_not_moved(refusal: Refusal) -> Str {
-  :no_animal       => "There's no animal there. Press at an animal's feet, and drag."
+  :no_animal       => "There's no animal there. Press on an animal's body or in its ring, and drag."
   :same_place      => "Drag the animal to another patch of the shore."
   :off_shore       => "An animal has to start on the shore."
   :over_edge       => "That's too near the edge. Its whole body has to be on the shore."

@@ -22,11 +22,12 @@ pub fn draw_cursor(pen: Pen, spot: Spot, radius: F64) {
   outline(pen, 0.1, chalk)
 }
 
+pub fn ring_radius(species: Species) -> F64 { 0.65 * F64(species.width) }
+
 // Rings the patches that are under a body.
 pub fn draw_ring(pen: Pen, body: Body, is_refused: Bool = false) {
-  radius = 0.65 * F64(body.species.width)
   wash = if is_refused { "rgb(226 60 50 / 0.55)" } else { "rgb(255 251 233 / 0.45)" }
-  disc(pen, center_of(body.at), radius, wash)
+  disc(pen, center_of(body.at), ring_radius(body.species), wash)
   outline(pen, 0.2, ink)
   outline(pen, 0.1, if is_refused { "#e23c32" } else { chalk })
 }

@@ -18,6 +18,12 @@ pub fn heading_of(facing: Facing) -> F64 { F64(Int(facing)) * tau / 6.0 }
 
 pub fn Pose.new(body: Body) -> Pose { Pose { at: center_of(body.at), neck: idle_neck(body, 0.0) } }
 
+// Puts some of the herd in the order that they're drawn. The further south is in front, or else the
+// first in the list.
+pub fn back_to_front(poses: [Pose], animals: [Int]) -> List<Int> {
+  animals.sorted_by(who => (poses[who].at.y, -who))
+}
+
 // The body is exactly on its step, and isn't eased, so that it never cuts a corner through a trunk.
 pub fn position(season: Season, who: Int, beat_share: F64) -> Point {
   stride = season.browsing.strides[who]

@@ -6,6 +6,8 @@ import ../rules/species { Species }
 import ./paint { Pen, disc, line, outline, oval, raised, trace_path }
 import ./pose { Pose }
 
+const outline_width = 0.05
+
 // `girth` is the body's radius, and `hip` and `shoulder` are heights.
 data Build { hue: Int, girth: F64, hip: F64, shoulder: F64, tail: F64 }
 
@@ -26,10 +28,22 @@ pub fn draw_sauropod(pen: Pen, species: Species, pose: Pose, clock: F64) {
   spine = tail(build, pose, clock) + torso(build, pose) + neck(build, pose)
   draw_shadow(pen, build, pose, spine)
   draw_legs(pen, build, pose)
-  draw_spine(pen, spine, 1.0, 0.05, "hsl({build.hue} 40% 22%)")
+  draw_spine(pen, spine, 1.0, outline_width, "hsl({build.hue} 40% 22%)")
   draw_spine(pen, spine, 1.0, 0.0, "hsl({build.hue} 34% 45%)")
   draw_spine(pen, spine, 0.72, 0.0, "hsl({build.hue} 46% 62%)")
   draw_markings(pen, build, spine)
+}
+
+// Whether a point of the picture is on the torso as it's drawn, with its outline.
+pub fn is_on_torso(species: Species, pose: Pose, at: Point) -> Bool {
+  beads = torso(build_of(species), pose)
+  for i in 1..beads.size {
+    (back, front) = (beads[i - 1], beads[i])
+    reach = (back.radius + front.radius) / 2.0 + outline_width
+    if at.distance_to_line(back.seen(), front.seen()) <= reach { return true }
+  }
+
+  false
 }
 
 fn tail(build: Build, pose: Pose, clock: F64) -> List<Bead> {

@@ -20,6 +20,12 @@ pub fn Point.nearest_spot(self) -> Spot {
 
 pub fn Point.distance_to(self, other: Point) -> F64 { (other.x - @x).hypot(other.y - @y) }
 
+pub fn Point.distance_to_line(self, from: Point, to: Point) -> F64 {
+  angle = from.angle_to(to)
+  along = (@x - from.x) * angle.cos() + (@y - from.y) * angle.sin()
+  @distance_to(from.moved(angle, along.clamp(0.0, from.distance_to(to))))
+}
+
 // Angles are in radians, clockwise from east.
 pub fn Point.angle_to(self, other: Point) -> F64 { (other.y - @y).atan2(other.x - @x) }
 
