@@ -41,14 +41,14 @@ pub fn saved_game(tab: BrowserTab) -> Game {
 }
 
 // The picture is 53 meters wide, and the first patch is 3.5 from its left and 3 from its top.
-pub fn pixel_of(tab: BrowserTab, spot: Spot, height: F64 = 0.0) -> (F64, F64) {
+pub fn pixel_of(tab: BrowserTab, spot: Spot, east: F64 = 0.0, height: F64 = 0.0) -> (F64, F64) {
   scale = tab.bounding_box(css("#valley")).width / 53.0
-  ((center_of(spot).x + 3.5) * scale, (center_of(spot).y + 3.0 - height) * scale)
+  ((center_of(spot).x + 3.5 + east) * scale, (center_of(spot).y + 3.0 - height) * scale)
 }
 
-pub fn color_over(tab: BrowserTab, spot: Spot, height: F64 = 0.0) -> TestColor {
+pub fn color_over(tab: BrowserTab, spot: Spot, east: F64 = 0.0, height: F64 = 0.0) -> TestColor {
   wait(300ms)
-  (x, y) = pixel_of(tab, spot, height: height)
+  (x, y) = pixel_of(tab, spot, east: east, height: height)
   tab.color_at(css("#valley"), x, y)
 }
 

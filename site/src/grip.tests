@@ -25,8 +25,7 @@ fn open_with_move(game: Game = Game(first_valley)) -> BrowserTab {
 data Press { member: Member, east: F64 = 0.0, up: F64 = 0.0 }
 
 fn Press.pixel(self, tab: BrowserTab) -> (F64, F64) {
-  (x, y) = pixel_of(tab, @member.body().at, height: @up)
-  (x + @east * tab.bounding_box(css("#valley")).width / 53.0, y)
+  pixel_of(tab, @member.body().at, east: @east, height: @up)
 }
 
 fn Press.begin(self, tab: BrowserTab) {
