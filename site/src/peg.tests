@@ -1,9 +1,11 @@
 // The red flag that arcs snap to.
+import random
 import test_tabs { BrowserTab }
-import ./driving { color_over, drag, open_page, saved_game, seeds_shown }
+import ./driving { color_over, drag, open_game, open_page, play_to_end, saved_game, seeds_shown }
 import ./rules/game { Game, first_valley }
 import ./rules/hex { Spot, spot_at }
 import ./rules/planting { Stroke, Tool }
+import ./rules/scenes { bare_valley }
 import ./rules/valley { whole }
 
 with test_tabs
@@ -54,4 +56,70 @@ test "the flag goes back to the arc before, or to the one that's redone" {
   drag_east(tab, 9, 8)
   expect seeds_shown(tab) == 58
   expect saved_game(tab) == with_arc(ferns, :tree_fern, spot_at(8, 8), spot_at(13, 8))
+}
+
+type Step = arc | line | wave | move | undo | redo | replan | next_season | new_valley
+
+const centers = [spot_at(14, 8), spot_at(14, 18), spot_at(14, 28)]
+
+// Each kind is here, and the commoner ones several times.
+const steps: List<Step> =
+  Step.all + [:arc, :arc, :arc, :arc, :undo, :undo, :undo, :undo, :redo, :redo]
+
+// The flag is at the last arc that hasn't been undone. A change that isn't an arc is none here.
+data Model { for_good: Spot? = none, done: List<Spot?> = [], undone: List<Spot?> = [] }
+
+fn Model.flag(self) -> Spot? { @done.filter_map(center => center).last() else @for_good }
+
+fn take_step(tab: BrowserTab, step: Step, center: Spot) {
+  game = saved_game(tab)
+  match step {
+    :arc => drag_east(tab, center.column(), center.r)
+    :line => {
+      tab.press("4")
+      drag(tab, center.next(:west), center.next(:west).next(:west))
+      tab.press("1")
+    }
+    :wave => tab.click("Pip in wave {game.waves[0] % 3 + 1}")
+    :move => {
+      tab.press("7")
+      drag(tab, game.places[0], spot_at(2, 14 - game.places[0].r))
+      tab.press("1")
+    }
+    :undo => tab.press("ctrl+z")
+    :redo => tab.press("ctrl+shift+z")
+    :replan => {
+      play_to_end(tab)
+      tab.click("Replan")
+    }
+    :next_season => {
+      play_to_end(tab)
+      tab.click("Next season")
+    }
+    :new_valley => for button in ["New valley", "Start over"] { tab.click(button) }
+  }
+}
+
+test "whatever is done and undone, the flag is at the last arc that stands" {
+  set_time_limit(300s)
+  var rng = random.new(each(0..3)), shuffled = steps, model = Model {}
+  rng.shuffle(edit shuffled)
+  tab = open_game(Game { valley: bare_valley() })
+  for step in shuffled {
+    (center, before) = (centers[rng.below(3)], saved_game(tab))
+    take_step(tab, step, center)
+    match step {
+      :arc | :line | :wave | :move => if saved_game(tab) != before {
+        model.done.push(if step is :arc { center } else { none })
+        model.undone = []
+      }
+      :undo => if model.done.pop() is some(change) { model.undone.push(change) }
+      :redo => if model.undone.pop() is some(change) { model.done.push(change) }
+      :replan => {}
+      :next_season => model = Model { for_good: model.flag() }
+      :new_valley => model = Model {}
+    }
+
+    expect centers.all(spot => is_flag_at(tab, spot) == (spot == model.flag()))
+  }
 }
