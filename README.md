@@ -15,6 +15,11 @@ Pick a plant, press where an animal could stand, and drag outward to lay an arc.
 front, tree ferns behind them and conifers at the back. Firm ground makes a trail, and boulders
 make a fence. Dashed lines show where each animal would go first. Then **Call the herd**.
 
+A red flag marks the center of the last arc, and an arc that's begun on it or a patch away snaps to
+it. Undoing an arc puts the flag back where it was before, or takes it away if there was none, and
+Redo brings it back to that arc's center. Undoing or redoing anything else leaves it alone. It lasts
+through Replan and Next season, but not a reload or New valley.
+
 If everyone eats their fill, another animal joins, and the aim is to feed all nine. More mouthfuls
 per step earn more seeds. **Replan** takes a season back, so that you can try it another way.
 **How to play** has the figures and the keys. The game is kept in your browser, though a reload in
@@ -188,11 +193,11 @@ whole stamina. The panel, the herd's list and the journal show the steps that we
   drops it too. Touch is tested in Chromium, and not on a real phone.
 
 **At any zoom, you plant on the patch that you see under your finger.** The exception is an arc
-that's begun next to the last one's center. It snaps to that center, so that tiers line up.
+that's begun next to the red flag. It snaps to the flag, so that tiers line up.
 - Proved: the sums for where you press and for where things are drawn agree, to a millionth of a
   meter, anywhere in the frame. A pinch leaves the zoom between one and four times.
 - Only tested: that the canvas draws by those sums, that the nearest patch is the one planted, that
-  the valley fills its frame, and how the view follows the fingers and the cursor.
+  the valley fills its frame, how the view follows the fingers and the cursor, and where the flag is.
 
 **You get what you pay for.**
 - Proved: a stroke costs exactly the tool's price for each patch that it changes, and changes none

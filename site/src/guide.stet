@@ -48,6 +48,12 @@ pub view Guide() {
       "and {Ground.marsh.steps} in marsh. Settling into a stand takes {settling_steps} more."
     </li>
     <li>
+      <b>"The red flag lines up your tiers. "</b>
+      "It marks the center of your last arc, and an arc that's begun on it or a patch away snaps to "
+      "it. Undoing an arc puts the flag back where it was before, or takes it away if there was "
+      "none. Redo brings it back."
+    </li>
+    <li>
       <b>"Trunks block the sweep, "</b>
       "even when they're bare. A neck goes over a tree fern only to reach a conifer."
     </li>

@@ -19,9 +19,6 @@ var touch = Touch()
 // The animal that the last press was on, which is the one that Move drags.
 var held: Int? = none
 
-// The center of the last arc. A press near it snaps to it, so that tiers are easy to line up.
-pub var peg: Spot? = none
-
 // Each tool remembers its own shape, apart from Move, which has none.
 var shapes = Tool.all.map(usual_shape)
 pub live shape = @shapes[Int(@tool)]
@@ -106,7 +103,7 @@ pub fn press(spot: Spot, animal: Int?) {
     return
   }
 
-  center = if @peg is some(peg) and peg.distance_squared(spot) <= 1 { peg } else { spot }
+  center = if play.peg is some(peg) and peg.distance_squared(spot) <= 1 { peg } else { spot }
   @stroke = Stroke(:arc, center)
 }
 
@@ -116,16 +113,12 @@ pub fn release() {
     _ = play.move(@held, finished.from, finished.to) catch refusal {
       toasts.show(why_not_moved(refusal), duration: 3s)
     }
-  } else if play.place(@tool, finished.spots) {
-    if finished.shape is :arc { @peg = finished.from }
-  } else {
+  } else if not play.place(@tool, finished) {
     toasts.show(why_nothing_changed(finished), duration: 3s)
   }
 }
 
 pub fn cancel() { @stroke = none }
-
-pub fn pull_up_peg() { @peg = none }
 
 pub fn withdraw() {
   cancel()

@@ -2,7 +2,6 @@
 import icons { Drawing, Icon }
 import widgets/dialog
 import ./guide { Guide }
-import ./hand
 import ./journal { Journal }
 import ./lens
 import ./play
@@ -27,7 +26,6 @@ fn offer_new_valley() {
 
   if is_sure {
     play.start_over(Random.below(1_000_000))
-    hand.pull_up_peg()
     lens.show_whole_valley()
     spotlight.show_everyone()
   }

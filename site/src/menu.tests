@@ -61,6 +61,7 @@ test "the guide describes each species, and shortcuts don't reach past it" {
     css("dialog"),
     "pick Move, press in the ring at an animal's feet or on its body",
   )
+  expect tab.has_text(css("dialog"), "Undoing an arc puts the flag back where it was before")
   tab.press("h")
   tab.press("escape")
   expect tab.count(css("figcaption")) == 0 and tab.is_visible("Call the herd")

@@ -7,7 +7,7 @@ import ./rules/game { Game, first_valley, read_game }
 import ./rules/herd { Member, Wave }
 import ./rules/hex { Spot }
 import ./rules/moving { move_animal }
-import ./rules/planting { Tool }
+import ./rules/planting { Stroke, Tool }
 import ./rules/season { Season }
 
 const beats_per_second = 8.0
@@ -24,7 +24,13 @@ live saved = storage.slot(
 pub live game = @saved.value
 pub live is_save_unreadable = @saved.is_unreadable
 
-var history = undo.History<Game>.new(max_steps: 200)
+// The center of the last arc. A press near it snaps to it, so that tiers are easy to line up.
+pub var peg: Spot? = none
+
+// All that Undo and Redo put back.
+data Plan { game: Game, peg: Spot? }
+
+var history = undo.History<Plan>.new(max_steps: 200)
 pub live can_undo = @history.can_undo()
 pub live can_redo = @history.can_redo()
 
@@ -79,11 +85,11 @@ task keep_time {
 }
 
 // Returns false if nothing changed.
-pub fn place(tool: Tool, spots: [Spot]) -> Bool {
+pub fn place(tool: Tool, stroke: Stroke) -> Bool {
   var next = copy @game
-  if @phase is not :planting or next.place(tool, spots).is_empty() { return false }
-  @history.record(@game)
-  @saved.set(next)
+  if @phase is not :planting or next.place(tool, stroke.spots).is_empty() { return false }
+  change_to(next)
+  if stroke.shape is :arc { @peg = stroke.from }
   true
 }
 
@@ -92,26 +98,36 @@ pub fn move(held: Int?, from: Spot, to: Spot) {
   if @phase is not :planting { return }
   var next = copy @game
   move_animal(edit next, held, from, to)
-  @history.record(@game)
-  @saved.set(next)
+  change_to(next)
 }
 
 pub fn set_wave(member: Member, wave: Wave) {
   var next = copy @game
   next.waves[Int(member)] = wave
   if @phase is not :planting or next == @game { return }
-  @history.record(@game)
+  change_to(next)
+}
+
+fn change_to(take next: Game) {
+  @history.record(plan())
   @saved.set(next)
 }
 
+fn plan() -> Plan { Plan { game: @game, peg: @peg } }
+
+fn restore(take other: Plan) {
+  @peg = other.peg
+  @saved.set(other.game)
+}
+
 pub fn undo_stroke() {
-  var earlier = copy @game
-  if @phase is :planting and @history.undo(edit earlier) { @saved.set(earlier) }
+  var earlier = plan()
+  if @phase is :planting and @history.undo(edit earlier) { restore(earlier) }
 }
 
 pub fn redo_stroke() {
-  var later = copy @game
-  if @phase is :planting and @history.redo(edit later) { @saved.set(later) }
+  var later = plan()
+  if @phase is :planting and @history.redo(edit later) { restore(later) }
 }
 
 pub fn call_herd() {
@@ -141,6 +157,7 @@ pub fn next_season() {
 
 pub fn start_over(seed: Int) {
   @saved.set(Game(seed))
+  @peg = none
   start_afresh()
 }
 

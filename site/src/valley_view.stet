@@ -153,7 +153,7 @@ fn draw_hand(picture: Picture, season: Season) {
     picture.draw_copy(body, lens.shot)
   } else if hand.stroke is some(stroke) and hand.tool is not :move {
     draw_stroke(pen, stroke, hand.pending)
-  } else if hand.shape == :arc and hand.peg is some(peg) {
+  } else if hand.shape == :arc and play.peg is some(peg) {
     draw_peg(pen, peg)
   }
 
