@@ -180,6 +180,7 @@ pub fn Game.end_season(edit self, season: Season) {
   claim @seeds >= old @seeds + seeds_each_season
   claim @seeds == old @seeds + seeds_earned(season)
   claim @valley.is_regrown_from(season.browsing.valley)
+  claim @journal == old @journal + [report_on(season)]
 
   // Everyone keeps their place, and a newcomer has the one that was kept for it.
   claim @places == old @places
