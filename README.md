@@ -26,6 +26,9 @@ per step earn more seeds. **Replan** takes a season back, so that you can try it
 mid-season goes back to that season's planting. If a saved game can't be read, the page says so and
 starts again, and the old text is put aside in the browser's storage, as `valley.unread`.
 
+A season has its row in the **Journal** as soon as it's over, and counts toward "You first fed all
+nine". Replan or a reload takes the row away again, and Next season keeps it.
+
 While a season is over with everyone fed, the herd's list says who joins next, or after a triumph
 to try it in fewer steps. Replan and Next season both bring back the usual goal.
 
@@ -211,6 +214,12 @@ that's begun next to the red flag. It snaps to the flag, so that tiers line up.
   nothing else changed. So a trampled seedling doesn't come back.
 - Proved: the herd grows by one, up to nine, just when everyone has eaten their fill. A season earns
   at least 60 seeds.
+
+**The journal has exactly one row for each season that's over and hasn't been taken back.**
+- Proved: Next season saves one more row, and leaves the earlier ones alone. Planting and moves
+  change none.
+- Only tested: a row's figures, that it shows as soon as its season is over, and that Replan or a
+  reload takes it away.
 
 **A reset of the graphics changes nothing in the game, and leaves nothing undrawn.**
 - Only tested, by the scripts in test/, which crash Chromium's GPU process in each phase.

@@ -2,7 +2,7 @@
 import fields
 import extra/data_table { column }
 import ./play
-import ./rules/game { Report }
+import ./rules/game { Report, report_on }
 
 data Entry { season: Int, fed: Text, mouthfuls: Int, steps: Int, per_step: F64, trampled: Int }
 pub Entry is fields.Fields
@@ -19,7 +19,9 @@ fn entry_for(index: Int, report: Report) -> Entry {
 }
 
 pub view Journal() {
-  live reports = play.game.journal
+  // A season that's over isn't saved until Next season, since Replan can still take it back.
+  live unsaved: List<Report> = if play.phase is :over { [report_on(play.shown)] } else { [] }
+  live reports = play.game.journal + @unsaved
   live entries = List.filled_by(@reports.size, index => entry_for(index, @reports[index]))
   live columns = [
     column("season", "Season"),
