@@ -252,6 +252,7 @@ won.
 - While one animal is picked out, its crosses are drawn over everything, so that they can be counted.
 - A name tag that's close to another animal, or has been pushed aside, has a line to its own. A tag
   moves up to about 5.5 m to keep lines from running under the wrong tag, or crossing.
+- Undo goes back 200 changes, and a move or a change of wave counts as one.
 - A body can't start partly off the shore, where a boulder or a tree could later be put under it.
 - An animal that's picked out is drawn in front of the rest. Otherwise the further south is in front,
   or else the first in the list. A torso includes its outline, and a ring ends at its white line.

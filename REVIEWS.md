@@ -1,5 +1,8 @@
 # Reviews
 
+Nothing below is still open. The three bugs are fixed, and so are dragging an animal by its back and
+snapping to an undone arc. The owner has settled the other questions as the game stands.
+
 ## 2027-01-08, a second review, at 5ba65f1
 
 Two bugs, both in what the page shows. I found no lost data, panic or wrong figure. I looked where
