@@ -269,5 +269,6 @@ test "a game that was saved before there was Move opens as it was, at the usual 
   expect saved_game(tab).places == usual_places
   play_to_end(tab)
   expect tab.texts(css(".tally dd"))[..2] == ["330", "711"]
-  expect journal_cells(tab) == ["1", "8 of 8", "410", "400", "1.02", "7"]
+  expect journal_cells(tab)
+    == ["1", "8 of 8", "410", "400", "1.02", "7", "2", "4 of 9", "330", "711", "0.46", "87"]
 }

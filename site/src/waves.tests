@@ -151,5 +151,6 @@ test "a game that was saved before there were waves opens with everyone in the f
   expect tab.texts(css(".tally dd")) == ["330", "711", "0.46"]
   expect waste_shown(tab)[1..3] == ["52 wasted", "36 wasted"]
   expect doings(tab)[..3] == ["Full", "Out of steps", "No way to food"]
-  expect journal_cells(tab) == ["1", "8 of 8", "410", "400", "1.02", "7"]
+  expect journal_cells(tab)
+    == ["1", "8 of 8", "410", "400", "1.02", "7", "2", "4 of 9", "330", "711", "0.46", "87"]
 }
