@@ -1,7 +1,7 @@
 // Steps and questions that the page's tests share.
 import json
 import test_tabs { BrowserTab, TestColor, css, open_tab, wait }
-import ./rules/game { Game }
+import ./rules/game { Game, first_valley }
 import ./rules/herd { Member }
 import ./rules/hex { Spot, offsets_within, spot_at }
 import ./rules/point { center_of }
@@ -36,8 +36,19 @@ pub fn open_game(game: Game) -> BrowserTab {
   tab
 }
 
+pub fn open_with_move(game: Game = Game(first_valley)) -> BrowserTab {
+  tab = open_game(game)
+  tab.click("Move")
+  tab
+}
+
 pub fn saved_game(tab: BrowserTab) -> Game {
   json.try_decode<Game>(tab.stored(:local, "valley") else "") else panic("no game has been saved")
+}
+
+// The game is still the new one, with nothing to undo.
+pub fn is_untouched(tab: BrowserTab) -> Bool {
+  saved_game(tab) == Game(first_valley) and tab.is_disabled("Undo")
 }
 
 // The picture is 53 meters wide, and the first patch is 3.5 from its left and 3 from its top.

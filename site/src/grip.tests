@@ -3,7 +3,9 @@ import random
 import test_tabs { BrowserTab, TestColor, css, wait }
 import ./art/grip { animal_under }
 import ./art/pose { Pose }
-import ./driving { on_phone, open_game, pinch, pixel_of, play_to_end, point_to, saved_game }
+import ./driving {
+  is_untouched, on_phone, open_with_move, pinch, pixel_of, play_to_end, point_to, saved_game,
+}
 import ./rules/game { Game, first_valley }
 import ./rules/herd { Member }
 import ./rules/hex { spot_at }
@@ -14,12 +16,6 @@ import ./rules/scenes { with_move }
 with test_tabs
 
 const far_shore = spot_at(2, 30)
-
-fn open_with_move(game: Game = Game(first_valley)) -> BrowserTab {
-  tab = open_game(game)
-  tab.click("Move")
-  tab
-}
 
 // A press that's so many meters east and up, on the picture, from the middle of an animal's patch.
 data Press { member: Member, east: F64 = 0.0, up: F64 = 0.0 }
@@ -42,10 +38,6 @@ fn Press.drag_to_far_shore(self, tab: BrowserTab) {
 
 fn is_only_one_moved(tab: BrowserTab, member: Member) -> Bool {
   saved_game(tab) == with_move(Game(first_valley), member, far_shore)
-}
-
-fn is_untouched(tab: BrowserTab) -> Bool {
-  saved_game(tab) == Game(first_valley) and tab.is_disabled("Undo")
 }
 
 // The second is inside Juniper's ring too.

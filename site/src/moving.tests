@@ -1,9 +1,9 @@
 import json
 import test_tabs { BrowserTab, css, wait }
 import ./driving {
-  color_over, doings, drag, forecasts_shown, is_plum, is_rust, journal_cells, on_phone, open_game,
-  open_page, pinch, pixel_of, play_to_end, point_to, saved_game, seeds_shown, steps_shown,
-  waste_shown, waves_shown,
+  color_over, doings, drag, forecasts_shown, is_plum, is_rust, is_untouched, journal_cells,
+  on_phone, open_game, open_page, open_with_move, pinch, pixel_of, play_to_end, point_to,
+  saved_game, seeds_shown, steps_shown, waste_shown, waves_shown,
 }
 import ./rules/game { Game, first_valley }
 import ./rules/hex { Spot, spot_at }
@@ -16,19 +16,9 @@ const pip = spot_at(2, 10)
 const sedge = spot_at(2, 22)
 const juniper = spot_at(2, 18)
 
-fn open_with_move(game: Game = Game(first_valley)) -> BrowserTab {
-  tab = open_game(game)
-  tab.click("Move")
-  tab
-}
-
 fn is_pip_drawn(tab: BrowserTab, spot: Spot) -> Bool {
   hide = color_over(tab, spot, height: 0.6)
   hide.r > hide.g + 40 and hide.g > hide.b
-}
-
-fn is_untouched(tab: BrowserTab) -> Bool {
-  saved_game(tab) == Game(first_valley) and tab.is_disabled("Undo")
 }
 
 test "a move is free, changes the forecast, is undone and redone, and lasts through Replan" {
