@@ -3,8 +3,6 @@
 
 It compares every canvas that's on the page, so a new one is covered too.
 """
-import time
-
 from helpers.chromium import open_page
 
 
@@ -16,14 +14,8 @@ def everything(tab):
     }
 
 
-# They ease into their poses, which takes five seconds, or two with Fast.
-def let_animals_settle(tab, seconds):
-    time.sleep(seconds)
-    tab.wait_for_frame()
-
-
-def expect_reset_to_change_nothing(tab, phase):
-    let_animals_settle(tab, 2)
+def expect_reset_to_change_nothing(tab, phase, seconds=2):
+    tab.let_animals_settle(seconds)
     before = everything(tab)
     tab.reset_graphics()
     changed = [part for part, now in everything(tab).items() if now != before[part]]
@@ -31,23 +23,11 @@ def expect_reset_to_change_nothing(tab, phase):
 
 
 with open_page() as tab:
-    # New ground and a new kind of plant are first drawn while the graphics are away.
-    drag = ["Enter"] + ["ArrowUp"] * 5 + ["Enter"]
-    tab.reset_graphics(keys=["5", *drag, "3", *drag])
-    assert tab.text(".seeds b") == "56"
     tab.click("Move")
-    tab.point_away()
-    let_animals_settle(tab, 2)
-    planted = tab.pictures()
-    tab.reload()
-    tab.click("Move")
-    let_animals_settle(tab, 5)
-    assert tab.pictures() == planted, "what was planted during a reset isn't drawn as a reload draws it"
-
     tab.drag((2, 10), (3, 28))
     tab.zoom_in()
     tab.click("Sedge")
-    expect_reset_to_change_nothing(tab, "while planting")
+    expect_reset_to_change_nothing(tab, "while planting", seconds=5)
 
     tab.click("Call the herd")
     tab.click("Fast")

@@ -73,6 +73,11 @@ class Tab:
     def wait_for_frame(self):
         self.run("new Promise(done => requestAnimationFrame(() => requestAnimationFrame(done)))")
 
+    # They ease into their poses, which takes five seconds, or two with Fast.
+    def let_animals_settle(self, seconds):
+        time.sleep(seconds)
+        self.wait_for_frame()
+
     def text(self, selector):
         return self.run(f"document.querySelector({selector!r}).innerText")
 
