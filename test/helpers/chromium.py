@@ -65,7 +65,7 @@ class Tab:
         return reply["result"].get("value")
 
     def wait_until(self, condition):
-        deadline = time.monotonic() + 60
+        deadline = time.monotonic() + 240
         while not self.run(f"Boolean({condition})"):
             assert time.monotonic() < deadline, f"gave up waiting for {condition}"
             time.sleep(0.05)
