@@ -72,10 +72,14 @@ pub fn point_to(tab: BrowserTab, spot: Spot) {
   tab.point_at(css("#valley"), x, y)
 }
 
-pub fn drag(tab: BrowserTab, from: Spot, to: Spot) {
+pub fn begin_drag(tab: BrowserTab, from: Spot, to: Spot) {
   point_to(tab, from)
   tab.pointer_down()
   point_to(tab, to)
+}
+
+pub fn drag(tab: BrowserTab, from: Spot, to: Spot) {
+  begin_drag(tab, from, to)
   tab.pointer_up()
 }
 

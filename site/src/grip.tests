@@ -4,7 +4,7 @@ import test_tabs { BrowserTab, TestColor, css, wait }
 import ./art/grip { animal_under }
 import ./art/pose { Pose }
 import ./driving {
-  is_untouched, on_phone, open_with_move, pinch, pixel_of, play_to_end, point_to, saved_game,
+  drag, is_untouched, on_phone, open_with_move, pinch, pixel_of, play_to_end, point_to, saved_game,
 }
 import ./rules/game { Game, first_valley }
 import ./rules/herd { Member }
@@ -97,6 +97,27 @@ test "a press on an animal's back, with no drag, moves nobody" {
   Press { member: :pip, up: 0.8 }.begin(tab)
   tab.pointer_up()
   expect is_untouched(tab) and tab.is_visible("Drag the animal to another patch of the shore.")
+}
+
+test "on one patch, the mouse takes whose back is drawn there, and the keyboard whose body is over it" {
+  set_time_limit(120s)
+  tab = open_with_move()
+  drag(tab, spot_at(2, 20), far_shore)
+  expect is_only_one_moved(tab, :sedge)
+  tab.click("Undo")
+
+  point_to(tab, spot_at(2, 20))
+  tab.press_in(css("#valley"), "enter")
+  for _ in 0..10 { tab.press("down") }
+  tab.press("enter")
+  expect is_only_one_moved(tab, :juniper)
+}
+
+test "a faded animal's back comes before the ring of the one that's picked out" {
+  tab = open_with_move()
+  tab.click("Juniper")
+  Press { member: :sedge, up: 1.6 }.drag_to_far_shore(tab)
+  expect is_only_one_moved(tab, :sedge) and tab.attribute("Juniper", "aria-pressed") == "true"
 }
 
 // Pip's torso is partly behind Juniper's. Sedge's and Willow's are side by side, and overlap too.

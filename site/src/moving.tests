@@ -1,9 +1,9 @@
 import json
 import test_tabs { BrowserTab, css, wait }
 import ./driving {
-  color_over, doings, drag, forecasts_shown, is_plum, is_rust, is_untouched, journal_cells,
-  on_phone, open_game, open_page, open_with_move, pinch, pixel_of, play_to_end, point_to,
-  saved_game, seeds_shown, steps_shown, waste_shown, waves_shown,
+  begin_drag, color_over, doings, drag, forecasts_shown, is_plum, is_rust, is_untouched,
+  journal_cells, on_phone, open_game, open_page, open_with_move, pinch, pixel_of, play_to_end,
+  point_to, saved_game, seeds_shown, steps_shown, waste_shown, waves_shown,
 }
 import ./rules/game { Game, first_valley }
 import ./rules/hex { Spot, spot_at }
@@ -137,6 +137,20 @@ test "a later wave's forecast follows a move, and it waits at its new place" {
   expect tab.has_text(css(".verdict"), "You earn 115 seeds. The herd trampled 2 seedlings.")
 }
 
+test "an arc, a move and a later wave all count in one season" {
+  set_time_limit(120s)
+  tab = open_page()
+  drag(tab, spot_at(4, 24), spot_at(9, 24))
+  expect seeds_shown(tab) == 89
+  tab.click("Move")
+  drag(tab, pip, spot_at(3, 4))
+  tab.click("Sedge in wave 2")
+  expect forecasts_shown(tab) == ["Sees 14 in 5 steps", "Sees 22 in 6 steps", "Sees 97 in 15 steps"]
+  play_to_end(tab)
+  expect doings(tab) == ["Full", "Full", "Full"] and steps_shown(tab) == [49, 40, 15]
+  expect tab.has_text(css(".verdict"), "You earn 121 seeds. The herd trampled 5 seedlings.")
+}
+
 test "the keyboard moves an animal, unless Escape drops it" {
   set_time_limit(120s)
   (tab, last_key) = (open_game(Game(first_valley)), each("enter", "escape"))
@@ -243,6 +257,31 @@ test "calling the herd drops a move that's under way, and nobody can be moved wh
   tab.click("Skip")
   expect tab.texts(css(".tally dd"))[..2] == ["160", "139"] and tab.count(css(".toast")) == 0
   expect tab.has_text(css(".verdict"), "You earn 106 seeds.") and is_untouched(tab)
+}
+
+test "picking another tool drops a move that's under way, and lays nothing in its place" {
+  tab = open_game(Game(first_valley))
+  for button in ["Brush", "Move"] { tab.click(button) }
+  begin_drag(tab, pip, spot_at(3, 28))
+  expect tab.texts(css(".hint")) == ["Pip would start here."]
+  tab.press("1")
+  tab.pointer_up()
+  expect is_untouched(tab) and tab.count(css(".toast")) == 0
+  expect tab.attribute("Fern", "aria-pressed") == "true"
+  expect tab.attribute("Brush", "aria-pressed") == "true"
+}
+
+test "a move is dropped when another tab saves a game that doesn't have that animal" {
+  set_time_limit(120s)
+  tab = open_page()
+  play_to_end(tab)
+  for button in ["Next season", "Move"] { tab.click(button) }
+  begin_drag(tab, spot_at(2, 14), spot_at(2, 4))
+  expect tab.texts(css(".hint")) == ["Willow would start here."]
+  tab.store(:local, "valley", json.encode(Game(first_valley)))
+  expect tab.texts(css("h2")) == ["Season 1", "The herd 3 of 9"]
+  tab.pointer_up()
+  expect is_untouched(tab) and tab.count(css(".toast")) == 0
 }
 
 test "a game that was saved before there was Move opens as it was, at the usual places" {

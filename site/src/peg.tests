@@ -1,7 +1,9 @@
 // The red flag that arcs snap to.
 import random
 import test_tabs { BrowserTab }
-import ./driving { color_over, drag, open_game, open_page, play_to_end, saved_game, seeds_shown }
+import ./driving {
+  color_over, drag, open_game, open_page, play_to_end, saved_game, seeds_shown, waves_shown,
+}
 import ./rules/game { Game, first_valley }
 import ./rules/hex { Spot, spot_at }
 import ./rules/planting { Stroke, Tool }
@@ -56,6 +58,39 @@ test "the flag goes back to the arc before, or to the one that's redone" {
   drag_east(tab, 9, 8)
   expect seeds_shown(tab) == 58
   expect saved_game(tab) == with_arc(ferns, :tree_fern, spot_at(8, 8), spot_at(13, 8))
+}
+
+test "the flag outlasts an arc that plants nothing, is hidden by Move, and is gone after a reload" {
+  set_time_limit(120s)
+  tab = open_page()
+  drag_east(tab, 8, 8)
+  drag(tab, spot_at(3, 28), spot_at(0, 28))
+  expect tab.is_visible("Plants need open soil.")
+  expect is_flag_at(tab, spot_at(8, 8)) and not is_flag_at(tab, spot_at(3, 28))
+  tab.click("Move")
+  expect not is_flag_at(tab, spot_at(8, 8))
+  tab.click("Fern")
+  expect is_flag_at(tab, spot_at(8, 8))
+  tab.reload()
+  expect not is_flag_at(tab, spot_at(8, 8)) and seeds_shown(tab) == 88
+}
+
+test "Undo goes back 200 changes, and an arc from before those keeps its flag" {
+  set_time_limit(600s)
+  tab = open_page()
+  drag_east(tab, 8, 8)
+  ferns = saved_game(tab)
+  for _ in 0..100 {
+    for wave in [2, 1] { tab.click("Pip in wave {wave}") }
+  }
+
+  for _ in 0..200 {
+    expect tab.is_enabled("Undo")
+    tab.click("Undo")
+  }
+
+  expect tab.is_disabled("Undo") and waves_shown(tab)[0] == "1"
+  expect saved_game(tab) == ferns and is_flag_at(tab, spot_at(8, 8)) and seeds_shown(tab) == 88
 }
 
 type Step = arc | line | wave | move | undo | redo | replan | next_season | new_valley

@@ -1,5 +1,5 @@
 import test_tabs { BrowserTab, css }
-import ./driving { color_over, drag, open_game, point_to, saved_game, seeds_shown }
+import ./driving { color_over, drag, open_game, open_page, point_to, saved_game, seeds_shown }
 import ./rules/game { Game }
 import ./rules/hex { spot_at }
 import ./rules/scenes { bare_valley, east_of_middle, middle }
@@ -45,6 +45,22 @@ test "walls and trails are lines, and the brush clears them" {
   tab.click("Clear")
   drag(tab, middle, east_of_middle(6))
   expect saved_game(tab) == Game { valley: bare_valley(), seeds: 93 }
+}
+
+test "marsh takes a fern once firm ground has been laid on it and cleared" {
+  set_time_limit(120s)
+  (tab, marsh) = (open_page(), spot_at(25, 18))
+  tab.click("Line")
+  drag(tab, marsh, marsh)
+  expect tab.is_visible("Plants need open soil.")
+  for tool in ["Firm ground", "Clear", "Fern"] {
+    for button in [tool, "Line"] { tab.click(button) }
+    drag(tab, marsh, marsh)
+  }
+
+  valley = saved_game(tab).valley
+  expect valley.ground(marsh) == :soil and valley.cover(marsh) == whole(:fern)
+  expect seeds_shown(tab) == 98
 }
 
 test "Undo gives the seeds back, but can't reach into a season that's gone" {
