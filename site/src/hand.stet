@@ -1,7 +1,9 @@
-// The player's hand: the tool that's in it, where it's pointing, and the drag that's under way.
+// The player's hand: what's been picked in the toolbar, where it's pointing, and the drag that's
+// under way.
 import browser
 import widgets/toasts
 import ./lens
+import ./mode { Mode }
 import ./play
 import ./rules/game { Game }
 import ./rules/hex { Spot }
@@ -11,56 +13,52 @@ import ./rules/point { Point }
 import ./touch { Touch }
 import ./words { why_not_moved }
 
-pub var tool = Tool.fern
+// A drag either lays something, or carries an animal. `who` is none if its press took nobody.
+pub type Drag = laying(tool: Tool, stroke: Stroke) | carrying(who: Int?, from: Spot, to: Spot)
+
+pub var mode = Mode.lay(:fern)
 pub var cursor: Spot? = none
-pub var stroke: Stroke? = none
+pub var drag: Drag? = none
 var touch = Touch()
 
-// The animal that the last press was on, which is the one that Move drags.
-var held: Int? = none
-
-// Each tool remembers its own shape, apart from Move, which has none.
+// Each tool remembers its own shape.
 var shapes = Tool.all.map(usual_shape)
-pub live shape = @shapes[Int(@tool)]
+pub live shape: Shape? = if @mode is :lay(tool) { @shapes[Int(tool)] } else { none }
 
-// The patches that would change if the drag ended now.
-pub live pending = would_change(play.game, @tool, @stroke)
+// If the drag ended now, it would change these patches, or else put an animal down here.
+pub data Landing { who: Int, at: Spot, refusal: Refusal? }
 
-// The animal that's being moved, where it would stand if the drag ended now, and why it couldn't.
-pub data Carried { who: Int, at: Spot, refusal: Refusal? }
+pub live pending = would_change(play.game, @drag)
+pub live landing = would_land(play.game, @drag)
 
-pub live carried = if @tool is :move { would_move(play.game, @held, @stroke) } else { none }
-
-table usual_shape(chosen: Tool) -> Shape? {
+table usual_shape(tool: Tool) -> Shape {
   :fern or :tree_fern or :conifer => :arc
   :boulder or :firm_ground        => :line
   :clear                          => :brush
-  :move                           => none
 }
 
-fn would_change(take game: Game, chosen: Tool, drag: Stroke?) -> List<Spot> {
-  if drag is some(it) { game.place(chosen, it.spots) } else { [] }
+fn would_change(take game: Game, under_way: Drag?) -> List<Spot> {
+  if under_way is some(:laying(tool, stroke)) { game.place(tool, stroke.spots) } else { [] }
 }
 
-fn would_move(game: Game, animal: Int?, drag: Stroke?) -> Carried? {
-  Stroke { from, to, .. } = try drag
-  who = try animal
+fn would_land(game: Game, under_way: Drag?) -> Landing? {
+  some(:carrying(some(who), from, to)) = under_way else return none
   refusal = refusal_of(game, who, from, to)
   if refusal == :no_animal { return none }
 
   // An animal that's been taken hold of, but not yet dragged, is fine where it is.
-  if refusal == :same_place { return Carried { who, at: game.places[who], refusal: none } }
-  Carried { who, at: to, refusal }
+  if refusal == :same_place { return Landing { who, at: game.places[who], refusal: none } }
+  Landing { who, at: to, refusal }
 }
 
-task drop_interrupted_stroke {
-  restart on play.phase, play.game, @tool, @shape
+task drop_interrupted_drag {
+  restart on play.phase, play.game, @mode, @shape
 
   cancel()
 }
 
 // One finger of a pinch can easily miss the valley, so a second one counts wherever it lands.
-task drop_stroke_at_second_finger {
+task drop_drag_at_second_finger {
   window.on_touchstart(event => if event.touches.size > 1 { withdraw() }, capture: true)
   await until false
 }
@@ -81,60 +79,68 @@ pub fn lift_finger(finger: Int) {
   lens.grip()
 }
 
-pub fn pick_tool(chosen: Tool) { @tool = chosen }
+pub fn pick_mode(chosen: Mode) { @mode = chosen }
 
 pub fn pick_shape(chosen: Shape) {
-  if @shape is not none { @shapes[Int(@tool)] = chosen }
+  if @mode is :lay(tool) { @shapes[Int(tool)] = chosen }
 }
 
 pub fn point_at(spot: Spot) {
   if @cursor == spot or @touch.is_pinch { return }
   @cursor = spot
-  if edit @stroke is some(stroke) { stroke.drag_to(spot) }
+  match edit @drag {
+    some(:laying(_, stroke)) => stroke.drag_to(spot)
+    some(:carrying(_, _, to)) => to = spot
+    none => {}
+  }
 }
 
+// `animal` is the one that Move would take there.
 pub fn press(spot: Spot, animal: Int?) {
   if play.phase is not :planting or @touch.is_pinch { return }
   @cursor = spot
-  @held = animal
-  if @shape != :arc {
-    // A move goes straight from one end of its drag to the other.
-    @stroke = Stroke(@shape else :line, spot)
-    return
+  @drag = match @mode {
+    :lay(tool) => :laying(tool, begin_stroke(@shapes[Int(tool)], spot))
+    :move => :carrying(animal, spot, spot)
+  }
+}
+
+fn begin_stroke(chosen: Shape, spot: Spot) -> Stroke {
+  if chosen is :arc and play.peg is some(peg) and peg.distance_squared(spot) <= 1 {
+    return Stroke(:arc, peg)
   }
 
-  center = if play.peg is some(peg) and peg.distance_squared(spot) <= 1 { peg } else { spot }
-  @stroke = Stroke(:arc, center)
+  Stroke(chosen, spot)
 }
 
 pub fn release() {
-  finished = @stroke.take() else return
-  if @tool is :move {
-    _ = play.move(@held, finished.from, finished.to) catch refusal {
+  match @drag.take() {
+    some(:laying(tool, stroke)) => if not play.place(tool, stroke) {
+      toasts.show(why_nothing_changed(tool, stroke), duration: 3s)
+    }
+    some(:carrying(who, from, to)) => _ = play.move(who, from, to) catch refusal {
       toasts.show(why_not_moved(refusal), duration: 3s)
     }
-  } else if not play.place(@tool, finished) {
-    toasts.show(why_nothing_changed(finished), duration: 3s)
+    none => {}
   }
 }
 
-pub fn cancel() { @stroke = none }
+pub fn cancel() { @drag = none }
 
 pub fn withdraw() {
   cancel()
   @cursor = none
 }
 
-fn why_nothing_changed(finished: Stroke) -> Str {
-  if finished.spots.is_empty() {
+fn why_nothing_changed(tool: Tool, stroke: Stroke) -> Str {
+  if stroke.spots.is_empty() {
     return "Press where an animal should stand, and drag outward."
   }
 
-  if play.game.seeds < @tool.cost { return "You need more seeds. Call the herd to earn some." }
-  match @tool {
+  if play.game.seeds < tool.cost { return "You need more seeds. Call the herd to earn some." }
+  match tool {
     :clear => "There's nothing there to clear."
     :boulder | :firm_ground => "That needs open ground, off the shore."
     :fern | :tree_fern | :conifer => "Plants need open soil."
-    :move => panic("a move has reasons of its own")
   }
 }

@@ -1,9 +1,10 @@
 import random { Rng }
 import test_tabs { BrowserTab, css }
 import ./driving { on_phone, open_game, open_page, pinch, pixel_of, seeds_shown }
+import ./mode { modes }
 import ./rules/game { Game }
 import ./rules/scenes { bare_valley, east_of_middle, middle }
-import ./words { tool_name }
+import ./words { mode_name }
 
 with test_tabs
 
@@ -95,9 +96,9 @@ fn touch_at_random(tab: BrowserTab, edit rng: Rng) {
 
 test "no touch with two fingers changes the game or gets a complaint, whatever they do" {
   set_time_limit(180s)
-  (tab, chosen) = (on_phone(open_page()), each(Tool.all))
-  tab.click(tool_name(chosen))
-  var rng = random.new(Int(chosen))
+  (tab, chosen) = (on_phone(open_page()), each(0..modes.size))
+  tab.click(mode_name(modes[chosen]))
+  var rng = random.new(chosen)
   for _ in 0..8 {
     touch_at_random(tab, edit rng)
     expect is_untouched(tab)

@@ -2,23 +2,24 @@
 import widgets/shortcuts { Command }
 import ./hand
 import ./lens
+import ./mode { Mode }
 import ./play
 import ./rules/hex { spot_at }
 import ./rules/moving { animal_at }
-import ./rules/planting { Shape, Tool }
+import ./rules/planting { Shape }
 import ./rules/valley { columns, rows }
 import ./rules/wilds { old_grove }
 
-pub type Order = tool(Tool) | shape(Shape) | undo | redo | call_herd | cancel
+pub type Order = mode(Mode) | shape(Shape) | undo | redo | call_herd | cancel
 
 pub const commands: List<Command<Order>> = [
-  Command { id: :tool(:fern), label: "Fern", keys: "1" },
-  Command { id: :tool(:tree_fern), label: "Tree fern", keys: "2" },
-  Command { id: :tool(:conifer), label: "Conifer", keys: "3" },
-  Command { id: :tool(:boulder), label: "Boulder", keys: "4" },
-  Command { id: :tool(:firm_ground), label: "Firm ground", keys: "5" },
-  Command { id: :tool(:clear), label: "Clear", keys: "6" },
-  Command { id: :tool(:move), label: "Move", keys: "7" },
+  Command { id: :mode(:lay(:fern)), label: "Fern", keys: "1" },
+  Command { id: :mode(:lay(:tree_fern)), label: "Tree fern", keys: "2" },
+  Command { id: :mode(:lay(:conifer)), label: "Conifer", keys: "3" },
+  Command { id: :mode(:lay(:boulder)), label: "Boulder", keys: "4" },
+  Command { id: :mode(:lay(:firm_ground)), label: "Firm ground", keys: "5" },
+  Command { id: :mode(:lay(:clear)), label: "Clear", keys: "6" },
+  Command { id: :mode(:move), label: "Move", keys: "7" },
   Command { id: :shape(:arc), label: "Arc", keys: "a" },
   Command { id: :shape(:line), label: "Line", keys: "l" },
   Command { id: :shape(:brush), label: "Brush", keys: "b" },
@@ -33,7 +34,7 @@ var listener = shortcuts.Listener()
 pub fn press_on_page(event: KeyEvent) {
   order = @listener.press(event, commands) else return
   match order {
-    :tool(tool) => hand.pick_tool(tool)
+    :mode(mode) => hand.pick_mode(mode)
     :shape(shape) => hand.pick_shape(shape)
     :undo => play.undo_stroke()
     :redo => play.redo_stroke()
@@ -66,5 +67,5 @@ fn move_cursor(east: Int, south: Int) {
 
 fn press_or_release() {
   spot = hand.cursor else old_grove
-  if hand.stroke is none { hand.press(spot, animal_at(play.game, spot)) } else { hand.release() }
+  if hand.drag is none { hand.press(spot, animal_at(play.game, spot)) } else { hand.release() }
 }

@@ -3,16 +3,17 @@ import browser
 import icons { Drawing, Icon }
 import ./art/flora { draw_sample }
 import ./hand
+import ./mode { Mode, modes }
 import ./play
 import ./rules/herd { Member }
-import ./rules/planting { Shape, Tool }
-import ./words { shape_hint, shape_name, tool_hint, tool_name, why_not_moved }
+import ./rules/planting { Shape }
+import ./words { mode_hint, mode_name, shape_hint, shape_name, why_not_moved }
 
 pub view Toolbar() {
   <fieldset aria-label="Planting" disabled={play.phase is not :planting}>
     <p class="seeds"><b>{play.game.seeds}</b> <small>"seeds"</small></p>
     <div class="tools" role="group" aria-label="Tool">
-      for tool in Tool.all { <ToolButton tool={tool}/> }
+      for i, mode in modes key i { <ModeButton mode={mode} shortcut={i + 1}/> }
     </div>
     <div class="options" role="group" aria-label="Shape">
       for shape in Shape.all {
@@ -37,21 +38,21 @@ pub view Toolbar() {
   <p class="hint">{hint()}</p>
 }
 
-view ToolButton(tool: Tool) {
+view ModeButton(mode: Mode, shortcut: Int) {
   <button
-    aria-label={tool_name(tool)}
-    data-tip={tool_name(tool)}
-    data-tip-keys="{Int(tool) + 1}"
-    aria-pressed={hand.tool == tool}
-    on.click={hand.pick_tool(tool)}
+    aria-label={mode_name(mode)}
+    data-tip={mode_name(mode)}
+    data-tip-keys="{shortcut}"
+    aria-pressed={hand.mode == mode}
+    on.click={hand.pick_mode(mode)}
   >
     <canvas
       width="64"
       height="96"
       aria-hidden="true"
-      on.mount={draw_sample(element, tool)}
+      on.mount={draw_sample(element, mode)}
     ></canvas>
-    <span>{tool_name(tool)} <small>{price(tool.cost)}</small></span>
+    <span>{mode_name(mode)} <small>{price(mode)}</small></span>
   </button>
 }
 
@@ -61,8 +62,8 @@ table shape_icon(shape: Shape) -> Drawing {
   :brush => icons.brush
 }
 
-fn price(seeds: Int) -> Text {
-  if seeds == 0 { "free" } else { seeds.with_noun("seed", "seeds") }
+fn price(mode: Mode) -> Text {
+  if mode is :lay(tool) and tool.cost > 0 { tool.cost.with_noun("seed", "seeds") } else { "free" }
 }
 
 fn hint() -> Text {
@@ -74,14 +75,17 @@ fn hint() -> Text {
     return "Each animal picks the stand with the most food in reach for each step that it takes to get there."
   }
 
-  if hand.carried is some(carried) {
-    refusal = carried.refusal else return "{Member.all[carried.who].label} would start here."
+  if hand.landing is some(landing) {
+    refusal = landing.refusal else return "{Member.all[landing.who].label} would start here."
     return why_not_moved(refusal)
   }
 
-  shape = hand.shape else return tool_hint(hand.tool)
-  stroke = hand.stroke else return "{tool_hint(hand.tool)} {shape_hint(shape)}"
-  (count, cost) = (hand.pending.size, hand.pending.size * hand.tool.cost)
-  bill = "{count.with_noun("patch", "patches")} for {cost.with_noun("seed", "seeds")}"
-  if stroke.shape is :arc { "{bill}, {stroke.radius()} m out." } else { "{bill}." }
+  if hand.drag is some(:laying(tool, stroke)) {
+    (count, cost) = (hand.pending.size, hand.pending.size * tool.cost)
+    bill = "{count.with_noun("patch", "patches")} for {cost.with_noun("seed", "seeds")}"
+    return if stroke.shape is :arc { "{bill}, {stroke.radius()} m out." } else { "{bill}." }
+  }
+
+  shape = hand.shape else return mode_hint(hand.mode)
+  "{mode_hint(hand.mode)} {shape_hint(shape)}"
 }

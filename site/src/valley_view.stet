@@ -67,7 +67,7 @@ pub view ValleyView() {
       @dragger = none
       hand.cancel()
     }
-    on.pointerleave={if hand.stroke is none { hand.withdraw() }}
+    on.pointerleave={if hand.drag is none { hand.withdraw() }}
   ></canvas>
 
   // It's outside the frame, where it covers no patch.
@@ -130,7 +130,7 @@ fn draw_season(edit picture: Picture, season: Season, seconds: F64) {
   (shown, faded) =
     (everyone.filter(who => not spotlight.fades(who)), everyone.filter(who => spotlight.fades(who)))
   forecasts: [Forecast] = if play.phase is :planting { play.forecasts } else { [] }
-  if play.phase is :planting and hand.tool is :move {
+  if play.phase is :planting and hand.mode is :move {
     for body in season.browsing.bodies { draw_ring(picture.pen, body) }
   }
 
@@ -147,11 +147,11 @@ fn draw_season(edit picture: Picture, season: Season, seconds: F64) {
 
 fn draw_hand(picture: Picture, season: Season) {
   pen = picture.pen
-  if hand.carried is some(carried) {
-    body = Body { ..season.browsing.bodies[carried.who], at: carried.at }
-    draw_ring(pen, body, is_refused: carried.refusal is not none)
+  if hand.landing is some(landing) {
+    body = Body { ..season.browsing.bodies[landing.who], at: landing.at }
+    draw_ring(pen, body, is_refused: landing.refusal is not none)
     picture.draw_copy(body, lens.shot)
-  } else if hand.stroke is some(stroke) and hand.tool is not :move {
+  } else if hand.drag is some(:laying(_, stroke)) {
     draw_stroke(pen, stroke, hand.pending)
   } else if hand.shape == :arc and play.peg is some(peg) {
     draw_peg(pen, peg)

@@ -1,6 +1,7 @@
 // What the page calls things.
+import ./mode { Mode }
 import ./rules/moving { Refusal }
-import ./rules/planting { Shape, Tool }
+import ./rules/planting { Shape }
 import ./rules/species { Species }
 
 pub table species_name(species: Species) -> Str {
@@ -15,24 +16,24 @@ pub table diet(species: Species) -> Str {
   :brachiosaurus => "tree ferns and conifers"
 }
 
-pub table tool_name(tool: Tool) -> Str {
-  :fern        => "Fern"
-  :tree_fern   => "Tree fern"
-  :conifer     => "Conifer"
-  :boulder     => "Boulder"
-  :firm_ground => "Firm ground"
-  :clear       => "Clear"
-  :move        => "Move"
+pub table mode_name(mode: Mode) -> Str {
+  :lay(:fern)        => "Fern"
+  :lay(:tree_fern)   => "Tree fern"
+  :lay(:conifer)     => "Conifer"
+  :lay(:boulder)     => "Boulder"
+  :lay(:firm_ground) => "Firm ground"
+  :lay(:clear)       => "Clear"
+  :move              => "Move"
 }
 
-pub table tool_hint(tool: Tool) -> Str {
-  :fern        => "A fern is 1 mouthful, ready at once. Once cropped it's a seedling, so keep it off the paths."
-  :tree_fern   => "A tree fern is 2 mouthfuls, after a season as a seedling. Plant it behind the ferns."
-  :conifer     => "A conifer is 3 mouthfuls, after a season as a seedling. No neck gets past it, so plant it at the back."
-  :boulder     => "Boulders stop bodies but not necks. Fence in seedlings, or leave a gap that only the small fit through."
-  :firm_ground => "A meter is 1 step on firm ground, 2 on soil and 4 in marsh. Lay a trail, and the herd will follow it."
-  :clear       => "Clear away plants, boulders and firm ground, to open a path or a view."
-  :move        => "To choose where an animal starts, drag it by its body or its ring to another patch of the shore."
+pub table mode_hint(mode: Mode) -> Str {
+  :lay(:fern)        => "A fern is 1 mouthful, ready at once. Once cropped it's a seedling, so keep it off the paths."
+  :lay(:tree_fern)   => "A tree fern is 2 mouthfuls, after a season as a seedling. Plant it behind the ferns."
+  :lay(:conifer)     => "A conifer is 3 mouthfuls, after a season as a seedling. No neck gets past it, so plant it at the back."
+  :lay(:boulder)     => "Boulders stop bodies but not necks. Fence in seedlings, or leave a gap that only the small fit through."
+  :lay(:firm_ground) => "A meter is 1 step on firm ground, 2 on soil and 4 in marsh. Lay a trail, and the herd will follow it."
+  :lay(:clear)       => "Clear away plants, boulders and firm ground, to open a path or a view."
+  :move              => "To choose where an animal starts, drag it by its body or its ring to another patch of the shore."
 }
 
 pub table why_not_moved(refusal: Refusal) -> Str {

@@ -1,6 +1,7 @@
 // Plants and boulders. Each kind is drawn once, on a small canvas, and then stamped where it grows.
 import browser
 import math { tau }
+import ../mode { Mode }
 import ../rules/hex { Spot }
 import ../rules/planting { Tool }
 import ../rules/point { Point, center_of }
@@ -40,17 +41,20 @@ fn make_stamp(cover: Cover) -> HTMLCanvasElement {
   canvas
 }
 
-// Draws what a tool places, for its button. The canvas is 2 meters by 3.
-pub fn draw_sample(canvas: HTMLCanvasElement, tool: Tool) {
-  (scale, depth) = match tool {
-    :conifer => (0.85, 2.7)
-    :tree_fern => (1.05, 2.45)
+// Draws what a tool places, or Move's arrows, for a button. The canvas is 2 meters by 3.
+pub fn draw_sample(canvas: HTMLCanvasElement, mode: Mode) {
+  (scale, depth) = match mode {
+    :lay(:conifer) => (0.85, 2.7)
+    :lay(:tree_fern) => (1.05, 2.45)
     else => (1.5, 1.65)
   }
 
   keep_drawn(canvas, Point { x: -1.0, y: -depth }, pen => {
     pen.scale(scale, scale)
-    draw_tool(pen, tool)
+    match mode {
+      :lay(tool) => draw_tool(pen, tool)
+      :move => for quarter in 0..4 { draw_arrow(pen, F64(quarter) * tau / 4.0) }
+    }
   })
 }
 
@@ -64,7 +68,6 @@ fn draw_tool(pen: Pen, tool: Tool) {
     :clear => for angle in [0.8, -0.8] {
       line(pen, root.moved(angle, -0.5), root.moved(angle, 0.5), 0.18, "#6b4a2e")
     }
-    :move => for quarter in 0..4 { draw_arrow(pen, F64(quarter) * tau / 4.0) }
   }
 }
 

@@ -121,7 +121,7 @@ test "any save that's accepted leaves the whole herd room to start, whatever is 
   member: Member,
   under: u8,
   damage: Patch,
-  tool: Tool,
+  tool: Tool?,
 ) {
   bed = member.body().footprint()
   spot = bed[Int(under) % bed.size]
@@ -130,14 +130,17 @@ test "any save that's accepted leaves the whole herd room to start, whatever is 
   damaged.valley.set_cover(spot, damage.cover)
 
   var game = read_game(json.encode(damaged)) else return
-  _ = game.place(tool, bed)
+  if tool is some(used) { _ = game.place(used, bed) }
   game.valley.regrow()
   expect bodies_at(game.places).all(body => body.fits(game.valley))
 }
 
 test "a game that was played is read back as it was, whatever was planted" {
   var game = Game { ..Game(each(0..4)), seeds: 9999 }
-  _ = game.place(each(Tool.all), List.filled_by(patch_count, index => spot_of(index)))
+  if each(Tool.all.map(tool => some(tool)) + [none]) is some(tool) {
+    _ = game.place(tool, List.filled_by(patch_count, index => spot_of(index)))
+  }
+
   expect read_game(json.encode(game)) == game
   game.play_season()
   expect read_game(json.encode(game)) == game

@@ -11,7 +11,6 @@ pub table Tool | cost: Size {
   boulder      | 1
   firm_ground  | 1
   clear        | 0
-  move         | 0
 }
 
 // What a patch becomes, or none if the tool can't change it.
@@ -24,8 +23,8 @@ pub fn Tool.applied_to(self, patch: Patch) -> Patch? {
     result is none
   }
 
-  // Bare soil takes anything, and the player gets what they paid for. Move changes no patch.
-  claim if patch == Patch { ground: :soil } and self is not :clear | :move { result is not none }
+  // Bare soil takes anything, and the player gets what they paid for.
+  claim if patch == Patch { ground: :soil } and self != :clear { result is not none }
   claim if result is some(after) {
     match self {
       :fern => after.cover is :grown(:fern, 1)
@@ -34,7 +33,6 @@ pub fn Tool.applied_to(self, patch: Patch) -> Patch? {
       :boulder => after.cover is :boulder
       :firm_ground => after.ground == :firm
       :clear => after.cover is :nothing
-      :move => false
     }
   }
 
@@ -48,7 +46,6 @@ pub fn Tool.applied_to(self, patch: Patch) -> Patch? {
     :boulder => Patch { ..patch, cover: :boulder }
     :firm_ground => Patch { ground: :firm }
     :clear => cleared(patch)
-    :move => return none
   }
 
   if changed == patch { none } else { changed }
@@ -72,7 +69,7 @@ pub type Shape = arc | line | brush
 const tightest_arc = 2
 const widest_arc = 7
 
-// A drag that's under way. `spots` has each patch that it covers, once.
+// The shape that a drag lays. `spots` has each patch that it covers, once.
 pub type Stroke {
   pub readonly shape: Shape,
   pub readonly from: Spot,
