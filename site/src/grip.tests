@@ -239,10 +239,9 @@ test "wherever a press lands in a huddle, it takes the animal that's seen there"
 test "the rule agrees with the measurements at many more points, whoever is picked out" {
   (game, picked) = (huddle(), each(none, some(0), some(1), some(2), some(3)))
   poses = game.bodies().map(body => Pose(body))
-  faded = [0, 1, 2, 3].filter(who => picked is not none and picked != who)
   for at in points_in_huddle(4000) {
     herd = sightings(game, at)
-    expect is_borderline(herd) or animal_under(poses, faded, at) == should_take(herd, picked)
+    expect is_borderline(herd) or animal_under(poses, picked, at) == should_take(herd, picked)
   }
 }
 

@@ -4,8 +4,6 @@ import ./play
 // This is its place in the herd.
 pub var picked: Int? = none
 
-pub fn fades(who: Int) -> Bool { @picked is some(other) and other != who }
-
 pub fn toggle(who: Int) {
   @picked = if @picked == who { none } else { who }
 }

@@ -95,8 +95,7 @@ fn animal_pressed(event: PointerEvent) -> Int? {
   var poses = play.game.bodies().map(body => Pose(body))
   for who in 0..min(poses.size, @headings.size) { poses[who].heading = @headings[who] }
 
-  faded = List.filled_by(poses.size, who => who).filter(who => spotlight.fades(who))
-  animal_under(poses, faded, seen_at(lens.shot, place_of(event)))
+  animal_under(poses, spotlight.picked, seen_at(lens.shot, place_of(event)))
 }
 
 // Where one finger may scroll the page, a browser may let two scroll it as well.
@@ -126,22 +125,20 @@ fn draw_season(edit picture: Picture, season: Season, seconds: F64) {
   picture.follow(season, play.beat_share, seconds * play.tempo)
   picture.draw_floor(season.browsing.valley)
 
-  everyone = List.filled_by(season.animals.size, who => who)
-  (shown, faded) =
-    (everyone.filter(who => not spotlight.fades(who)), everyone.filter(who => spotlight.fades(who)))
+  picked = spotlight.picked
   forecasts: [Forecast] = if play.phase is :planting { play.forecasts } else { [] }
   if play.phase is :planting and hand.mode is :move {
     for body in season.browsing.bodies { draw_ring(picture.pen, body) }
   }
 
-  draw_traces(picture.pen, season, forecasts, shown)
-  if faded.is_empty() { draw_crosses(picture.pen, season, shown) }
-  picture.draw_faded(season, faded, lens.shot)
-  picture.draw_standing(season, shown)
+  draw_traces(picture.pen, season, forecasts, picked)
+  if picked is none { draw_crosses(picture.pen, season, picked) }
+  picture.draw_faded(season, picked, lens.shot)
+  picture.draw_standing(season, picked)
 
   // When one animal is picked out, nothing hides its crosses, so that they can be counted.
-  if not faded.is_empty() { draw_crosses(picture.pen, season, shown) }
-  draw_name_tags(picture.pen, picture.poses, faded)
+  if picked is not none { draw_crosses(picture.pen, season, picked) }
+  draw_name_tags(picture.pen, picture.poses, picked)
   if play.phase is :planting { draw_hand(picture, season) }
 }
 

@@ -5,8 +5,8 @@ import ./guides { ring_radius }
 import ./pose { Pose, back_to_front }
 import ./sauropod { is_on_torso }
 
-// The animals in `faded` are drawn behind the rest.
-pub fn animal_under(poses: [Pose], faded: [Int], at: Point) -> Int? {
+// Of two torsos it takes the one in front, and of two rings the nearer.
+pub fn animal_under(poses: [Pose], picked: Int?, at: Point) -> Int? {
   require poses.size <= whole_herd
 
   spec is_on_a_torso = any who in 0..poses.size { has_torso_at(poses, who, at) }
@@ -19,12 +19,10 @@ pub fn animal_under(poses: [Pose], faded: [Int], at: Point) -> Int? {
     not is_on_a_torso and every who in 0..poses.size { not has_ring_at(poses, who, at) }
   }
 
-  everyone = List.filled_by(poses.size, who => who)
-  torsos = back_to_front(poses, everyone.filter(who => has_torso_at(poses, who, at)))
-  if torsos.last() is some(front) {
-    return torsos.last_where(who => not faded.has(who)) else front
-  }
+  front = back_to_front(poses, picked).last_where(who => has_torso_at(poses, who, at))
+  if front is not none { return front }
 
+  everyone = List.filled_by(poses.size, who => who)
   everyone.filter(who => has_ring_at(poses, who, at)).min_by(who => poses[who].at.distance_to(at))
 }
 

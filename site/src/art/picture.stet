@@ -9,7 +9,7 @@ import ./camera { corner_of }
 import ./flora { Stamps }
 import ./land { draw_land }
 import ./paint { Pen, aim, meters_across, meters_down, pen_for, spare_canvas, top_left }
-import ./pose { Pose, back_to_front, position, wanted_neck }
+import ./pose { Pose, back_to_front, is_faded, position, wanted_neck }
 import ./sauropod { draw_sauropod }
 
 // The land is slow to draw, so it's kept on a canvas of its own. This is the ground that's drawn
@@ -68,10 +68,12 @@ pub fn Picture.draw_floor(edit self, valley: Valley) {
   }
 }
 
-pub fn Picture.draw_faded(self, season: Season, faded: [Int], shot: Zoom) {
-  if faded.is_empty() { return }
+pub fn Picture.draw_faded(self, season: Season, picked: Int?, shot: Zoom) {
+  if picked is none { return }
   @draw_veiled(shot, 0.35, pen => {
-    for who in back_to_front(@poses, faded) { @draw_animal(pen, season, who) }
+    for who in back_to_front(@poses, picked) {
+      if is_faded(who, picked) { @draw_animal(pen, season, who) }
+    }
   })
 }
 
@@ -99,8 +101,8 @@ fn Picture.draw_animal(self, pen: Pen, season: Season, who: Int) {
 }
 
 // Draws trees, boulders and animals from north to south, so that the nearer hide the further.
-pub fn Picture.draw_standing(edit self, season: Season, shown: [Int]) {
-  var waiting = back_to_front(@poses, shown).reversed()
+pub fn Picture.draw_standing(edit self, season: Season, picked: Int?) {
+  var waiting = back_to_front(@poses, picked).filter(who => not is_faded(who, picked)).reversed()
   for index, patch in season.browsing.valley.patches {
     while waiting.last() is some(who) and @poses[who].at.y <= center_of(spot_of(index)).y + 0.01 {
       @draw_animal(@pen, season, who)

@@ -18,10 +18,13 @@ pub fn heading_of(facing: Facing) -> F64 { F64(Int(facing)) * tau / 6.0 }
 
 pub fn Pose.new(body: Body) -> Pose { Pose { at: center_of(body.at), neck: idle_neck(body, 0.0) } }
 
-// Puts some of the herd in the order that they're drawn. The further south is in front, or else the
-// first in the list.
-pub fn back_to_front(poses: [Pose], animals: [Int]) -> List<Int> {
-  animals.sorted_by(who => (poses[who].at.y, -who))
+// While one animal is picked out, the others are faded.
+pub fn is_faded(who: Int, picked: Int?) -> Bool { picked is some(other) and other != who }
+
+// Puts the herd in the order that it's drawn. The one that's picked out is in front. After that the
+// further south is, or else the first in the list.
+pub fn back_to_front(poses: [Pose], picked: Int?) -> List<Int> {
+  List.filled_by(poses.size, who => who).sorted_by(who => (who == picked, poses[who].at.y, -who))
 }
 
 // The body is exactly on its step, and isn't eased, so that it never cuts a corner through a trunk.

@@ -5,7 +5,7 @@ import ../rules/hex { offsets_within }
 import ../rules/point { Point, center_of }
 import ../rules/species { Species }
 import ./paint { Pen, disc, line, meters_across, meters_down, raised, text_width, top_left, write }
-import ./pose { Pose }
+import ./pose { Pose, is_faded }
 import ./sauropod { hue_of }
 
 const height = 0.8
@@ -133,7 +133,7 @@ fn untangle(edit tags: List<Tag>, wanted: [Tag], backs: [Point]) {
   }
 }
 
-pub fn draw_name_tags(pen: Pen, poses: [Pose], faded: [Int]) {
+pub fn draw_name_tags(pen: Pen, poses: [Pose], picked: Int?) {
   wanted = List.filled_by(poses.size, who => Tag {
     at: usual_place(Member.all[who].species, poses[who]),
     width: text_width(pen, Member.all[who].label) + 0.7,
@@ -150,7 +150,7 @@ pub fn draw_name_tags(pen: Pen, poses: [Pose], faded: [Int]) {
     if is_astray
         or poses.any(other => other.at != poses[who].at and other.at.distance_to(tag.at) < 3.3) {
       back = backs[who]
-      pen.global_alpha = strength(faded, who)
+      pen.global_alpha = strength(who, picked)
       line(pen, tag.at, back, 0.15, ink(who))
       line(pen, tag.at, back, 0.06, chalk)
       disc(pen, back, 0.12, chalk)
@@ -159,7 +159,7 @@ pub fn draw_name_tags(pen: Pen, poses: [Pose], faded: [Int]) {
 
   for who, tag in tags {
     half = (tag.width - height) / 2.0
-    pen.global_alpha = strength(faded, who)
+    pen.global_alpha = strength(who, picked)
     line(pen, tag.at.moved(0.0, -half), tag.at.moved(0.0, half), height, ink(who))
     write(pen, Member.all[who].label, tag.at, chalk)
   }
@@ -169,6 +169,6 @@ pub fn draw_name_tags(pen: Pen, poses: [Pose], faded: [Int]) {
 
 fn ink(who: Int) -> Text { "hsl({hue_of(Member.all[who].species)} 35% 20%)" }
 
-fn strength(faded: [Int], who: Int) -> F64 {
-  if faded.has(who) { 0.6 } else { 1.0 }
+fn strength(who: Int, picked: Int?) -> F64 {
+  if is_faded(who, picked) { 0.6 } else { 1.0 }
 }

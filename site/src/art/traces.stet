@@ -13,7 +13,7 @@ import ../rules/stands { Trip }
 import ../rules/sweep { Stand, widest_swing }
 import ./land { clip_to_floor }
 import ./paint { Pen, disc, line, outline, oval, trace_path, write }
-import ./pose { heading_of }
+import ./pose { heading_of, is_faded }
 import ./sauropod { hue_of }
 
 // A pick is drawn dashed, and a later wave's forecast is drawn dotted.
@@ -24,13 +24,14 @@ table Lines | dash: F64 | space: F64 | reach_width: F64 | way_width: F64 | light
 
 fn Lines.color(self, species: Species) -> Text { "hsl({hue_of(species)} 55% {@lightness}%)" }
 
-// Draws the marks of the animals in `shown`. There are forecasts only while the player is planting.
-pub fn draw_traces(pen: Pen, season: Season, forecasts: [Forecast], shown: [Int]) {
+// An animal that's faded has no marks. There are forecasts only while the player is planting.
+pub fn draw_traces(pen: Pen, season: Season, forecasts: [Forecast], picked: Int?) {
   // Clipping is slow, so all that could spill over a cliff is drawn in one go.
   pen.save()
   clip_to_floor(pen)
-  for who in shown {
-    (animal, species) = (season.animals[who], season.browsing.bodies[who].species)
+  for who, animal in season.animals {
+    if is_faded(who, picked) { continue }
+    species = season.browsing.bodies[who].species
     for stand in animal.stands { draw_crescent(pen, species, stand) }
     if trip_of(animal, forecasts.get(who)) is some((trip, lines)) {
       draw_reach(pen, species, trip.choice.stand, lines)
@@ -38,8 +39,9 @@ pub fn draw_traces(pen: Pen, season: Season, forecasts: [Forecast], shown: [Int]
   }
 
   pen.restore()
-  for who in shown {
-    (animal, body) = (season.animals[who], season.browsing.bodies[who])
+  for who, animal in season.animals {
+    if is_faded(who, picked) { continue }
+    body = season.browsing.bodies[who]
     for print in animal.trail { draw_footprints(pen, body.species, print) }
     if trip_of(animal, forecasts.get(who)) is some((trip, lines)) {
       draw_way(pen, body, trip, lines, season.waves[who])
@@ -52,9 +54,10 @@ fn trip_of(animal: Animal, forecast: read Forecast?) -> (Trip, Lines)? {
   if forecast is some(:sees(trip)) { (trip, :dotted) } else { none }
 }
 
-pub fn draw_crosses(pen: Pen, season: Season, shown: [Int]) {
-  for who in shown {
-    for spot in season.animals[who].trampled { draw_crushed(pen, center_of(spot)) }
+pub fn draw_crosses(pen: Pen, season: Season, picked: Int?) {
+  for who, animal in season.animals {
+    if is_faded(who, picked) { continue }
+    for spot in animal.trampled { draw_crushed(pen, center_of(spot)) }
   }
 }
 
