@@ -1,29 +1,24 @@
 // Puts the whole picture together.
 import browser
 import extra/zoomable/zoom { Zoom }
-import ../rules/body { Body }
 import ../rules/point { center_of }
-import ../rules/season { Season }
 import ../rules/valley { Ground, Valley, spot_of }
 import ./camera { corner_of }
 import ./flora { Stamps }
+import ./guides { draw_cursor, draw_peg, draw_ring, draw_stroke }
 import ./land { draw_land }
 import ./paint { Pen, aim, meters_across, meters_down, pen_for, spare_canvas, top_left }
-import ./pose { Pose, back_to_front, is_faded, position, wanted_neck }
+import ./pose { Pose, back_to_front, is_faded }
 import ./sauropod { draw_sauropod }
+import ./scene { Scene }
+import ./tags { draw_name_tags }
+import ./traces { draw_crosses, draw_traces }
 
 // The land is slow to draw, so it's kept on a canvas of its own. This is the ground that's drawn
 // there, and is empty while that canvas is new, or has been wiped by a reset of the graphics.
 var drawn_grounds: List<Ground> = []
 
-pub type Picture {
-  pub readonly pen: Pen,
-  pub readonly poses: List<Pose> = [],
-  land: HTMLCanvasElement,
-  veil: HTMLCanvasElement,
-  stamps: Stamps,
-  clock: F64 = 0.0,
-}
+pub type Picture { pen: Pen, land: HTMLCanvasElement, veil: HTMLCanvasElement, stamps: Stamps }
 
 pub fn picture_on(canvas: HTMLCanvasElement) -> Picture? {
   pen = try pen_for(canvas, top_left)
@@ -34,20 +29,26 @@ pub fn picture_on(canvas: HTMLCanvasElement) -> Picture? {
   Picture { pen, land, veil, stamps: Stamps() }
 }
 
-pub fn Picture.frame(self, shot: Zoom) { aim(@pen, corner_of(shot), shot.scale) }
+// These are the layers, from the ground up.
+pub fn Picture.draw(edit self, scene: Scene) {
+  (season, picked) = (scene.season, scene.picked)
+  aim(@pen, corner_of(scene.shot), scene.shot.scale)
+  @draw_floor(season.browsing.valley)
+  if scene.guides.has_rings {
+    for body in season.browsing.bodies { draw_ring(@pen, body) }
+  }
 
-// Keeps tails and idle necks swaying.
-pub fn Picture.sway(edit self, seconds: F64) { @clock += seconds }
+  draw_traces(@pen, season, scene.guides.forecasts, picked)
+  if picked is none { draw_crosses(@pen, season, picked) }
+  @draw_faded(scene)
+  @draw_standing(scene)
 
-// `beat_share` is how far the season is through its beat, and `beats` is the time since last frame.
-pub fn Picture.follow(edit self, season: Season, beat_share: F64, beats: F64) {
-  valley = season.browsing.valley
-  @poses.truncate(season.animals.size)
-  for who, animal in season.animals {
-    body = season.browsing.bodies[who]
-    if who == @poses.size { @poses.push(Pose(body)) }
-    neck = wanted_neck(valley, body, animal, @clock + 2.0 * F64(who))
-    @poses[who].follow(position(season, who, beat_share), animal.facing, neck, beats)
+  // When one animal is picked out, nothing hides its crosses, so that they can be counted.
+  if picked is not none { draw_crosses(@pen, season, picked) }
+  draw_name_tags(@pen, scene.poses, picked)
+  @draw_preview(scene)
+  if scene.guides.cursor is some(spot) {
+    draw_cursor(@pen, spot, if scene.guides.has_brush { 1.5 } else { 0.5 })
   }
 }
 
@@ -60,7 +61,7 @@ fn update_land(land: HTMLCanvasElement, valley: Valley) {
 }
 
 // Draws the ground, and whatever is low enough to walk over.
-pub fn Picture.draw_floor(edit self, valley: Valley) {
+fn Picture.draw_floor(edit self, valley: Valley) {
   update_land(@land, valley)
   @pen.draw_image(@land, top_left.x, top_left.y, meters_across, meters_down)
   for index, patch in valley.patches {
@@ -68,18 +69,43 @@ pub fn Picture.draw_floor(edit self, valley: Valley) {
   }
 }
 
-pub fn Picture.draw_faded(self, season: Season, picked: Int?, shot: Zoom) {
-  if picked is none { return }
-  @draw_veiled(shot, 0.35, pen => {
-    for who in back_to_front(@poses, picked) {
-      if is_faded(who, picked) { @draw_animal(pen, season, who) }
+fn Picture.draw_faded(self, scene: Scene) {
+  if scene.picked is none { return }
+  @draw_veiled(scene.shot, 0.35, pen => {
+    for who in back_to_front(scene.poses, scene.picked) {
+      if is_faded(who, scene.picked) { draw_animal(pen, scene, who) }
     }
   })
 }
 
-// A faint copy of an animal, where it would stand if it were moved.
-pub fn Picture.draw_copy(self, body: Body, shot: Zoom) {
-  @draw_veiled(shot, 0.65, pen => draw_sauropod(pen, body.species, Pose(body), @clock))
+// Draws trees, boulders and animals from north to south, so that the nearer hide the further.
+fn Picture.draw_standing(edit self, scene: Scene) {
+  (poses, picked) = (scene.poses, scene.picked)
+  var waiting = back_to_front(poses, picked).filter(who => not is_faded(who, picked)).reversed()
+  for index, patch in scene.season.browsing.valley.patches {
+    while waiting.last() is some(who) and poses[who].at.y <= center_of(spot_of(index)).y + 0.01 {
+      draw_animal(@pen, scene, who)
+      _ = waiting.pop()
+    }
+
+    if patch.cover.is_solid() { @stamps.stamp(@pen, spot_of(index), patch.cover) }
+  }
+}
+
+fn Picture.draw_preview(self, scene: Scene) {
+  match scene.guides.preview {
+    some(:laying(stroke, pending)) => draw_stroke(@pen, stroke, pending)
+    some(:landing(body, is_refused)) => {
+      draw_ring(@pen, body, is_refused: is_refused)
+      @draw_veiled(
+        scene.shot,
+        0.65,
+        pen => draw_sauropod(pen, body.species, Pose(body), scene.clock),
+      )
+    }
+    some(:flag(spot)) => draw_peg(@pen, spot)
+    none => {}
+  }
 }
 
 // An animal is many strokes that overlap. So to fade evenly, it's first drawn whole on the veil.
@@ -96,19 +122,7 @@ fn Picture.draw_veiled(self, shot: Zoom, strength: F64, draw: fn(Pen)) {
   @pen.restore()
 }
 
-fn Picture.draw_animal(self, pen: Pen, season: Season, who: Int) {
-  draw_sauropod(pen, season.browsing.bodies[who].species, @poses[who], @clock + F64(who))
-}
-
-// Draws trees, boulders and animals from north to south, so that the nearer hide the further.
-pub fn Picture.draw_standing(edit self, season: Season, picked: Int?) {
-  var waiting = back_to_front(@poses, picked).filter(who => not is_faded(who, picked)).reversed()
-  for index, patch in season.browsing.valley.patches {
-    while waiting.last() is some(who) and @poses[who].at.y <= center_of(spot_of(index)).y + 0.01 {
-      @draw_animal(@pen, season, who)
-      _ = waiting.pop()
-    }
-
-    if patch.cover.is_solid() { @stamps.stamp(@pen, spot_of(index), patch.cover) }
-  }
+fn draw_animal(pen: Pen, scene: Scene, who: Int) {
+  species = scene.season.browsing.bodies[who].species
+  draw_sauropod(pen, species, scene.poses[who], scene.clock + F64(who))
 }

@@ -18,6 +18,26 @@ pub fn heading_of(facing: Facing) -> F64 { F64(Int(facing)) * tau / 6.0 }
 
 pub fn Pose.new(body: Body) -> Pose { Pose { at: center_of(body.at), neck: idle_neck(body, 0.0) } }
 
+// Brings the herd's poses up to the season. `beat_share` is how far that is through its beat, and
+// `beats` is the time that they have to turn in. `clock` keeps idle necks swaying.
+pub fn following(
+  take poses: List<Pose>,
+  season: Season,
+  beat_share: F64,
+  beats: F64,
+  clock: F64,
+) -> List<Pose> {
+  poses.truncate(season.animals.size)
+  for who, animal in season.animals {
+    body = season.browsing.bodies[who]
+    if who == poses.size { poses.push(Pose(body)) }
+    neck = wanted_neck(season.browsing.valley, body, animal, clock + 2.0 * F64(who))
+    poses[who].follow(position(season, who, beat_share), animal.facing, neck, beats)
+  }
+
+  poses
+}
+
 // While one animal is picked out, the others are faded.
 pub fn is_faded(who: Int, picked: Int?) -> Bool { picked is some(other) and other != who }
 
@@ -28,14 +48,14 @@ pub fn back_to_front(poses: [Pose], picked: Int?) -> List<Int> {
 }
 
 // The body is exactly on its step, and isn't eased, so that it never cuts a corner through a trunk.
-pub fn position(season: Season, who: Int, beat_share: F64) -> Point {
+fn position(season: Season, who: Int, beat_share: F64) -> Point {
   stride = season.browsing.strides[who]
   beats = F64(season.browsing.valley.ground(stride.to).steps)
   share = (beats - 1.0 - F64(season.animals[who].busy) + beat_share) / beats
   center_of(stride.from).toward(center_of(stride.to), share.clamp(0.0, 1.0))
 }
 
-pub fn wanted_neck(valley: Valley, body: Body, animal: Animal, clock: F64) -> Neck {
+fn wanted_neck(valley: Valley, body: Body, animal: Animal, clock: F64) -> Neck {
   :feeding(some(bitten)) = animal.activity else return idle_neck(body, clock)
   (from, to) = (center_of(body.at), center_of(bitten))
   plant = if valley.cover(bitten) is :grown(kind, _) { kind } else { Plant.fern }
@@ -56,7 +76,7 @@ fn idle_neck(body: Body, clock: F64) -> Neck {
 }
 
 // Moves to `at`, and turns toward the rest by as much as `beats` allows.
-pub fn Pose.follow(edit self, at: Point, facing: Facing, neck: Neck, beats: F64) {
+fn Pose.follow(edit self, at: Point, facing: Facing, neck: Neck, beats: F64) {
   (slow, quick) = (1.0 - (-0.45 * beats).exp(), 1.0 - (-0.6 * beats).exp())
   turn = shortest_turn(@heading, heading_of(facing)) * slow
   @stride += @at.distance_to(at) + turn.abs()
