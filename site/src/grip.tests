@@ -1,7 +1,7 @@
 // Which animal a press with Move takes.
 import random
 import test_tabs { BrowserTab, TestColor, css, wait }
-import ./art/grip { animal_under }
+import ./art/grip { animal_for_pointer }
 import ./art/pose { Pose }
 import ./driving {
   drag, is_untouched, on_phone, open_with_move, pinch, pixel_of, play_to_end, point_to, saved_game,
@@ -21,7 +21,7 @@ const far_shore = spot_at(2, 30)
 data Press { member: Member, east: F64 = 0.0, up: F64 = 0.0 }
 
 fn Press.pixel(self, tab: BrowserTab) -> (F64, F64) {
-  pixel_of(tab, @member.body().at, east: @east, height: @up)
+  pixel_of(tab, @member.usual_body().at, east: @east, height: @up)
 }
 
 fn Press.begin(self, tab: BrowserTab) {
@@ -241,7 +241,7 @@ test "the rule agrees with the measurements at many more points, whoever is pick
   poses = game.bodies().map(body => Pose(body))
   for at in points_in_huddle(4000) {
     herd = sightings(game, at)
-    expect is_borderline(herd) or animal_under(poses, picked, at) == should_take(herd, picked)
+    expect is_borderline(herd) or animal_for_pointer(poses, picked, at) == should_take(herd, picked)
   }
 }
 

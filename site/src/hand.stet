@@ -65,7 +65,7 @@ task drop_drag_at_second_finger {
 
 pub fn land_finger(finger: Int, place: Point) {
   @touch.land(finger, place)
-  lens.grip()
+  lens.restart_pinch()
   if @touch.is_pinch { withdraw() }
 }
 
@@ -76,7 +76,7 @@ pub fn move_finger(finger: Int, place: Point) {
 
 pub fn lift_finger(finger: Int) {
   @touch.lift(finger)
-  lens.grip()
+  lens.restart_pinch()
 }
 
 pub fn pick_mode(chosen: Mode) { @mode = chosen }
@@ -106,8 +106,8 @@ pub fn press(spot: Spot, animal: Int?) {
 }
 
 fn begin_stroke(chosen: Shape, spot: Spot) -> Stroke {
-  if chosen is :arc and play.peg is some(peg) and peg.distance_squared(spot) <= 1 {
-    return Stroke(:arc, peg)
+  if chosen is :arc and play.flag is some(flag) and flag.distance_squared(spot) <= 1 {
+    return Stroke(:arc, flag)
   }
 
   Stroke(chosen, spot)

@@ -5,7 +5,7 @@ import ./lens
 import ./mode { Mode }
 import ./play
 import ./rules/hex { spot_at }
-import ./rules/moving { animal_at }
+import ./rules/moving { animal_for_keyboard }
 import ./rules/planting { Shape }
 import ./rules/valley { columns, rows }
 import ./rules/wilds { old_grove }
@@ -36,8 +36,8 @@ pub fn press_on_page(event: KeyEvent) {
   match order {
     :mode(mode) => hand.pick_mode(mode)
     :shape(shape) => hand.pick_shape(shape)
-    :undo => play.undo_stroke()
-    :redo => play.redo_stroke()
+    :undo => play.undo_change()
+    :redo => play.redo_change()
     :call_herd => play.call_herd()
     :cancel => hand.cancel()
   }
@@ -67,5 +67,9 @@ fn move_cursor(east: Int, south: Int) {
 
 fn press_or_release() {
   spot = hand.cursor else old_grove
-  if hand.drag is none { hand.press(spot, animal_at(play.game, spot)) } else { hand.release() }
+  if hand.drag is none {
+    hand.press(spot, animal_for_keyboard(play.game, spot))
+  } else {
+    hand.release()
+  }
 }

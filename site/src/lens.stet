@@ -7,12 +7,12 @@ import ./rules/hex { Spot }
 pub var shot = Zoom()
 pub live is_zoomed = @shot.scale > 1.0
 
-var gripped = Zoom()
+// A pinch's motion is measured from this shot, which is taken whenever a finger lands or lifts.
+var pinch_start = Zoom()
 
-// A pinch's motion is measured from here.
-pub fn grip() { @gripped = @shot }
+pub fn restart_pinch() { @pinch_start = @shot }
 
-pub fn follow(motion: Motion) { @shot = pinched(@gripped, motion) }
+pub fn follow(motion: Motion) { @shot = pinched(@pinch_start, motion) }
 
 pub fn show(spot: Spot) { @shot = showing(@shot, spot) }
 

@@ -229,7 +229,7 @@ test "another tool moves nobody, even from under an animal" {
   expect seeds_shown(tab) == 94 and saved_game(tab).places == usual_places
 }
 
-test "Move has no shapes, pays no heed to the peg, and leaves the other tools theirs" {
+test "Move has no shapes, pays no heed to the flag, and leaves the other tools theirs" {
   set_time_limit(120s)
   tab = open_page()
   drag(tab, spot_at(3, 10), spot_at(7, 10))

@@ -24,11 +24,12 @@ live saved = storage.slot(
 pub live game = @saved.value
 pub live is_save_unreadable = @saved.is_unreadable
 
-// The center of the last arc. A press near it snaps to it, so that tiers are easy to line up.
-pub var peg: Spot? = none
+// The red flag is at the center of the last arc. A press near it snaps to it, so that tiers are
+// easy to line up.
+pub var flag: Spot? = none
 
 // All that Undo and Redo put back.
-data Plan { game: Game, peg: Spot? }
+data Plan { game: Game, flag: Spot? }
 
 var history = undo.History<Plan>.new(max_steps: 200)
 pub live can_undo = @history.can_undo()
@@ -89,7 +90,7 @@ pub fn place(tool: Tool, stroke: Stroke) -> Bool {
   var next = copy @game
   if @phase is not :planting or next.place(tool, stroke.spots).is_empty() { return false }
   change_to(next)
-  if stroke.shape is :arc { @peg = stroke.from }
+  if stroke.shape is :arc { @flag = stroke.from }
   true
 }
 
@@ -113,19 +114,20 @@ fn change_to(take next: Game) {
   @saved.set(next)
 }
 
-fn plan() -> Plan { Plan { game: @game, peg: @peg } }
+fn plan() -> Plan { Plan { game: @game, flag: @flag } }
 
 fn restore(take other: Plan) {
-  @peg = other.peg
+  @flag = other.flag
   @saved.set(other.game)
 }
 
-pub fn undo_stroke() {
+// A change is a stroke, a move or a change of wave.
+pub fn undo_change() {
   var earlier = plan()
   if @phase is :planting and @history.undo(edit earlier) { restore(earlier) }
 }
 
-pub fn redo_stroke() {
+pub fn redo_change() {
   var later = plan()
   if @phase is :planting and @history.redo(edit later) { restore(later) }
 }
@@ -157,7 +159,7 @@ pub fn next_season() {
 
 pub fn start_over(seed: Int) {
   @saved.set(Game(seed))
-  @peg = none
+  @flag = none
   start_afresh()
 }
 

@@ -1,6 +1,6 @@
 // The valley as it's on the screen. Each frame, this poses the herd and hands the picture a scene.
 import browser
-import ./art/grip { animal_under }
+import ./art/grip { animal_for_pointer }
 import ./art/picture { picture_on }
 import ./art/pose { Pose, following }
 import ./art/scene { Guides, Preview, Scene }
@@ -40,7 +40,7 @@ pub fn animate(canvas: HTMLCanvasElement) {
 
 // The game can have changed since the last frame, so the poses catch up, with no time to turn.
 pub fn animal_pressed(at: Point) -> Int? {
-  animal_under(following(@poses, play.shown, play.beat_share, 0.0, 0.0), spotlight.picked, at)
+  animal_for_pointer(following(@poses, play.shown, play.beat_share, 0.0, 0.0), spotlight.picked, at)
 }
 
 fn planting_guides() -> Guides {
@@ -60,6 +60,6 @@ fn preview() -> Preview? {
       landing = try hand.landing
       :landing(body_at(landing.who, landing.at), landing.refusal is not none)
     }
-    none => if hand.shape == :arc { :flag(try play.peg) } else { none }
+    none => if hand.shape == :arc { :flag(try play.flag) } else { none }
   }
 }

@@ -27,10 +27,10 @@ pub view Toolbar() {
       }
     </div>
     <div class="options">
-      <button disabled={not play.can_undo} on.click={play.undo_stroke()}>
+      <button disabled={not play.can_undo} on.click={play.undo_change()}>
         <Icon name={icons.undo_2}/>"Undo"
       </button>
-      <button disabled={not play.can_redo} on.click={play.redo_stroke()}>
+      <button disabled={not play.can_redo} on.click={play.redo_change()}>
         <Icon name={icons.redo_2}/>"Redo"
       </button>
     </div>

@@ -15,7 +15,7 @@ test "each animal's first stand is drawn and listed, and follows what's planted"
 
   // Pip takes 14 meters to the stand, and 4 of them are the shore where Atlas will start.
   drag(tab, spot_at(12, 4), spot_at(16, 4))
-  tab.click("Line")  // This takes the arc's peg off the stand.
+  tab.click("Line")  // This takes the arc's flag off the stand.
   expect tab.texts(css(".doing"))[0] == "Sees 13 in 28 steps"
   expect is_rust(color_over(tab, spot_at(12, 4)))
 }

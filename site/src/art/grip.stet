@@ -6,7 +6,7 @@ import ./pose { Pose, back_to_front }
 import ./sauropod { is_on_torso }
 
 // Of two torsos it takes the one in front, and of two rings the nearer.
-pub fn animal_under(poses: [Pose], picked: Int?, at: Point) -> Int? {
+pub fn animal_for_pointer(poses: [Pose], picked: Int?, at: Point) -> Int? {
   require poses.size <= whole_herd
 
   spec is_on_a_torso = any who in 0..poses.size { has_torso_at(poses, who, at) }

@@ -1,4 +1,4 @@
-// What's drawn to help with planting: the cursor, the peg, and the drag that's under way.
+// What's drawn to help with planting: the cursor, the flag, and the drag that's under way.
 import browser
 import math { tau }
 import ../rules/body { Body }
@@ -32,7 +32,7 @@ pub fn draw_ring(pen: Pen, body: Body, is_refused: Bool = false) {
   outline(pen, 0.1, if is_refused { "#e23c32" } else { chalk })
 }
 
-pub fn draw_peg(pen: Pen, spot: Spot) {
+pub fn draw_flag(pen: Pen, spot: Spot) {
   top = raised(center_of(spot), 1.1)
   disc(pen, center_of(spot), 0.16, ink)
   line(pen, center_of(spot), top, 0.09, "#4d3524")
@@ -43,7 +43,7 @@ pub fn draw_peg(pen: Pen, spot: Spot) {
 pub fn draw_stroke(pen: Pen, stroke: Stroke, pending: [Spot]) {
   if stroke.shape is :arc {
     draw_reaches(pen, stroke)
-    draw_peg(pen, stroke.from)
+    draw_flag(pen, stroke.from)
   }
 
   for spot in stroke.spots { disc(pen, center_of(spot), 0.14, ink) }

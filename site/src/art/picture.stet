@@ -5,7 +5,7 @@ import ../rules/point { center_of }
 import ../rules/valley { Ground, Valley, spot_of }
 import ./camera { corner_of }
 import ./flora { Stamps }
-import ./guides { draw_cursor, draw_peg, draw_ring, draw_stroke }
+import ./guides { draw_cursor, draw_flag, draw_ring, draw_stroke }
 import ./land { draw_land }
 import ./paint { Pen, aim, meters_across, meters_down, pen_for, spare_canvas, top_left }
 import ./pose { Pose, back_to_front, is_faded }
@@ -103,7 +103,7 @@ fn Picture.draw_preview(self, scene: Scene) {
         pen => draw_sauropod(pen, body.species, Pose(body), scene.clock),
       )
     }
-    some(:flag(spot)) => draw_peg(@pen, spot)
+    some(:flag(spot)) => draw_flag(@pen, spot)
     none => {}
   }
 }

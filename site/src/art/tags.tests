@@ -25,7 +25,7 @@ fn expect_readable(tags: [Tag]) {
 }
 
 test "tags that have room stay just where they belong" {
-  wanted = Member.all.map(member => tag_for(member, center_of(member.body().at)))
+  wanted = Member.all.map(member => tag_for(member, center_of(member.usual_body().at)))
   expect spread_out(wanted) == wanted
 }
 
@@ -161,6 +161,6 @@ test "no line runs under another's tag when the herd is moved into a huddle on t
 }
 
 test "at their usual places, no tag is moved for a line" {
-  poses = Member.all.map(member => Pose(member.body()))
+  poses = Member.all.map(member => Pose(member.usual_body()))
   expect laid_out(poses).0 == spread_out(wanted_for(poses))
 }

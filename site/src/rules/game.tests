@@ -111,7 +111,8 @@ test "a seedling that was trampled is still gone in the next season" {
   _ = game.place(:fern, [near, far])
 
   // Of these three, only Pip eats ferns.
-  var season = all_at_once(game.valley, [Member.pip, :juniper, :atlas].map(member => member.body()))
+  var season =
+    all_at_once(game.valley, [Member.pip, :juniper, :atlas].map(member => member.usual_body()))
   season.finish()
   game.end_season(season)
   expect game.valley.cover(near) == :nothing and game.valley.cover(far) == whole(:fern)
@@ -123,14 +124,14 @@ test "any save that's accepted leaves the whole herd room to start, whatever is 
   damage: Patch,
   tool: Tool?,
 ) {
-  bed = member.body().footprint()
-  spot = bed[Int(under) % bed.size]
+  footprint = member.usual_body().footprint()
+  spot = footprint[Int(under) % footprint.size]
   var damaged = Game(first_valley)
   damaged.valley.set_ground(spot, damage.ground)
   damaged.valley.set_cover(spot, damage.cover)
 
   var game = read_game(json.encode(damaged)) else return
-  if tool is some(used) { _ = game.place(used, bed) }
+  if tool is some(used) { _ = game.place(used, footprint) }
   game.valley.regrow()
   expect bodies_at(game.places).all(body => body.fits(game.valley))
 }

@@ -3,8 +3,8 @@ import ./body { Body }
 import ./hex { Spot, spot_at }
 import ./species { Species }
 
-// Until it's moved, each animal starts at its usual place on the lake shore, in row `bed`.
-pub table Member | label: Str | species: Species | bed: Int {
+// Until it's moved, each animal starts at its usual place on the lake shore.
+pub table Member | label: Str | species: Species | usual_row: Int {
   pip            | "Pip"      | :europasaurus    | 10
   sedge          | "Sedge"    | :diplodocus      | 22
   juniper        | "Juniper"  | :brachiosaurus   | 18
@@ -26,4 +26,4 @@ pub const last_wave = 3
 
 pub type Wave = Int where 1 <= it <= last_wave
 
-pub fn Member.body(self) -> Body { Body { species: @species, at: spot_at(2, @bed) } }
+pub fn Member.usual_body(self) -> Body { Body { species: @species, at: spot_at(2, @usual_row) } }

@@ -8,7 +8,7 @@ pub type Refusal = no_animal | same_place | off_shore | over_edge | taken | no_r
 
 // The keyboard takes the animal that's over its cursor. Two bodies that are side by side can share
 // a patch, which then goes to the nearer.
-pub fn animal_at(game: Game, spot: Spot) -> Int? {
+pub fn animal_for_keyboard(game: Game, spot: Spot) -> Int? {
   claim if result is some(who) {
     0 <= who < game.herd and body_at(who, game.places[who]).covers(spot)
   } else {

@@ -64,25 +64,25 @@ test "an animal can be taken by any patch under its body, and by no other" {
   game = Game(first_valley)
   for who, patches in [1, 7, 13] {
     near = offsets_within(2).map(offset => game.places[who].plus(offset))
-    expect near.count(spot => animal_at(game, spot) == who) == patches
+    expect near.count(spot => animal_for_keyboard(game, spot) == who) == patches
   }
 
   // Willow has yet to join.
-  expect animal_at(game, spot_at(2, 14)) is none
+  expect animal_for_keyboard(game, spot_at(2, 14)) is none
 
   var moved = copy game
-  move_animal(edit moved, animal_at(game, spot_at(3, 18)), spot_at(3, 18), spot_at(2, 4))
+  move_animal(edit moved, animal_for_keyboard(game, spot_at(3, 18)), spot_at(3, 18), spot_at(2, 4))
   expect moved.places[..3] == [spot_at(2, 10), spot_at(2, 22), spot_at(2, 4)]
 }
 
 test "a patch that's under two bodies goes to the nearer, or else to the first" {
   game = Game { ..Game(first_valley), herd: 4 }
-  expect animal_at(with_move(game, :willow, spot_at(3, 24)), spot_at(2, 23)) == 1
-  expect animal_at(with_move(game, :willow, spot_at(2, 15)), spot_at(2, 16)) == 3
+  expect animal_for_keyboard(with_move(game, :willow, spot_at(3, 24)), spot_at(2, 23)) == 1
+  expect animal_for_keyboard(with_move(game, :willow, spot_at(2, 15)), spot_at(2, 16)) == 3
 }
 
 fn refusal_by_keys(game: Game, from: Spot, to: Spot) -> Refusal? {
-  refusal_of(game, animal_at(game, from), from, to)
+  refusal_of(game, animal_for_keyboard(game, from), from, to)
 }
 
 test "each move that can't be made has its reason" {

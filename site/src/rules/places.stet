@@ -7,7 +7,7 @@ import ./valley { Valley, index_of, patch_count, spot_of }
 // There's one for each member of the herd, including those that are yet to join.
 pub type Places = List<Spot> where it.size == whole_herd
 
-pub const usual_places: Places = Member.all.map(member => member.body().at)
+pub const usual_places: Places = Member.all.map(member => member.usual_body().at)
 
 pub fn bodies_at(places: [Spot]) -> List<Body> {
   require places.size <= whole_herd
@@ -123,7 +123,7 @@ fn free_places(valley: Valley, herd: [Body], member: Member) -> List<Body> {
         and every other in herd { not other.overlaps(body) })
   }
 
-  usual = member.body()
+  usual = member.usual_body()
   anywhere = List.filled_by(patch_count, index => Body { ..usual, at: spot_of(index) })
   prove every body: Body {
     if body.species == member.species and is_ashore(valley, body) {

@@ -18,7 +18,7 @@ pub fn east_of_middle(meters: Int) -> Spot { spot_at(20 + meters, 18) }
 pub fn bare_valley() -> Valley {
   var valley = Valley()
   for member in Member.all {
-    for spot in member.body().footprint() { valley.set_ground(spot, :shore) }
+    for spot in member.usual_body().footprint() { valley.set_ground(spot, :shore) }
   }
 
   valley
@@ -86,7 +86,7 @@ pub fn land_of_plenty() -> Valley {
   }
 
   for member in Member.all.filter(member => member.species == :brachiosaurus) {
-    center = spot_at(30, member.bed)
+    center = spot_at(30, member.usual_row)
     for offset in arc(:east, 6, 6) { valley.set_cover(center.plus(offset), whole(:tree_fern)) }
     for offset in arc(:east, 7, 7) { valley.set_cover(center.plus(offset), whole(:conifer)) }
   }

@@ -118,13 +118,13 @@ test "in any waves, each waits its turn, is kept no longer than it must be, and 
   game = shuffled_game(each(0..12))
   var season = game.start_season(), idle_beats = 0, sent = List<Int>()
   sent.push(season.wave)
-  beds = copy season.browsing.bodies
+  starts = copy season.browsing.bodies
   while not season.is_over {
     before = copy season
     season.advance()
     for who, wave in season.waves {
       if wave > before.wave {
-        expect season.browsing.bodies[who] == beds[who] and season.browsing.eaten[who] == 0
+        expect season.browsing.bodies[who] == starts[who] and season.browsing.eaten[who] == 0
       } else if season.wave != before.wave or season.is_over {
         expect not could_walk_to_food(season, who)
       }
