@@ -7,11 +7,10 @@ import ../rules/planting { Stroke }
 import ../rules/point { center_of }
 import ../rules/species { Species }
 import ../rules/sweep { widest_swing }
-import ./paint { Pen, disc, line, outline, polygon, raised }
+import ./paint { Pen, chalk, disc, line, outline, polygon, raised }
 import ./pose { heading_of }
 import ./sauropod { hue_of }
 
-const chalk = "#fffbe9"
 const ink = "rgb(25 35 25 / 0.6)"
 
 pub fn draw_cursor(pen: Pen, spot: Spot, radius: F64) {

@@ -12,6 +12,9 @@ pub const meters_across = 53.0
 pub const meters_down = 35.0
 pub const pixels_per_meter = 32.0
 
+// The color of the marks and the writing that lie over the valley.
+pub const chalk = "#fffbe9"
+
 // Returns a pen that draws in meters, with `corner` at the canvas's top left.
 pub fn pen_for(canvas: HTMLCanvasElement, corner: Point) -> Pen? {
   pen = try canvas.get_context("2d")

@@ -4,14 +4,18 @@ import ../rules/herd { Member }
 import ../rules/hex { offsets_within }
 import ../rules/point { Point, center_of }
 import ../rules/species { Species }
-import ./paint { Pen, disc, line, meters_across, meters_down, raised, text_width, top_left, write }
+import ./paint {
+  Pen, chalk, disc, line, meters_across, meters_down, raised, text_width, top_left, write,
+}
 import ./pose { Pose, is_faded }
 import ./sauropod { hue_of }
 
 const height = 0.8
 const gap = 0.1
 const clearance = 0.2
-const chalk = "#fffbe9"
+
+// A tag that's within this many meters of an animal could be taken for that one's.
+const mistakable_distance = 3.3
 
 // `at` is its middle.
 pub data Tag { at: Point, width: F64 }
@@ -133,31 +137,44 @@ fn untangle(edit tags: List<Tag>, wanted: [Tag], backs: [Point]) {
   }
 }
 
-pub fn draw_name_tags(pen: Pen, poses: [Pose], picked: Int?) {
+// `home` is where the tag belongs, and `back` is where its line ends, if it has one.
+data Placement { tag: Tag, home: Tag, back: Point, has_line: Bool }
+
+fn lay_out(poses: [Pose], width_of: fn(Str) -> F64) -> List<Placement> {
   wanted = List.filled_by(poses.size, who => Tag {
     at: usual_place(Member.all[who].species, poses[who]),
-    width: text_width(pen, Member.all[who].label) + 0.7,
+    width: width_of(Member.all[who].label) + 0.7,
   })
 
   backs = List.filled_by(poses.size, who => back_of(Member.all[who].species, poses[who]))
   var tags = spread_out(wanted)
   untangle(edit tags, wanted, backs)
-  pen.save()
+  List.filled_by(poses.size, who => Placement {
+    tag: tags[who],
+    home: wanted[who],
+    back: backs[who],
+    has_line: needs_line(tags[who], wanted[who], poses[who], poses),
+  })
+}
 
-  // A tag that could be taken for another's is tied to its own animal's back.
-  for who, tag in tags {
-    is_astray = tag.at.distance_to(wanted[who].at) > height
-    if is_astray
-        or poses.any(other => other.at != poses[who].at and other.at.distance_to(tag.at) < 3.3) {
-      back = backs[who]
-      pen.global_alpha = strength(who, picked)
-      line(pen, tag.at, back, 0.15, ink(who))
-      line(pen, tag.at, back, 0.06, chalk)
-      disc(pen, back, 0.12, chalk)
-    }
+// A tag that's been pushed aside, or is close to another animal, is tied to its own animal's back.
+fn needs_line(tag: Tag, home: Tag, own: Pose, herd: [Pose]) -> Bool {
+  tag.at.distance_to(home.at) > height
+    or herd.any(other => other.at != own.at and other.at.distance_to(tag.at) < mistakable_distance)
+}
+
+pub fn draw_name_tags(pen: Pen, poses: [Pose], picked: Int?) {
+  layout = lay_out(poses, name => text_width(pen, name))
+  pen.save()
+  for who, Placement { tag, back, has_line, .. } in layout {
+    if not has_line { continue }
+    pen.global_alpha = strength(who, picked)
+    line(pen, tag.at, back, 0.15, ink(who))
+    line(pen, tag.at, back, 0.06, chalk)
+    disc(pen, back, 0.12, chalk)
   }
 
-  for who, tag in tags {
+  for who, Placement { tag, .. } in layout {
     half = (tag.width - height) / 2.0
     pen.global_alpha = strength(who, picked)
     line(pen, tag.at.moved(0.0, -half), tag.at.moved(0.0, half), height, ink(who))

@@ -1,15 +1,23 @@
 import random
 import ../rules/game { Game, first_valley }
-import ../rules/hex { spot_at }
+import ../rules/hex { Spot, spot_at }
 import ../rules/moving { move_animal }
+import ../rules/places { bodies_at }
 import ../rules/point { center_of }
 import ../rules/scenes { season_of }
 import ../rules/season { Season }
 import ./pose { heading_of }
 
 // This is a little wider than the name is drawn.
-fn tag_for(member: Member, at: Point) -> Tag {
-  Tag { at, width: 0.4 * F64(member.label.size) + 0.7 }
+fn width_of(name: Str) -> F64 { 0.4 * F64(name.size) }
+
+fn tag_for(member: Member, at: Point) -> Tag { Tag { at, width: width_of(member.label) + 0.7 } }
+
+fn poses_in(season: Season) -> List<Pose> {
+  List.filled_by(season.animals.size, who => Pose {
+    ..Pose(season.browsing.bodies[who]),
+    heading: heading_of(season.animals[who].facing),
+  })
 }
 
 fn expect_readable(tags: [Tag]) {
@@ -33,14 +41,7 @@ test "all through a season with nine, no tag covers another or strays from its a
   var season = Game { ..Game(each(first_valley, 0, 2)), herd: 9 }.start_season(), moved = 0
   while not season.is_over {
     season.advance()
-    wanted = Member.all.map(member => {
-      (body, animal) = (season.browsing.bodies[Int(member)], season.animals[Int(member)])
-      tag_for(member, usual_place(body.species, Pose {
-        ..Pose(body),
-        heading: heading_of(animal.facing),
-      }))
-    })
-
+    wanted = lay_out(poses_in(season), width_of).map(it => it.home)
     tags = spread_out(wanted)
     expect_readable(tags)
     for who, tag in tags { expect tag.at.distance_to(wanted[who].at) < 2.0 }
@@ -79,26 +80,6 @@ test "a tag that's boxed into a corner finds a place on the slant" {
   ])
 }
 
-fn poses_in(season: Season) -> List<Pose> {
-  List.filled_by(season.animals.size, who => Pose {
-    ..Pose(season.browsing.bodies[who]),
-    heading: heading_of(season.animals[who].facing),
-  })
-}
-
-fn wanted_for(poses: [Pose]) -> List<Tag> {
-  Member.all.map(member => tag_for(member, usual_place(member.species, poses[Int(member)])))
-}
-
-// Each animal's tag, and the other end of its line.
-fn laid_out(poses: [Pose]) -> (List<Tag>, List<Point>) {
-  wanted = wanted_for(poses)
-  backs = Member.all.map(member => back_of(member.species, poses[Int(member)]))
-  var tags = spread_out(wanted)
-  untangle(edit tags, wanted, backs)
-  (tags, backs)
-}
-
 // Walks along each line, and lists the others' tags that it comes within a hand's breadth of.
 fn strayed_under(tags: [Tag], backs: [Point]) -> List<(Member, Member)> {
   var found = List<(Member, Member)>()
@@ -116,9 +97,9 @@ fn strayed_under(tags: [Tag], backs: [Point]) -> List<(Member, Member)> {
 }
 
 test "at the end of the first valley's season with nine, Atlas's line is clear of Juniper's tag" {
-  poses = poses_in(season_of(Game { ..Game(first_valley), herd: 9 }))
-  (tags, backs) = laid_out(poses)
-  expect strayed_under(spread_out(wanted_for(poses)), backs).has((:atlas, :juniper))
+  layout = lay_out(poses_in(season_of(Game { ..Game(first_valley), herd: 9 })), width_of)
+  (tags, backs) = (layout.map(it => it.tag), layout.map(it => it.back))
+  expect strayed_under(spread_out(layout.map(it => it.home)), backs).has((:atlas, :juniper))
   expect strayed_under(tags, backs) == []
   for who, tag in tags {
     for other in 0..who {
@@ -128,11 +109,11 @@ test "at the end of the first valley's season with nine, Atlas's line is clear o
 }
 
 fn expect_easy_to_follow(poses: [Pose]) {
-  (tags, backs) = laid_out(poses)
+  layout = lay_out(poses, width_of)
+  (tags, backs) = (layout.map(it => it.tag), layout.map(it => it.back))
   expect_readable(tags)
   expect strayed_under(tags, backs) == []
-  for who, home in wanted_for(poses) {
-    (tag, back) = (tags[who], backs[who])
+  for Placement { tag, home, back, .. } in layout {
     expect tag.at.distance_to(home.at) < 5.6
     expect (tag.at.x - back.x).abs() > tag.width / 2.0 or (tag.at.y - back.y).abs() > 0.4
   }
@@ -161,6 +142,24 @@ test "no line runs under another's tag when the herd is moved into a huddle on t
 }
 
 test "at their usual places, no tag is moved for a line" {
-  poses = Member.all.map(member => Pose(member.usual_body()))
-  expect laid_out(poses).0 == spread_out(wanted_for(poses))
+  layout = lay_out(Member.all.map(member => Pose(member.usual_body())), width_of)
+  expect layout.map(it => it.tag) == spread_out(layout.map(it => it.home))
+}
+
+// The places are Pip's and Sedge's.
+fn layout_for(places: [Spot]) -> List<Placement> {
+  lay_out(bodies_at(places).map(body => Pose(body)), width_of)
+}
+
+test "a tag that's at home has a line only if another animal is close to it" {
+  // Pip's tag is 1.9 m west of Pip, which puts it 3.1 m from Sedge, or else 4.1 m.
+  (column, has_line) = each((5, true), (4, false))
+  pip = layout_for([spot_at(10, 10), spot_at(column, 10)])[0]
+  expect pip.tag == pip.home and pip.has_line == has_line
+}
+
+test "a tag that's been pushed aside has a line, even with no other animal close to it" {
+  // The picture's edge pushes Pip's tag in.
+  [pip] = layout_for([spot_at(10, 38)]) else panic("there's one animal")
+  expect pip.tag.at.distance_to(pip.home.at) > 1.0 and pip.has_line
 }

@@ -12,7 +12,7 @@ import ../rules/species { Species }
 import ../rules/stands { Trip }
 import ../rules/sweep { Stand, widest_swing }
 import ./land { clip_to_floor }
-import ./paint { Pen, disc, line, outline, oval, trace_path, write }
+import ./paint { Pen, chalk, disc, line, outline, oval, trace_path, write }
 import ./pose { heading_of, is_faded }
 import ./sauropod { hue_of }
 
@@ -94,11 +94,11 @@ fn draw_way(pen: Pen, body: Body, trip: Trip, lines: Lines, wave: Wave) {
   trace_path(pen, trip.way.map(center_of) + [center_of(body.at)])
   outline_with(pen, lines, lines.way_width, body.species)
   if lines is :dashed {
-    disc(pen, end, 0.36, "#fffbe9")
+    disc(pen, end, 0.36, chalk)
     disc(pen, end, 0.27, color)
   } else {
     disc(pen, end, 0.48, color)
-    disc(pen, end, 0.39, "#fffbe9")
+    disc(pen, end, 0.39, chalk)
     write(pen, "{wave}", end, color)
   }
 }
