@@ -16,6 +16,8 @@ import ./traces { draw_crosses, draw_traces }
 
 // The land is slow to draw, so it's kept on a canvas of its own. This is the ground that's drawn
 // there, and is empty while that canvas is new, or has been wiped by a reset of the graphics.
+// It can't be a field of Picture, because the listener that hears of a reset runs after
+// `picture_on` has returned. By then it can reach a page's var, but not the caller's Picture.
 var drawn_grounds: List<Ground> = []
 
 pub type Picture { pen: Pen, land: HTMLCanvasElement, veil: HTMLCanvasElement, stamps: Stamps }

@@ -13,11 +13,14 @@ pub type Foresight { game: Game, forecasts: List<Forecast> }
   claim @forecasts.size == @game.herd
   claim every who in 0..@forecasts.size { is_first_pick(@game, who, @forecasts[who]) }
 
-// This is the season that the player watches. To the prover, it's none if a call doesn't return.
+// This is the season that the player watches.
 spec fn season_after(game: Game, beats: Int) -> Season? {
   if beats <= 0 { started(game) } else { advanced(try season_after(game, beats - 1)) }
 }
 
+// A spec function has to return, and these two calls aren't proved to: a herd could lack room to
+// start, and the count of beats could overflow. So each goes through an ordinary function with an
+// optional result, which the prover reads as none if the call doesn't return.
 fn started(game: Game) -> Season? { game.start_season() }
 
 fn advanced(take season: Season) -> Season? {

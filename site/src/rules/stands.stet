@@ -90,14 +90,13 @@ pub data Trip { choice: Choice, way: List<Spot> }
 
 // The rule for picking a stand. It speaks only of walks and food, and not of how they're searched.
 pub spec fn is_best_pick(walker: Walker, stamina: Int, pick: Trip?) -> Bool {
-  opaque
   (if pick is some(trip) { is_real(walker, stamina, trip) }) and every way: List<Spot> {
     every facing: Facing { not is_better(walker, stamina, way, facing, pick?.choice) }
   }
 }
 
 // The way can be walked within the stamina and ends at the stand, and both figures are right.
-pub spec fn is_real(walker: Walker, stamina: Int, trip: Trip) -> Bool {
+spec fn is_real(walker: Walker, stamina: Int, trip: Trip) -> Bool {
   can_walk(walker, trip.way)
     and end_of(walker.body.at, trip.way) == trip.choice.stand.at
     and trip.choice.steps == steps_along(walker.valley, trip.way) + settling_steps
@@ -123,7 +122,6 @@ spec fn is_better(
 pub fn plan_trip(walker: Walker, stamina: Int) -> Trip? {
   require stamina < out_of_range
   claim is_best_pick(walker, stamina, result)
-  claim if result is some(trip) { is_real(walker, stamina, trip) }
 
   routes = routes_from(walker, try Limit.of(stamina - settling_steps))
   best = best_stand(walker.valley, walker.body.species, routes)

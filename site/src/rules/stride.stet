@@ -35,7 +35,6 @@ pub fn Stride.meets(self, other: Stride) -> Bool {
 }
 
 pub spec fn are_apart(a: Stride, b: Stride) -> Bool {
-  opaque
   not (a.bumps(b.start()) or a.bumps(b.end()) or b.bumps(a.start()) or b.bumps(a.end()))
 }
 
