@@ -1,6 +1,9 @@
 import json
 import test_tabs { css, wait }
-import ./driving { color_over, drag, is_plum, open_game, open_page, saved_game, seeds_shown }
+import ./driving {
+  color_over, drag, is_plum, open_bare_valley, open_game, open_page, play_to_end, saved_game,
+  seeds_shown,
+}
 import ./rules/game { Game }
 import ./rules/hex { spot_at }
 import ./rules/scenes { bare_valley }
@@ -56,7 +59,8 @@ test "a save with a boulder where the next animal will start doesn't break the n
   var blocked = Game(4)
   blocked.valley.set_cover(spot_at(2, 14), :boulder)
   tab = open_game(blocked)
-  for button in ["Call the herd", "Skip", "Next season"] { tab.click(button) }
+  play_to_end(tab)
+  tab.click("Next season")
   expect tab.texts(css("h2")) == ["Season 2", "The herd 4 of 9"]
 }
 
@@ -70,7 +74,7 @@ test "the whole herd gets through a season in a wild valley" {
 }
 
 test "the page fits a phone, and a drag still lands where it's aimed" {
-  tab = open_game(Game { valley: bare_valley() })
+  tab = open_bare_valley()
   (width, height) = each((390, 800), (844, 390))
   tab.resize(width, height)
   expect not tab.overflows_horizontally(css("html"))

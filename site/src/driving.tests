@@ -6,7 +6,7 @@ import ./rules/herd { Member }
 import ./rules/hex { Spot, offsets_within, spot_at }
 import ./rules/point { center_of }
 import ./rules/scenes { bare_valley }
-import ./rules/valley { Valley, whole }
+import ./rules/valley { whole }
 
 // Pip eats one fern from where it starts, in 4 steps, and walks 5 meters over its stubble to reach
 // another, in 14. Sedge is penned in by boulders. Juniper needs to be 3 meters further east to
@@ -34,6 +34,10 @@ pub fn open_game(game: Game) -> BrowserTab {
   tab = open_page()
   tab.store(:local, "valley", json.encode(game))
   tab
+}
+
+pub fn open_bare_valley(seeds: Size = 100) -> BrowserTab {
+  open_game(Game { valley: bare_valley(), seeds })
 }
 
 pub fn open_with_move(game: Game = Game(first_valley)) -> BrowserTab {

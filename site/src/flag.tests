@@ -2,12 +2,11 @@
 import random
 import test_tabs { BrowserTab }
 import ./driving {
-  color_over, drag, open_game, open_page, play_to_end, saved_game, seeds_shown, waves_shown,
+  color_over, drag, open_bare_valley, open_page, play_to_end, saved_game, seeds_shown, waves_shown,
 }
 import ./rules/game { Game, first_valley }
 import ./rules/hex { Spot, spot_at }
 import ./rules/planting { Stroke, Tool }
-import ./rules/scenes { bare_valley }
 import ./rules/valley { whole }
 
 with test_tabs
@@ -139,7 +138,7 @@ test "whatever is done and undone, the flag is at the last arc that stands" {
   set_time_limit(300s)
   var rng = random.new(each(0..3)), shuffled = steps, model = Model {}
   rng.shuffle(edit shuffled)
-  tab = open_game(Game { valley: bare_valley() })
+  tab = open_bare_valley()
   for step in shuffled {
     (center, before) = (centers[rng.below(3)], saved_game(tab))
     take_step(tab, step, center)

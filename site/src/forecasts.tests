@@ -1,6 +1,7 @@
-import test_tabs { TestColor, css, wait }
+import test_tabs { TestColor, wait }
 import ./driving {
-  color_over, doings, drag, forecasts_shown, is_rust, open_game, open_page, sparse_game,
+  color_over, doings, drag, forecasts_shown, is_rust, open_game, open_page, play_to_end,
+  sparse_game,
 }
 import ./rules/game { Game, first_valley }
 import ./rules/hex { spot_at }
@@ -28,7 +29,8 @@ test "a stroke, Undo and the next season each put a later wave's forecast out of
   tab.click("Undo")
   expect doings(tab)[1] == "Thinking"
   expect forecasts_shown(tab)[1] == "Sees 14 in 7 steps"
-  for button in ["Call the herd", "Skip", "Next season"] { tab.click(button) }
+  play_to_end(tab)
+  tab.click("Next season")
   expect doings(tab)[1] == "Thinking"
 }
 

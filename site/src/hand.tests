@@ -1,9 +1,8 @@
 import random { Rng }
 import test_tabs { BrowserTab, css }
-import ./driving { on_phone, open_game, open_page, pinch, pixel_of, seeds_shown }
+import ./driving { on_phone, open_bare_valley, open_page, pinch, pixel_of, seeds_shown }
 import ./mode { modes }
-import ./rules/game { Game }
-import ./rules/scenes { bare_valley, east_of_middle, middle }
+import ./rules/scenes { east_of_middle, middle }
 import ./words { mode_name }
 
 with test_tabs
@@ -26,7 +25,7 @@ test "a pinch plants nothing" {
 }
 
 test "a second finger drops the first one's drag, and the next drag plants as usual" {
-  tab = on_phone(open_game(Game { valley: bare_valley() }))
+  tab = on_phone(open_bare_valley())
   drag_out_arc(tab)
   expect tab.has_text(css(".hint"), "13 patches for 13 seeds")
   tab.finger_down(css("#valley"), 60.0, 60.0, finger: 2)
@@ -42,7 +41,7 @@ test "a second finger drops the first one's drag, and the next drag plants as us
 }
 
 test "a finger that lands beside the valley drops a drag too" {
-  tab = on_phone(open_game(Game { valley: bare_valley() }))
+  tab = on_phone(open_bare_valley())
   drag_out_arc(tab)
   beside = tab.bounding_box(each(css("h1"), "Undo"))
   tab.finger_down(css(".page"), beside.x + 5.0, beside.y + 5.0, finger: 2)
@@ -52,7 +51,7 @@ test "a finger that lands beside the valley drops a drag too" {
 }
 
 test "the keyboard can't plant during a pinch, but can once that's interrupted" {
-  tab = on_phone(open_game(Game { valley: bare_valley() }))
+  tab = on_phone(open_bare_valley())
   tab.click("Brush")
   tab.focus(css("#valley"))
   for finger in 1..=2 {

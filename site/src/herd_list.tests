@@ -9,11 +9,12 @@ fn goal_shown(tab: BrowserTab) -> Text { tab.texts(css(".goal"))[0] }
 
 test "once all three are fed, the goal says that Willow joins, until the season is left" {
   tab = open_page()
-  for button in ["Call the herd", "Skip"] { tab.click(button) }
+  play_to_end(tab)
   expect goal_shown(tab) == "Willow joins next season, wanting ferns and tree ferns."
   tab.click("Replan")
   expect goal_shown(tab) == "Feed them all, and Willow will join, wanting ferns and tree ferns."
-  for button in ["Call the herd", "Skip", "Next season"] { tab.click(button) }
+  play_to_end(tab)
+  tab.click("Next season")
   expect goal_shown(tab) == "Feed them all, and Moss will join, wanting ferns."
 }
 

@@ -1,12 +1,11 @@
 import test_tabs { css }
-import ./driving { drag, open_game, point_to, saved_game, seeds_shown }
-import ./rules/game { Game }
-import ./rules/scenes { bare_valley, east_of_middle, middle }
+import ./driving { begin_drag, drag, open_bare_valley, saved_game, seeds_shown }
+import ./rules/scenes { east_of_middle, middle }
 
 with test_tabs
 
 test "an arc can be planted and undone with the keyboard alone" {
-  tab = open_game(Game { valley: bare_valley() })
+  tab = open_bare_valley()
   tab.focus(css("#valley"))
   for key in ["2", "up", "enter", "right", "right", "right", "enter"] { tab.press(key) }
   expect seeds_shown(tab) == 100 - 9 * 2
@@ -16,11 +15,9 @@ test "an arc can be planted and undone with the keyboard alone" {
 }
 
 test "Escape, another tool, another shape or calling the herd drops a drag" {
-  tab = open_game(Game { valley: bare_valley() })
+  tab = open_bare_valley()
   for key in ["escape", "3", "b", "h"] {
-    point_to(tab, middle)
-    tab.pointer_down()
-    point_to(tab, east_of_middle(4))
+    begin_drag(tab, middle, east_of_middle(4))
     expect tab.has_text(css(".hint"), "patches for")
     tab.press(key)
     tab.pointer_up()
@@ -29,14 +26,14 @@ test "Escape, another tool, another shape or calling the herd drops a drag" {
 }
 
 test "the pointer takes over from a drag that the keyboard began" {
-  tab = open_game(Game { valley: bare_valley() })
+  tab = open_bare_valley()
   tab.press_in(css("#valley"), "enter")
   drag(tab, middle, east_of_middle(4))
   expect seeds_shown(tab) == 87
 }
 
 test "Undo's shortcut does nothing while the herd is out" {
-  tab = open_game(Game { valley: bare_valley() })
+  tab = open_bare_valley()
   drag(tab, middle, east_of_middle(4))
   tab.press("h")
   tab.press("ctrl+z")

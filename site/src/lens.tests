@@ -1,5 +1,7 @@
 import test_tabs { BrowserTab, css, wait }
-import ./driving { on_phone, open_game, open_page, pinch, saved_game, seeds_shown }
+import ./driving {
+  on_phone, open_bare_valley, open_game, open_page, pinch, saved_game, seeds_shown,
+}
 import ./rules/game { Game }
 import ./rules/hex { Spot, spot_at }
 import ./rules/point { center_of }
@@ -53,7 +55,7 @@ test "a pinch zooms about the place between the fingers, and Whole valley brings
 
 test "a tap near any corner of a zoomed valley plants the patch that's there, and Undo keeps the view" {
   set_time_limit(120s)
-  tab = on_phone(open_game(Game { valley: bare_valley() }))
+  tab = on_phone(open_bare_valley())
   pinch(tab, 60.0, (150.0, 190.0), (120.0, 220.0))
   tab.click("Boulder")
   for spot in [spot_at(11, 3), spot_at(31, 3), spot_at(12, 18), spot_at(31, 18)] {
@@ -149,7 +151,7 @@ test "a new valley is shown whole, but only once that's confirmed" {
 }
 
 test "the view follows the keyboard's cursor out of sight" {
-  tab = on_phone(open_game(Game { valley: bare_valley() }))
+  tab = on_phone(open_bare_valley())
   pinch(tab, 60.0, (150.0, 190.0), (120.0, 220.0))
   tab.focus(css("#valley"))
   tab.press("4")
@@ -162,7 +164,7 @@ test "the view follows the keyboard's cursor out of sight" {
 }
 
 test "a line that's dragged off a zoomed valley stops at the frame, but an arc goes on growing" {
-  tab = on_phone(open_game(Game { valley: bare_valley() }))
+  tab = on_phone(open_bare_valley())
   pinch(tab, 60.0, (150.0, 190.0), (120.0, 220.0))
   (x, y) = pixel_at(spot_at(20, 16), 2.5, (170.0, 60.0))
   tab.finger_down(css("#valley"), x, y)
@@ -179,7 +181,7 @@ test "a line that's dragged off a zoomed valley stops at the frame, but an arc g
 }
 
 test "the mouse plants on the patch under it when the valley is zoomed" {
-  tab = on_phone(open_game(Game { valley: bare_valley() }))
+  tab = on_phone(open_bare_valley())
   pinch(tab, 60.0, (160.0, 180.0), (70.0, 270.0))
   tab.click("Boulder")
   (x, y) = pixel_at(spot_at(26, 12), 4.0, (170.0, 60.0))

@@ -1,6 +1,8 @@
 import json
 import test_tabs { css }
-import ./driving { journal_cells, open_game, open_page, saved_game, seeds_shown, sparse_game }
+import ./driving {
+  journal_cells, open_game, open_page, play_to_end, saved_game, seeds_shown, sparse_game,
+}
 import ./rules/game { Game, Report }
 import ./rules/scenes { starved_game }
 
@@ -10,7 +12,9 @@ test "the journal starts empty, and then has each season's figures" {
   tab = open_game(sparse_game())
   tab.click("Journal")
   expect tab.is_visible("Each season is written here once it's over.")
-  for button in ["Close", "Call the herd", "Skip", "Next season"] { tab.click(button) }
+  tab.click("Close")
+  play_to_end(tab)
+  tab.click("Next season")
   expect journal_cells(tab) == ["1", "0 of 3", "5", "28", "0.18", "1"]
 }
 

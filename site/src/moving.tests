@@ -53,9 +53,7 @@ test "with Move in hand, each animal has a ring at its feet" {
 test "a drag shows where the animal would stand and whether it can, and moves nothing yet" {
   set_time_limit(120s)
   (tab, shore, soil) = (open_with_move(), spot_at(2, 30), spot_at(10, 12))
-  point_to(tab, spot_at(3, 18))
-  tab.pointer_down()
-  point_to(tab, shore)
+  begin_drag(tab, spot_at(3, 18), shore)
   expect tab.texts(css(".hint")) == ["Juniper would start here."]
   expect is_plum(color_over(tab, shore, height: 1.5))
   expect not is_rust(color_over(tab, shore, height: -1.2))
@@ -246,9 +244,7 @@ test "Move has no shapes, pays no heed to the flag, and leaves the other tools t
 test "calling the herd drops a move that's under way, and nobody can be moved while it's out" {
   set_time_limit(120s)
   tab = open_with_move()
-  point_to(tab, pip)
-  tab.pointer_down()
-  point_to(tab, spot_at(3, 28))
+  begin_drag(tab, pip, spot_at(3, 28))
   tab.press("h")
   tab.pointer_up()
   tab.click("Pause")

@@ -1,6 +1,8 @@
 import json
 import test_tabs { css, wait }
-import ./driving { journal_cells, open_game, open_page, saved_game, seeds_shown, sparse_game }
+import ./driving {
+  journal_cells, open_game, open_page, play_to_end, saved_game, seeds_shown, sparse_game,
+}
 import ./rules/game { Game }
 import ./rules/scenes { bare_valley, land_of_plenty, starved_game }
 
@@ -30,7 +32,7 @@ test "a season's figures add up, for the herd and for each animal" {
 
 test "the verdict on a herd that's all fed says nothing of hungry animals" {
   tab = open_page()
-  for button in ["Call the herd", "Skip"] { tab.click(button) }
+  play_to_end(tab)
   expect tab.texts(css(".tally dd")) == ["160", "139", "1.15"]
   expect tab.has_text(css(".verdict"), "You earn 106 seeds. The herd trampled")
   expect not tab.has_text(css(".verdict"), "hungry")
@@ -38,7 +40,7 @@ test "the verdict on a herd that's all fed says nothing of hungry animals" {
 
 test "a hungry season is paid by its counted steps, but shows those that were really walked" {
   tab = open_game(starved_game())
-  for button in ["Call the herd", "Skip"] { tab.click(button) }
+  play_to_end(tab)
   expect tab.texts(css(".tally dd")) == ["95", "53", "1.79"]
   expect tab.texts(css(".figures small:last-child"))
     == ["0 of 80 steps", "38 of 100 steps", "15 of 110 steps"]
@@ -54,8 +56,7 @@ test "when all are fed, the animal that was promised joins, and is still there a
   set_time_limit(120s)
   tab = open_game(Game { valley: land_of_plenty() })
   expect tab.is_visible("Feed them all, and Willow will join, wanting ferns and tree ferns.")
-  tab.click("Call the herd")
-  tab.click("Skip")
+  play_to_end(tab)
   expect tab.texts(css(".doing")) == ["Full", "Full", "Full"]
   expect tab.is_visible("All fed! Willow the Diplodocus joins.")
   tab.click("Next season")
@@ -66,8 +67,7 @@ test "when all are fed, the animal that was promised joins, and is still there a
 test "feeding all nine is a triumph, and the game goes on" {
   set_time_limit(120s)
   tab = open_game(Game { valley: land_of_plenty(), herd: 9 })
-  tab.click("Call the herd")
-  tab.click("Skip")
+  play_to_end(tab)
   expect tab.is_visible("All nine are fed. The valley is a triumph!")
   tab.click("Next season")
   expect tab.texts(css("h2")) == ["Season 2", "The herd 9 of 9"]
@@ -87,15 +87,15 @@ test "Pause holds the season, and Fast gets through it in a third of the time" {
 
 test "Replan takes back the whole season" {
   tab = open_game(sparse_game())
-  for button in ["Call the herd", "Skip", "Replan"] { tab.click(button) }
+  play_to_end(tab)
+  tab.click("Replan")
   expect tab.is_visible("Season 1") and tab.is_visible("Call the herd")
   expect saved_game(tab) == sparse_game()
 }
 
 test "a season is dropped when another tab changes the game" {
   tab = open_game(sparse_game())
-  tab.click("Call the herd")
-  tab.click("Skip")
+  play_to_end(tab)
   tab.store(:local, "valley", json.encode(Game { valley: bare_valley(), herd: 4 }))
   expect tab.is_visible("Call the herd") and tab.count(css(".ends b")) == 4
 }

@@ -1,21 +1,17 @@
-import test_tabs { BrowserTab, css }
-import ./driving { color_over, drag, open_game, open_page, point_to, saved_game, seeds_shown }
+import test_tabs { css }
+import ./driving {
+  begin_drag, color_over, drag, open_bare_valley, open_page, play_to_end, saved_game, seeds_shown,
+}
 import ./rules/game { Game }
 import ./rules/hex { spot_at }
 import ./rules/scenes { bare_valley, east_of_middle, middle }
-import ./rules/valley { Valley, whole }
+import ./rules/valley { whole }
 
 with test_tabs
 
-fn open_bare_valley(seeds: Size = 100) -> BrowserTab {
-  open_game(Game { valley: bare_valley(), seeds })
-}
-
 test "an arc is shown and priced while it's dragged, and planted when it's let go" {
   tab = open_bare_valley()
-  point_to(tab, middle)
-  tab.pointer_down()
-  point_to(tab, east_of_middle(4))
+  begin_drag(tab, middle, east_of_middle(4))
   expect tab.texts(css(".hint")) == ["13 patches for 13 seeds, 4 m out."]
   expect color_over(tab, east_of_middle(4)).r == 255 and seeds_shown(tab) == 100
 
@@ -73,7 +69,8 @@ test "Undo gives the seeds back, but can't reach into a season that's gone" {
     and tab.is_disabled("Undo")
   tab.click("Redo")
   expect seeds_shown(tab) == 93
-  for button in ["Call the herd", "Skip", "Next season"] { tab.click(button) }
+  play_to_end(tab)
+  tab.click("Next season")
   expect tab.is_disabled("Undo")
 }
 

@@ -1,5 +1,5 @@
 import test_tabs { BrowserTab, TestColor, css, wait }
-import ./driving { color_over, drag, is_rust, open_game, pixel_of, sparse_game }
+import ./driving { color_over, drag, is_rust, open_game, pixel_of, play_to_end, sparse_game }
 import ./rules/game { Game }
 import ./rules/hex { Facing, spot_at }
 import ./rules/planting { Stroke }
@@ -27,8 +27,7 @@ test "a season leaves stubble, a bare trunk, a tinted crescent and a trampled se
   expect color_over(tab, conifer, height: 2.45).r < 60
   expect not is_rust(color_over(tab, near_fern))
 
-  tab.click("Call the herd")
-  tab.click("Skip")
+  play_to_end(tab)
   expect color_over(tab, far_fern, height: -0.3).r > 200
   expect color_over(tab, conifer, height: 2.6).r > 150
   expect is_rust(color_over(tab, near_fern))
@@ -73,8 +72,9 @@ test "dashed arcs and crescents stop at the foot of each cliff" {
 
   // Juniper has nothing to eat, so picking it out hides every mark.
   tab = open_game(Game { valley })
-  for buttons in [List<Text>(), ["Call the herd", "Skip"]] {
-    for button in buttons + ["Juniper"] { tab.click(button) }
+  for is_played in [false, true] {
+    if is_played { play_to_end(tab) }
+    tab.click("Juniper")
     cliff = colors_along(tab, from, to)
     floor = colors_along(tab, from.next(inward), to.next(inward))
     tab.click("Juniper")

@@ -1,15 +1,11 @@
 import ./herd { Member }
 import ./hex { offsets_within, spot_at }
-import ./scenes { all_at_once, cleared_game, east_of_middle, middle, starved_game }
+import ./scenes { all_at_once, cleared_game, east_of_middle, middle, season_of, starved_game }
 import ./sweep { arc }
 import ./valley { whole }
 import ./wilds { old_grove }
 
-fn Game.play_season(edit self) {
-  var season = @start_season()
-  season.finish()
-  @end_season(season)
-}
+fn Game.play_season(edit self) { @end_season(season_of(self)) }
 
 expect seeds_for(210, 100) == 144
 
@@ -36,8 +32,7 @@ test "a hungry season brings no newcomer, but earns seeds and grows the seedling
 
 // Each animal's mouthfuls and steps, and the seeds that the season earns.
 fn outcome(take game: Game) -> (List<(Int, Int)>, Int) {
-  var season = game.start_season()
-  season.finish()
+  season = season_of(game)
   before = game.seeds
   game.end_season(season)
   meals = List.filled_by(

@@ -7,11 +7,8 @@ import ./hex { offsets_within, spot_at }
 import ./places { bodies_at, usual_places }
 import ./planting { Tool }
 import ./point { center_of }
-import ./scenes { in_waves, packed_shore, season_of, with_move }
-import ./season { Season }
+import ./scenes { in_waves, packed_shore, season_of, steps_of, with_move }
 import ./valley { patch_count, spot_of }
-
-fn steps_of(season: Season) -> List<Int> { season.animals.map(animal => animal.steps) }
 
 // The food that an animal sees, and in how many steps.
 fn sees(game: Game, member: Member) -> (Int, Int)? {

@@ -122,6 +122,8 @@ pub fn season_of(game: Game) -> Season {
   season
 }
 
+pub fn steps_of(season: Season) -> List<Int> { season.animals.map(animal => animal.steps) }
+
 // Nothing has been planted in the first valley, and Willow has just joined.
 pub fn second_season() -> Game {
   var game = Game(first_valley)

@@ -2,12 +2,12 @@
 import json
 import ./game { Game, first_valley, read_game, report_on, seeds_earned, counted_steps }
 import ./herd { Wave }
-import ./scenes { fenced_game, in_waves, season_of, second_season, shuffled_game, starved_game }
+import ./scenes {
+  fenced_game, in_waves, season_of, second_season, shuffled_game, starved_game, steps_of,
+}
 import ./season { Season }
 import ./stands { plan_trip }
 import ./stride { Walker }
-
-fn steps_of(season: Season) -> List<Int> { season.animals.map(animal => animal.steps) }
 
 fn advance_to(edit season: Season, wave: Wave) {
   while season.wave < wave { season.advance() }
