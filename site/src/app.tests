@@ -6,7 +6,7 @@ import ./driving {
 }
 import ./rules/game { Game }
 import ./rules/hex { spot_at }
-import ./rules/scenes { bare_valley }
+import ./rules/scenes { bare_game, bare_valley }
 import ./rules/wilds { old_grove }
 
 with test_tabs
@@ -36,7 +36,7 @@ test "a saved valley is drawn after a reload" {
 }
 
 test "a save that can't be read or played gives way to the first valley, and the page says so" {
-  var blocked = Game { valley: bare_valley() }
+  var blocked = bare_game()
   blocked.valley.set_cover(spot_at(2, 10), :boulder)
   saves: List<Text> = [`{"valley": {"patches": []}}`, json.encode(blocked)]
   tab = open_page()

@@ -5,7 +5,7 @@ import ./rules/game { Game, first_valley }
 import ./rules/herd { Member }
 import ./rules/hex { Spot, offsets_within, spot_at }
 import ./rules/point { center_of }
-import ./rules/scenes { bare_valley }
+import ./rules/scenes { bare_game, bare_valley }
 import ./rules/valley { whole }
 
 // Pip eats one fern from where it starts, in 4 steps, and walks 5 meters over its stubble to reach
@@ -37,7 +37,7 @@ pub fn open_game(game: Game) -> BrowserTab {
 }
 
 pub fn open_bare_valley(seeds: Size = 100) -> BrowserTab {
-  open_game(Game { valley: bare_valley(), seeds })
+  open_game(Game { ..bare_game(), seeds })
 }
 
 pub fn open_with_move(game: Game = Game(first_valley)) -> BrowserTab {
@@ -50,15 +50,22 @@ pub fn saved_game(tab: BrowserTab) -> Game {
   json.try_decode<Game>(tab.stored(:local, "valley") else "") else panic("no game has been saved")
 }
 
-// The game is still the new one, with nothing to undo.
-pub fn is_untouched(tab: BrowserTab) -> Bool {
-  saved_game(tab) == Game(first_valley) and tab.is_disabled("Undo")
+// The game is still the one that was opened, with all its seeds shown and nothing to undo.
+pub fn is_untouched(tab: BrowserTab, game: Game = Game(first_valley)) -> Bool {
+  saved_game(tab) == game and seeds_shown(tab) == game.seeds and tab.is_disabled("Undo")
 }
+
+pub fn has_no_message(tab: BrowserTab) -> Bool { tab.count(css(".toast")) == 0 }
 
 // The picture is 53 meters wide, and the first patch is 3.5 from its left and 3 from its top.
 pub fn pixel_of(tab: BrowserTab, spot: Spot, east: F64 = 0.0, height: F64 = 0.0) -> (F64, F64) {
   scale = tab.bounding_box(css("#valley")).width / 53.0
   ((center_of(spot).x + 3.5 + east) * scale, (center_of(spot).y + 3.0 - height) * scale)
+}
+
+// Where a pixel of the whole valley should be, after a pinch that keeps `about` where it was.
+pub fn zoomed(pixel: (F64, F64), scale: F64, about: (F64, F64)) -> (F64, F64) {
+  (about.0 + (pixel.0 - about.0) * scale, about.1 + (pixel.1 - about.1) * scale)
 }
 
 pub fn color_over(tab: BrowserTab, spot: Spot, east: F64 = 0.0, height: F64 = 0.0) -> TestColor {

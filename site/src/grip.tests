@@ -5,6 +5,7 @@ import ./art/grip { animal_for_pointer }
 import ./art/pose { Pose }
 import ./driving {
   drag, is_untouched, on_phone, open_with_move, pinch, pixel_of, play_to_end, point_to, saved_game,
+  zoomed,
 }
 import ./rules/game { Game, first_valley }
 import ./rules/herd { Member }
@@ -66,18 +67,13 @@ test "an animal is dragged by its back, or from anywhere in its ring" {
   }
 }
 
-// The pinch below zooms in one and a half times, about a place that's 60 pixels across and 180
-// down.
-fn zoomed(pixel: (F64, F64)) -> (F64, F64) {
-  (60.0 + (pixel.0 - 60.0) * 1.5, 180.0 + (pixel.1 - 180.0) * 1.5)
-}
-
 test "a finger drags an animal by its back or its ring, on a phone that's zoomed in" {
   set_time_limit(120s)
   tab = on_phone(open_with_move())
   pinch(tab, 180.0, (40.0, 80.0), (30.0, 90.0))
   for press in each(on_backs[..], in_rings[..]) {
-    (start, end) = (zoomed(press.pixel(tab)), zoomed(pixel_of(tab, far_shore)))
+    start = zoomed(press.pixel(tab), 1.5, (60.0, 180.0))
+    end = zoomed(pixel_of(tab, far_shore), 1.5, (60.0, 180.0))
     tab.finger_down(css("#valley"), start.0, start.1)
     tab.finger_move(css("#valley"), end.0, end.1)
     tab.finger_up()

@@ -1,15 +1,14 @@
 import random { Rng }
 import test_tabs { BrowserTab, css }
-import ./driving { on_phone, open_bare_valley, open_page, pinch, pixel_of, seeds_shown }
+import ./driving {
+  has_no_message, is_untouched, on_phone, open_bare_valley, open_game, pinch, pixel_of, seeds_shown,
+}
 import ./mode { modes }
-import ./rules/scenes { east_of_middle, middle }
+import ./rules/game { Game, first_valley }
+import ./rules/scenes { bare_game, east_of_middle, middle }
 import ./words { mode_name }
 
 with test_tabs
-
-fn is_untouched(tab: BrowserTab) -> Bool {
-  seeds_shown(tab) == 100 and tab.is_disabled("Undo") and tab.count(css(".toast")) == 0
-}
 
 // The finger is left down, at the end of an arc of 13 ferns.
 fn drag_out_arc(tab: BrowserTab) {
@@ -19,9 +18,9 @@ fn drag_out_arc(tab: BrowserTab) {
 }
 
 test "a pinch plants nothing" {
-  tab = on_phone(open_page())
+  tab = on_phone(open_game(Game(first_valley)))
   pinch(tab, 60.0, (150.0, 190.0), (120.0, 220.0))
-  expect is_untouched(tab)
+  expect is_untouched(tab) and has_no_message(tab)
 }
 
 test "a second finger drops the first one's drag, and the next drag plants as usual" {
@@ -33,7 +32,7 @@ test "a second finger drops the first one's drag, and the next drag plants as us
   tab.finger_move(css("#valley"), 210.0, 130.0)
   expect not tab.has_text(css(".hint"), "patches for")
   tab.finger_up()
-  expect is_untouched(tab)
+  expect is_untouched(tab, game: bare_game()) and has_no_message(tab)
 
   drag_out_arc(tab)
   tab.finger_up()
@@ -47,7 +46,7 @@ test "a finger that lands beside the valley drops a drag too" {
   tab.finger_down(css(".page"), beside.x + 5.0, beside.y + 5.0, finger: 2)
   tab.finger_up(finger: 2)
   tab.finger_up()
-  expect is_untouched(tab)
+  expect is_untouched(tab, game: bare_game()) and has_no_message(tab)
 }
 
 test "the keyboard can't plant during a pinch, but can once that's interrupted" {
@@ -59,7 +58,7 @@ test "the keyboard can't plant during a pinch, but can once that's interrupted" 
   }
 
   for _ in 0..2 { tab.press("enter") }
-  expect is_untouched(tab)
+  expect is_untouched(tab, game: bare_game()) and has_no_message(tab)
   tab.cancel_touch()
   for _ in 0..2 { tab.press("enter") }
   expect seeds_shown(tab) == 93
@@ -95,11 +94,11 @@ fn touch_at_random(tab: BrowserTab, edit rng: Rng) {
 
 test "no touch with two fingers changes the game or gets a complaint, whatever they do" {
   set_time_limit(180s)
-  (tab, chosen) = (on_phone(open_page()), each(0..modes.size))
+  (tab, chosen) = (on_phone(open_game(Game(first_valley))), each(0..modes.size))
   tab.click(mode_name(modes[chosen]))
   var rng = random.new(chosen)
   for _ in 0..8 {
     touch_at_random(tab, edit rng)
-    expect is_untouched(tab)
+    expect is_untouched(tab) and has_no_message(tab)
   }
 }

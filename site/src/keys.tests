@@ -1,5 +1,5 @@
 import test_tabs { css }
-import ./driving { begin_drag, drag, open_bare_valley, saved_game, seeds_shown }
+import ./driving { begin_drag, drag, has_no_message, open_bare_valley, saved_game, seeds_shown }
 import ./rules/scenes { east_of_middle, middle }
 
 with test_tabs
@@ -21,7 +21,7 @@ test "Escape, another tool, another shape or calling the herd drops a drag" {
     expect tab.has_text(css(".hint"), "patches for")
     tab.press(key)
     tab.pointer_up()
-    expect seeds_shown(tab) == 100 and tab.count(css(".toast")) == 0
+    expect seeds_shown(tab) == 100 and has_no_message(tab)
   }
 }
 

@@ -1,20 +1,16 @@
 import test_tabs { BrowserTab, css, wait }
 import ./driving {
-  on_phone, open_bare_valley, open_game, open_page, pinch, saved_game, seeds_shown,
+  on_phone, open_bare_valley, open_game, open_page, pinch, pixel_of, saved_game, seeds_shown,
+  zoomed,
 }
 import ./rules/game { Game }
-import ./rules/hex { Spot, spot_at }
-import ./rules/point { center_of }
+import ./rules/hex { spot_at }
 import ./rules/scenes { bare_valley }
 
 with test_tabs
 
-// On a phone the valley is 374 pixels by 247. This is where a patch should be drawn, at a scale,
-// if what was at `held` in the whole valley is still there.
-fn pixel_at(spot: Spot, scale: F64, held: (F64, F64)) -> (F64, F64) {
-  (x, y) = ((center_of(spot).x + 3.5) * 374.0 / 53.0, (center_of(spot).y + 3.0) * 374.0 / 53.0)
-  (held.0 + (x - held.0) * scale, held.1 + (y - held.1) * scale)
-}
+// On a phone the valley is 374 pixels by 247, and the views here are zoomed about this one.
+const pinched_pixel = (170.0, 60.0)
 
 fn tap(tab: BrowserTab, pixel: (F64, F64)) {
   tab.finger_down(css("#valley"), pixel.0, pixel.1)
@@ -37,13 +33,14 @@ fn open_marked_valley() -> BrowserTab {
   on_phone(open_game(Game { valley }))
 }
 
-fn is_view(tab: BrowserTab, scale: F64, held: (F64, F64) = (170.0, 60.0)) -> Bool {
-  landmarks.all(spot => is_boulder_drawn(tab, pixel_at(spot, scale, held)))
+fn is_view(tab: BrowserTab, scale: F64) -> Bool {
+  landmarks.all(spot => is_boulder_drawn(tab, zoomed(pixel_of(tab, spot), scale, pinched_pixel)))
 }
 
 test "a pinch zooms about the place between the fingers, and Whole valley brings it all back" {
   tab = open_marked_valley()
   frame = tab.bounding_box(css("#valley"))
+  expect frame.width == 374.0
   expect is_view(tab, 1.0) and not tab.is_visible("Whole valley")
   pinch(tab, 60.0, (150.0, 190.0), (120.0, 220.0))
   expect is_view(tab, 2.5) and not is_view(tab, 1.0)
@@ -59,7 +56,7 @@ test "a tap near any corner of a zoomed valley plants the patch that's there, an
   pinch(tab, 60.0, (150.0, 190.0), (120.0, 220.0))
   tab.click("Boulder")
   for spot in [spot_at(11, 3), spot_at(31, 3), spot_at(12, 18), spot_at(31, 18)] {
-    pixel = pixel_at(spot, 2.5, (170.0, 60.0))
+    pixel = zoomed(pixel_of(tab, spot), 2.5, pinched_pixel)
     tap(tab, pixel)
     expect saved_game(tab).valley.cover(spot) == :boulder and seeds_shown(tab) == 99
     expect is_boulder_drawn(tab, pixel)
@@ -166,7 +163,7 @@ test "the view follows the keyboard's cursor out of sight" {
 test "a line that's dragged off a zoomed valley stops at the frame, but an arc goes on growing" {
   tab = on_phone(open_bare_valley())
   pinch(tab, 60.0, (150.0, 190.0), (120.0, 220.0))
-  (x, y) = pixel_at(spot_at(20, 16), 2.5, (170.0, 60.0))
+  (x, y) = zoomed(pixel_of(tab, spot_at(20, 16)), 2.5, pinched_pixel)
   tab.finger_down(css("#valley"), x, y)
   tab.finger_move(css("#valley"), x + 100.0, 400.0)
   expect tab.has_text(css(".hint"), "7 m out")
@@ -184,7 +181,7 @@ test "the mouse plants on the patch under it when the valley is zoomed" {
   tab = on_phone(open_bare_valley())
   pinch(tab, 60.0, (160.0, 180.0), (70.0, 270.0))
   tab.click("Boulder")
-  (x, y) = pixel_at(spot_at(26, 12), 4.0, (170.0, 60.0))
+  (x, y) = zoomed(pixel_of(tab, spot_at(26, 12)), 4.0, pinched_pixel)
   tab.point_at(css("#valley"), x, y)
   tab.pointer_down()
   tab.pointer_up()

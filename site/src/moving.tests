@@ -1,9 +1,9 @@
 import json
 import test_tabs { BrowserTab, css, wait }
 import ./driving {
-  begin_drag, color_over, doings, drag, forecasts_shown, is_plum, is_rust, is_untouched,
-  journal_cells, on_phone, open_game, open_page, open_with_move, pinch, pixel_of, play_to_end,
-  point_to, saved_game, seeds_shown, steps_shown, waste_shown, waves_shown,
+  begin_drag, color_over, doings, drag, forecasts_shown, has_no_message, is_plum, is_rust,
+  is_untouched, journal_cells, on_phone, open_game, open_page, open_with_move, pinch, pixel_of,
+  play_to_end, point_to, saved_game, seeds_shown, steps_shown, waste_shown, waves_shown, zoomed,
 }
 import ./rules/game { Game, first_valley }
 import ./rules/hex { Spot, spot_at }
@@ -161,7 +161,7 @@ test "the keyboard moves an animal, unless Escape drops it" {
   }
 
   if last_key == "escape" {
-    expect is_untouched(tab) and tab.count(css(".toast")) == 0
+    expect is_untouched(tab) and has_no_message(tab)
     return
   }
 
@@ -170,17 +170,12 @@ test "the keyboard moves an animal, unless Escape drops it" {
   expect doings(tab)[0] == "Full" and steps_shown(tab)[0] == 50
 }
 
-// The pinch below zooms in two and a half times, about a place that's 60 pixels across and down.
-fn zoomed_pixel(tab: BrowserTab, spot: Spot) -> (F64, F64) {
-  (x, y) = pixel_of(tab, spot)
-  (60.0 + (x - 60.0) * 2.5, 60.0 + (y - 60.0) * 2.5)
-}
-
 test "one finger moves an animal in a zoomed valley, unless a second finger lands" {
   set_time_limit(120s)
   (tab, is_pinch) = (on_phone(open_with_move()), each(false, true))
   pinch(tab, 60.0, (40.0, 80.0), (10.0, 110.0))
-  (start, end) = (zoomed_pixel(tab, pip), zoomed_pixel(tab, spot_at(2, 4)))
+  start = zoomed(pixel_of(tab, pip), 2.5, (60.0, 60.0))
+  end = zoomed(pixel_of(tab, spot_at(2, 4)), 2.5, (60.0, 60.0))
   tab.finger_down(css("#valley"), start.0, start.1)
   tab.finger_move(css("#valley"), end.0, end.1)
   if is_pinch {
@@ -189,7 +184,7 @@ test "one finger moves an animal in a zoomed valley, unless a second finger land
   }
 
   tab.finger_up()
-  expect is_untouched(tab) == is_pinch and tab.count(css(".toast")) == 0
+  expect is_untouched(tab) == is_pinch and has_no_message(tab)
   expect saved_game(tab).places[0] == if is_pinch { pip } else { spot_at(2, 4) }
 }
 
@@ -251,7 +246,7 @@ test "calling the herd drops a move that's under way, and nobody can be moved wh
   expect tab.is_disabled("Move")
   drag(tab, pip, spot_at(3, 28))
   tab.click("Skip")
-  expect tab.texts(css(".tally dd"))[..2] == ["160", "139"] and tab.count(css(".toast")) == 0
+  expect tab.texts(css(".tally dd"))[..2] == ["160", "139"] and has_no_message(tab)
   expect tab.has_text(css(".verdict"), "You earn 106 seeds.") and is_untouched(tab)
 }
 
@@ -262,7 +257,7 @@ test "picking another tool drops a move that's under way, and lays nothing in it
   expect tab.texts(css(".hint")) == ["Pip would start here."]
   tab.press("1")
   tab.pointer_up()
-  expect is_untouched(tab) and tab.count(css(".toast")) == 0
+  expect is_untouched(tab) and has_no_message(tab)
   expect tab.attribute("Fern", "aria-pressed") == "true"
   expect tab.attribute("Brush", "aria-pressed") == "true"
 }
@@ -277,7 +272,7 @@ test "a move is dropped when another tab saves a game that doesn't have that ani
   tab.store(:local, "valley", json.encode(Game(first_valley)))
   expect tab.texts(css("h2")) == ["Season 1", "The herd 3 of 9"]
   tab.pointer_up()
-  expect is_untouched(tab) and tab.count(css(".toast")) == 0
+  expect is_untouched(tab) and has_no_message(tab)
 }
 
 test "a game that was saved before there was Move opens as it was, at the usual places" {

@@ -24,6 +24,8 @@ pub fn bare_valley() -> Valley {
   valley
 }
 
+pub fn bare_game() -> Game { Game { valley: bare_valley() } }
+
 pub fn valley_with(things: [(Spot, Cover)]) -> Valley {
   var valley = Valley()
   for (spot, cover) in things { valley.set_cover(spot, cover) }
