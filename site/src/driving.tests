@@ -5,8 +5,8 @@ import ./rules/game { Game, first_valley }
 import ./rules/herd { Member }
 import ./rules/hex { Spot, offsets_within, spot_at }
 import ./rules/point { center_of }
-import ./rules/scenes { bare_game, bare_valley }
-import ./rules/valley { whole }
+import ./rules/scenes { bare_game, bare_valley, old_save }
+import ./rules/valley { Valley, whole }
 
 // Pip eats one fern from where it starts, in 4 steps, and walks 5 meters over its stubble to reach
 // another, in 14. Sedge is penned in by boulders. Juniper needs to be 3 meters further east to
@@ -43,6 +43,13 @@ pub fn open_bare_valley(seeds: Size = 100) -> BrowserTab {
 pub fn open_with_move(game: Game = Game(first_valley)) -> BrowserTab {
   tab = open_game(game)
   tab.click("Move")
+  tab
+}
+
+pub fn open_old_save(valley: Valley, fields: [Str]) -> BrowserTab {
+  tab = open_page()
+  tab.store(:local, "valley", old_save(valley, fields))
+  tab.reload()
   tab
 }
 
@@ -96,9 +103,12 @@ pub fn drag(tab: BrowserTab, from: Spot, to: Spot) {
 
 pub fn seeds_shown(tab: BrowserTab) -> Int? { tab.texts(css(".seeds b"))[0].to_int() }
 
-pub fn journal_cells(tab: BrowserTab) -> List<Text> {
+// Opens the journal, reads each row's cells, and closes it again.
+pub fn journal_rows(tab: BrowserTab) -> List<List<Text>> {
   tab.click("Journal")
-  tab.texts(css("tbody td")).filter(text => not text.is_blank())
+  cells = tab.texts(css("tbody td")).filter(text => not text.is_blank())
+  tab.click("Close")
+  cells.chunks(6).map(row => row.list())
 }
 
 pub fn on_phone(tab: BrowserTab) -> BrowserTab {

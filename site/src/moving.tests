@@ -2,8 +2,9 @@ import json
 import test_tabs { BrowserTab, css, wait }
 import ./driving {
   begin_drag, color_over, doings, drag, forecasts_shown, has_no_message, is_plum, is_rust,
-  is_untouched, journal_cells, on_phone, open_game, open_page, open_with_move, pinch, pixel_of,
-  play_to_end, point_to, saved_game, seeds_shown, steps_shown, waste_shown, waves_shown, zoomed,
+  is_untouched, journal_rows, on_phone, open_game, open_old_save, open_page, open_with_move, pinch,
+  pixel_of, play_to_end, point_to, saved_game, seeds_shown, steps_shown, waste_shown, waves_shown,
+  zoomed,
 }
 import ./rules/game { Game, first_valley }
 import ./rules/hex { Spot, spot_at }
@@ -277,18 +278,17 @@ test "a move is dropped when another tab saves a game that doesn't have that ani
 
 test "a game that was saved before there was Move opens as it was, at the usual places" {
   set_time_limit(120s)
-  valley = json.encode(Game(first_valley).valley)
-  journal = `[{"herd":8,"fed":8,"mouthfuls":410,"steps":400,"trampled":7}]`
-  rest = `"seeds":231,"herd":9,"waves":[1,2,1,1,1,1,1,1,3]`
-  tab = open_page()
-  tab.store(:local, "valley", "\{\"valley\":{valley},\"journal\":{journal},{rest}}")
-  tab.reload()
+  tab = open_old_save(Game(first_valley).valley, [
+    `"journal":[{"herd":8,"fed":8,"mouthfuls":410,"steps":400,"trampled":7}]`,
+    `"seeds":231,"herd":9,"waves":[1,2,1,1,1,1,1,1,3]`,
+  ])
+
   expect seeds_shown(tab) == 231 and waves_shown(tab).join("") == "121111113"
   expect is_pip_drawn(tab, pip)
   for button in ["Sedge in wave 1", "Sequoia in wave 1"] { tab.click(button) }
   expect saved_game(tab).places == usual_places
   play_to_end(tab)
   expect tab.texts(css(".tally dd"))[..2] == ["330", "711"]
-  expect journal_cells(tab)
-    == ["1", "8 of 8", "410", "400", "1.02", "7", "2", "4 of 9", "330", "711", "0.46", "87"]
+  expect journal_rows(tab)
+    == [["1", "8 of 8", "410", "400", "1.02", "7"], ["2", "4 of 9", "330", "711", "0.46", "87"]]
 }

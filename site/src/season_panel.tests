@@ -1,7 +1,7 @@
 import json
 import test_tabs { css, wait }
 import ./driving {
-  journal_cells, open_game, open_page, play_to_end, saved_game, seeds_shown, sparse_game,
+  journal_rows, open_game, open_page, play_to_end, saved_game, seeds_shown, sparse_game,
 }
 import ./rules/game { Game }
 import ./rules/scenes { bare_valley, land_of_plenty, starved_game }
@@ -49,7 +49,7 @@ test "a hungry season is paid by its counted steps, but shows those that were re
 
   tab.click("Next season")
   expect seeds_shown(tab) == 179
-  expect journal_cells(tab) == ["1", "1 of 3", "95", "53", "1.79", "0"]
+  expect journal_rows(tab) == [["1", "1 of 3", "95", "53", "1.79", "0"]]
 }
 
 test "when all are fed, the animal that was promised joins, and is still there after a reload" {

@@ -1,8 +1,7 @@
-import json
 import test_tabs { BrowserTab, becomes_true, css, wait }
 import ./driving {
-  doings, drag, forecasts_shown, give_waves, journal_cells, on_phone, open_game, open_page,
-  play_to_end, saved_game, seeds_shown, steps_shown, waste_shown, waves_shown,
+  doings, drag, forecasts_shown, give_waves, journal_rows, on_phone, open_game, open_old_save,
+  open_page, play_to_end, saved_game, seeds_shown, steps_shown, waste_shown, waves_shown,
 }
 import ./rules/game { Game, first_valley }
 import ./rules/scenes { east_of_middle, fenced_game, in_waves, middle, starved_game }
@@ -137,20 +136,16 @@ test "Juniper follows Sedge out of a pen" {
 
 test "a game that was saved before there were waves opens with everyone in the first" {
   set_time_limit(120s)
-  valley = json.encode(Game(first_valley).valley)
-  journal = `[{"herd":8,"fed":8,"mouthfuls":410,"steps":400,"trampled":7}]`
-  tab = open_page()
-  tab.store(
-    :local,
-    "valley",
-    "\{\"valley\":{valley},\"seeds\":231,\"herd\":9,\"journal\":{journal}}",
-  )
-  tab.reload()
+  tab = open_old_save(Game(first_valley).valley, [
+    `"seeds":231,"herd":9`,
+    `"journal":[{"herd":8,"fed":8,"mouthfuls":410,"steps":400,"trampled":7}]`,
+  ])
+
   expect seeds_shown(tab) == 231 and waves_shown(tab) == List.filled(9, Text("1"))
   play_to_end(tab)
   expect tab.texts(css(".tally dd")) == ["330", "711", "0.46"]
   expect waste_shown(tab)[1..3] == ["52 wasted", "36 wasted"]
   expect doings(tab)[..3] == ["Full", "Out of steps", "No way to food"]
-  expect journal_cells(tab)
-    == ["1", "8 of 8", "410", "400", "1.02", "7", "2", "4 of 9", "330", "711", "0.46", "87"]
+  expect journal_rows(tab)
+    == [["1", "8 of 8", "410", "400", "1.02", "7"], ["2", "4 of 9", "330", "711", "0.46", "87"]]
 }

@@ -1,7 +1,7 @@
 import json
 import ./game { Game, first_valley, read_game }
 import ./hex { spot_at }
-import ./scenes { packed_shore, season_of }
+import ./scenes { old_save, packed_shore, season_of }
 
 fn with_pip_at(place: Spot) -> Game {
   var game = Game(first_valley)
@@ -12,8 +12,7 @@ fn with_pip_at(place: Spot) -> Game {
 test "a new game has the usual places, and so has one that was saved without any" {
   game = Game { ..Game(first_valley), seeds: 231, herd: 9, waves: [1, 2, 3, 1, 2, 3, 1, 2, 3] }
   expect game.places == [10, 22, 18, 14, 34, 6, 26, 2, 30].map(row => spot_at(2, row))
-  valley = json.encode(game.valley)
-  older = "\{\"valley\":{valley},\"seeds\":231,\"herd\":9,\"waves\":[1,2,3,1,2,3,1,2,3]}"
+  older = old_save(game.valley, [`"seeds":231,"herd":9,"waves":[1,2,3,1,2,3,1,2,3]`])
   expect read_game(older) == game
 }
 

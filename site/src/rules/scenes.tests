@@ -1,4 +1,5 @@
 // Valleys for the other tests to use.
+import json
 import random
 import ./body { Body }
 import ./game { Game, first_valley }
@@ -155,4 +156,9 @@ pub fn shuffled_game(seed: Int) -> Game {
   var rng = random.new(seed)
   game = Game { ..Game(seed), herd: 3 + seed % 7 }
   in_waves(game, List.filled_by(game.herd, _ => Wave(1 + rng.below(3))))
+}
+
+// The text of a save from an earlier version, which has a valley and just these other fields.
+pub fn old_save(valley: Valley, fields: [Str]) -> Text {
+  "\{\"valley\":{json.encode(valley)},{fields.join(",")}}"
 }
