@@ -261,6 +261,15 @@ won.
 - A body's middle goes to the patch where you let go, wherever you took hold of it. Letting go on the
   patch where you pressed moves nobody.
 
+## Known limits
+
+- On a tablet, the herd's list is short. At 1024 by 768, a new game shows only Pip until you scroll
+  inside the list. It's as short at 1024 by 1366, where there's room to spare.
+- "Thinking" lasts for as long as the download of the worker's script hangs. If that download fails,
+  the page works the forecasts out itself.
+- Sand is drawn past both ends of the shore. An animal that's let go there is refused with "An animal
+  has to start on the shore", though that's what it looks like.
+
 ## The code
 
 site/src/rules has the game, with no vars or views. Start at season.stet, and then read animal.stet,
