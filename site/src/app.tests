@@ -1,8 +1,8 @@
 import json
 import test_tabs { css, wait }
 import ./driving {
-  color_over, drag, is_plum, open_bare_valley, open_game, open_page, play_to_end, saved_game,
-  seeds_shown,
+  begin_drag, color_over, doings, drag, forecasts_shown, is_plum, is_rust, open_bare_valley,
+  open_game, open_page, play_to_end, saved_game, seeds_shown, waste_shown,
 }
 import ./rules/game { Game }
 import ./rules/hex { spot_at }
@@ -10,6 +10,30 @@ import ./rules/scenes { bare_game, bare_valley }
 import ./rules/wilds { old_grove }
 
 with test_tabs
+
+test "README.md's first season runs as it's shown" {
+  set_time_limit(120s)
+  (tab, dot) = (open_page(), spot_at(3, 7))
+  expect seeds_shown(tab) == 100 and doings(tab)[0] == "Sees 11 in 7 steps"
+  expect is_rust(color_over(tab, dot))
+  begin_drag(tab, dot, spot_at(6, 7))
+  expect tab.texts(css(".hint")) == ["6 patches for 6 seeds, 3 m out."]
+  tab.pointer_up()
+  expect seeds_shown(tab) == 94 and doings(tab)[0] == "Sees 17 in 7 steps"
+
+  play_to_end(tab)
+  expect doings(tab) == ["Full", "Full", "Full"] and waste_shown(tab) == ["", "14 wasted", ""]
+  expect tab.texts(css(".tally dd"))[..2] == ["160", "92"]
+  expect tab.has_text(css(".verdict"), "You earn 129 seeds.")
+
+  for button in ["Replan", "Sedge in wave 2"] { tab.click(button) }
+  expect forecasts_shown(tab)[1] == "Sees 14 in 7 steps"
+  play_to_end(tab)
+  expect tab.texts(css(".tally dd"))[..2] == ["160", "81"]
+  expect tab.has_text(css(".verdict"), "You earn 139 seeds.")
+  tab.click("Next season")
+  expect seeds_shown(tab) == 233 and tab.texts(css(".ends b")).last() == "Willow"
+}
 
 test "the lake is drawn along the west side" {
   water = color_over(open_page(), spot_at(-3, 12))
